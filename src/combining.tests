@@ -1,0 +1,53 @@
+import ./samples { reading }
+
+test "combining keeps every fraction of a watt-hour, and takes the worst mark" {
+  parts = [
+    reading(0.1, :actual),
+    reading(0.2, :estimated, reason: "7"),
+    reading(0.000001, :substituted, reason: "9"),
+  ]
+  expect combine(parts) == HalfHour {
+    energy: 0.300001,
+    mark: Mark { quality: :estimated, reason: "7" },
+    is_disputed: false,
+  }
+}
+
+test "a half hour is disputed if any part is" {
+  disputed = Reading { ..reading(1, :actual), is_disputed: true }
+  expect combine([reading(1, :estimated), disputed]).is_disputed
+}
+
+// The two shorter readings have revisions 4 and 6.
+fn is_longer_chosen(longer: Quality, revision: u8, first: Quality, second: Quality) -> Bool {
+  whole = reading(9, longer, revision)
+  choose(whole, [reading(1, first, 4), reading(2, second, 6)]) == [whole]
+}
+
+test "an estimate doesn't replace shorter readings that hold anything better" {
+  held = each(Quality.actual, Quality.final, Quality.substituted)
+  expect not is_longer_chosen(:estimated, 9, held, each(Quality.all))
+}
+
+test "otherwise a longer reading replaces shorter ones that would combine to a worse quality" {
+  expect is_longer_chosen(:actual, 0, :actual, :estimated)
+  expect is_longer_chosen(:substituted, 0, :actual, :missing)
+  expect is_longer_chosen(:estimated, 0, :estimated, :missing)
+}
+
+test "a longer reading doesn't replace better ones of which none is worse" {
+  expect not is_longer_chosen(:substituted, 9, :actual, :substituted)
+  expect not is_longer_chosen(:missing, 9, :missing, :estimated)
+}
+
+test "at one quality, the longer reading has to be later than all the shorter ones" {
+  quality = each(Quality.all)
+  expect is_longer_chosen(quality, 7, quality, quality)
+  expect not is_longer_chosen(quality, each(5, 6), quality, quality)
+}
+
+test "with only one length, that one is chosen" {
+  only = reading(1, each(Quality.all))
+  expect choose(only, []) == [only]
+  expect choose(none, [only, only]) == [only, only]
+}
