@@ -1,0 +1,126 @@
+// All that has been delivered for one channel on one day.
+import ./combining { HalfHour, choose, combine }
+import ./energy { Energy }
+import ./readings { Reading, Source, better }
+
+pub const half_hours_per_day = 48
+
+pub table Length | minutes: Int | per_day: Size {
+  five_minutes   | 5            | 288
+  quarter_hour   | 15           | 96
+  half_hour      | 30           | 48
+}
+
+// The best version of each interval, at each length that was delivered. Nothing is combined until
+// all the deliveries are in, since a combined reading would hide the actual ones inside it.
+pub type Versions {
+  fives: List<Reading> = [],
+  quarters: List<Reading> = [],
+  halves: List<Reading> = [],
+}
+  claim @fives.size is 0 | 288 and @quarters.size is 0 | 96 and @halves.size is 0 | 48
+  claim @fives.size + @quarters.size + @halves.size > 0
+
+// A consolidated day. `latest` is the source of its most recently revised reading.
+pub data Day { half_hours: List<HalfHour>, latest: Frozen<Source> }
+
+pub fn Day.total(self) -> Energy { @half_hours.sum(half_hour => half_hour.energy) }
+
+pub fn Versions.of(length: Length, take readings: List<Reading>) -> Versions {
+  require readings.size == length.per_day
+
+  match length {
+    :five_minutes => Versions { fives: readings }
+    :quarter_hour => Versions { quarters: readings }
+    :half_hour => Versions { halves: readings }
+  }
+}
+
+pub fn Versions.merged(self, other: Versions) -> Versions {
+  Versions {
+    fives: merge_readings(@fives, other.fives),
+    quarters: merge_readings(@quarters, other.quarters),
+    halves: merge_readings(@halves, other.halves),
+  }
+}
+
+fn merge_readings(kept: [Reading], offered: [Reading]) -> List<Reading> {
+  require kept.is_empty() or offered.is_empty() or kept.size == offered.size
+  claim result.size == max(kept.size, offered.size)
+
+  // No interval's quality ever falls.
+  claim every at, reading in kept { result[at].rank() >= reading.rank() }
+  claim every at, reading in offered { result[at].rank() >= reading.rank() }
+
+  if kept.is_empty() { return copy offered }
+  if offered.is_empty() { return copy kept }
+  List.filled_by(kept.size, at => better(kept[at], offered[at]))
+}
+
+pub proof fn order_and_repeats_are_ignored(a: Versions, b: Versions, c: Versions) {
+  claim a.merged(a) == a
+  claim a.merged(b) == b.merged(a)
+  claim a.merged(b).merged(c) == a.merged(b.merged(c))
+}
+
+pub fn Versions.consolidate(self) -> Day {
+  claim result.half_hours.size == half_hours_per_day
+  claim every at, half_hour in result.half_hours { @is_true_to_readings(at, half_hour) }
+
+  var latest = @parts_of_half_hour(0)[0].source
+  for at in 0..half_hours_per_day {
+    for part in @parts_of_half_hour(at) {
+      if part.revised() > latest.revised { latest = part.source }
+    }
+  }
+
+  Day { half_hours: List.filled_by(half_hours_per_day, at => @half_hour(at)), latest }
+}
+
+fn Versions.half_hour(self, at: Int) -> HalfHour {
+  require 0 <= at < half_hours_per_day
+  claim @is_true_to_readings(at, result)
+
+  combine(@parts_of_half_hour(at))
+}
+
+// Returns the chosen readings, which cover the half hour exactly once.
+fn Versions.parts_of_half_hour(self, at: Int) -> List<Reading> {
+  require 0 <= at < half_hours_per_day
+
+  choose(@halves.get(at), @parts_of_quarter(2 * at) + @parts_of_quarter(2 * at + 1))
+}
+
+fn Versions.parts_of_quarter(self, at: Int) -> List<Reading> {
+  require 0 <= at < 2 * half_hours_per_day
+
+  shorter: List<Reading> = if @fives.is_empty() { [] } else { copy @fives[3 * at..3 * at + 3] }
+  choose(@quarters.get(at), shorter)
+}
+
+spec fn Versions.is_true_to_readings(self, at: Int, half_hour: HalfHour) -> Bool {
+  is_true_to(@fives, 6, at, half_hour, @quarters.size + @halves.size == 0)
+    and is_true_to(@quarters, 2, at, half_hour, @fives.size + @halves.size == 0)
+    and is_true_to(@halves, 1, at, half_hour, @fives.size + @quarters.size == 0)
+}
+
+// `readings` is a day at one length, with `count` of them to a half hour. A half hour that they
+// measured in full stays actual. If no other length was delivered, it has exactly their energy and
+// their worst quality.
+spec fn is_true_to(
+  readings: [Reading],
+  count: Int,
+  at: Int,
+  half_hour: HalfHour,
+  is_alone: Bool,
+) -> Bool {
+  if readings.size == 0 { return true }
+  parts = readings[count * at..count * at + count]
+  quality = half_hour.mark.quality
+  if parts.all(part => part.quality() == :actual) and quality != :actual { return false }
+  if not is_alone { return true }
+
+  half_hour.energy.units == parts.sum(part => part.energy.units)
+    and parts.all(part => quality.rank <= part.rank())
+    and parts.any(part => quality == part.quality())
+}
