@@ -17,3 +17,22 @@ pub fn reading(
 
   Reading { energy, source: Frozen.of(source) }
 }
+
+// A whole file, with these lines between its first and last.
+pub fn file_of(lines: [Text]) -> Text {
+  "100,NEM12,202701060000,MDP,RETAIL\n{lines.map(line => "{line}\n").join("")}900\n"
+}
+
+pub fn meter_line(
+  meter: Str = "NMI1",
+  unit: Str = "kWh",
+  minutes: Int = 30,
+  serial: Str = "M1",
+) -> Text {
+  "200,{meter},E1,1,E1,N1,{serial},{unit},{minutes},"
+}
+
+// A day in January 2027 with the same amount in every interval. It's revised on a day in February.
+pub fn day_line(day: Int, amount: Str, quality: Str, revised: Int = 1, count: Size = 48) -> Text {
+  "300,202701{day.zero_pad(2)},{"{amount},".repeat(count)}{quality},,,202702{revised.zero_pad(2)}000000,"
+}

@@ -1,0 +1,108 @@
+// Reads a whole NEM12 file. Any fault refuses the file, since a part of one could be billed as if
+// it were complete.
+import time { Date }
+import ./days { Versions }
+import ./readings { Reading, Source }
+import ./records { DayRecord, FileHeader, InvalidLine, MeterHeader, Record, Run }
+
+pub data Delivery { header: FileHeader, days: List<DeliveredDay> }
+pub data DeliveredDay { meter: Frozen<MeterHeader>, date: Date, versions: Versions }
+
+// The lines that haven't been read yet.
+type Lines { all: List<Str>, position: Size = 0 }
+
+// Skips blank lines. A file can only end at its 900 record, so running out is a fault.
+fn Lines.peek(edit self) -> Str {
+  while @all.get(@position) is some(line) and line.is_blank() { @position += 1 }
+  @all.get(@position) else fail InvalidLine {
+    line_number: @position + 1,
+    problem: "the file ends without a 900 record, so it may have been cut short",
+  }
+}
+
+fn Lines.next(edit self) -> Record {
+  line = @peek()
+  @position += 1
+  Record(@position, line)
+}
+
+fn Lines.next_is(edit self, kind: Str) -> Bool { @peek().cut(',').0.trim() == kind }
+
+pub fn parse(text: Str) -> Delivery {
+  var lines = Lines { all: text.trim_prefix("\u{feff}").lines() }
+  header = lines.next().file_header()
+  var days = List<DeliveredDay>()
+  while lines.next_is("200") {
+    meter = Frozen.of(lines.next().meter_header())
+    while lines.next_is("300") {
+      days.push(read_day(edit lines, meter, header.created))
+
+      // These tell of meter visits and register reads, which don't affect any interval.
+      while lines.next_is("500") { _ = lines.next() }
+    }
+  }
+
+  end = lines.next()
+  if end.kind() != "900" { fail end.invalid("a '{end.kind()}' record can't come here") }
+  if not lines.all[lines.position..].all(line => line.is_blank()) {
+    fail end.invalid("the file goes on after its 900 record")
+  }
+
+  Delivery { header, days }
+}
+
+fn read_day(edit lines: Lines, meter: Frozen<MeterHeader>, created: Moment) -> DeliveredDay {
+  record = lines.next()
+  day = record.day(meter.value)
+  runs = read_runs(edit lines, record, day)
+
+  // The format lets a day with no data go without a revision.
+  if day.revised is none and runs.any(run => run.mark.quality != :missing) {
+    fail record.invalid("the day has no revision time")
+  }
+
+  revised = day.revised else created
+  var readings = List<Reading>()
+  for run in runs {
+    source = Frozen.of(Source { mark: run.mark, revised, equipment: meter.equipment })
+    for energy in day.energies[run.first - 1..run.last] {
+      readings.push(Reading { energy, source })
+    }
+  }
+
+  DeliveredDay { meter, date: day.date, versions: Versions.of(meter.length, readings) }
+}
+
+// Returns runs that cover the day exactly, in order.
+fn read_runs(edit lines: Lines, day_record: Record, day: DayRecord) -> List<Run> {
+  count = day.energies.size
+  if day.mark is some(mark) and not lines.next_is("400") {
+    return [Run { first: 1, last: count, mark }]
+  }
+
+  var runs = List<Run>(), covered = 0
+  while lines.next_is("400") {
+    record = lines.next()
+    run = record.run()
+    if covered == count {
+      fail record.invalid("the day's {count} intervals are already covered")
+    }
+
+    if run.first != covered + 1 or not (run.first <= run.last <= count) {
+      fail record.invalid("expected a run that starts at {covered + 1} and ends by {count}")
+    }
+
+    if day.mark is some(mark) and mark.quality != run.mark.quality {
+      fail record.invalid("the quality differs from the day's, which isn't V")
+    }
+
+    covered = run.last
+    runs.push(run)
+  }
+
+  if covered < count {
+    fail day_record.invalid("the quality records cover {covered} of the day's {count} intervals")
+  }
+
+  runs
+}

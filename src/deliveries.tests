@@ -1,0 +1,68 @@
+import ./samples { day_line, file_of, meter_line }
+
+fn refusal(text: Str) -> Text {
+  _ = parse(text) catch e { return "{e.line_number}: {e.problem}" }
+  "accepted"
+}
+
+fn refusal_of_runs(quality: Str, runs: List<Text>) -> Text {
+  refusal(file_of([meter_line(), day_line(4, "1", quality)] + runs))
+}
+
+test "a file with every kind of record" {
+  text = file_of([
+    meter_line("NMI1"),
+    day_line(4, "1", "V"),
+    "400,1,2,A,,",
+    "400,3,48,S14,9,No signal",
+    "500,S,ORDER1,20270105090000,001123.5",
+    "",
+    day_line(5, "2", "E52"),
+    meter_line("NMI2", "Wh", 15),
+    day_line(4, "5", "A", count: 96),
+  ])
+  delivery = parse(each(text, "\u{feff}{text.replace("\n", "\r\n")}\r\n", text.trim()))
+  expect delivery.days.map(
+    day => "{day.meter.channel.meter} {day.date} {day.versions.consolidate().total()}"
+  ) == ["NMI1 2027-01-04 48.000000", "NMI1 2027-01-05 96.000000", "NMI2 2027-01-04 0.480000"]
+  half_hours = delivery.days[0].versions.consolidate().half_hours
+  expect half_hours[1].mark.quality == :actual
+  expect half_hours[2].mark.description == "No signal"
+}
+
+test "a file that's cut short anywhere is refused" {
+  text = file_of([meter_line(), day_line(4, "1", "V"), "400,1,48,A,,"]).trim()
+  for size in 0..text.size { expect parse(text[..size]) fails InvalidLine { .. } }
+}
+
+test "records must come in order" {
+  expect refusal("") == "1: the file ends without a 900 record, so it may have been cut short"
+  expect refusal(meter_line()) == "1: expected a header that begins 100,NEM12"
+  expect refusal(file_of([day_line(4, "1", "A")])) == "2: a '300' record can't come here"
+  expect refusal(file_of([meter_line(), "400,1,48,A"])) == "3: a '400' record can't come here"
+  expect refusal(file_of([]).repeat(2)) == "2: the file goes on after its 900 record"
+  expect refusal(file_of([])) == "accepted"
+}
+
+test "quality records must cover the day exactly" {
+  expect refusal_of_runs("V", []) == "3: the quality records cover 0 of the day's 48 intervals"
+  expect refusal_of_runs("V", ["400,1,47,A"])
+    == "3: the quality records cover 47 of the day's 48 intervals"
+  expect refusal_of_runs("V", ["400,1,9,A", "400,{each("9,48", "11,48", "10,49", "10,9")},E52"])
+    == "5: expected a run that starts at 10 and ends by 48"
+  expect refusal_of_runs("V", ["400,1,48,A", "400,49,49,A"])
+    == "5: the day's 48 intervals are already covered"
+}
+
+test "a day of one quality may have runs for its reasons, but not for another quality" {
+  expect refusal_of_runs("A", ["400,1,9,A,79", "400,10,48,A"]) == "accepted"
+  expect refusal_of_runs("A", ["400,1,48,E52"])
+    == "4: the quality differs from the day's, which isn't V"
+}
+
+test "only a day with no data may leave out its revision" {
+  start = "300,20270104,{"0,".repeat(48)}"
+  expect refusal(file_of([meter_line(), "{start}A,,,,"])) == "3: the day has no revision time"
+  delivery = parse(file_of([meter_line(), "{start}N,,,,"]))
+  expect delivery.days[0].versions.consolidate().latest.revised == delivery.header.created
+}
