@@ -15,6 +15,8 @@ pub data FileHeader { created: Moment, sender: Text, recipient: Text }
 // One stream of readings: a meter's NMI and a suffix such as E1.
 pub data Channel { meter: Text, suffix: Text }
 
+pub Channel is Ordered
+
 pub data MeterHeader { channel: Channel, unit: Unit, length: Length, equipment: Frozen<Equipment> }
 
 // `mark` is none if the quality varies, and is left to the quality records that follow.
