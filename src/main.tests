@@ -1,0 +1,114 @@
+// These tests run the real main on a simulated machine.
+import server/scenarios {
+  CommandResult, check_all_or_nothing, check_concurrent, read_file, run_command, write_file,
+}
+import ./samples { day_line, file_of, meter_line }
+
+fn first_delivery() -> Text {
+  file_of([meter_line(), day_line(4, "1", "V"), "400,1,20,A", "400,21,48,E52"])
+}
+
+// The meter has changed to quarter hours. This estimates the morning, and measures the evening.
+fn second_delivery() -> Text {
+  file_of([
+    meter_line(unit: "Wh", minutes: 15, serial: "M2"),
+    day_line(4, "125.5", "V", revised: 2, count: 96),
+    "400,1,49,E54",
+    "400,50,96,A",
+    "500,S,ORDER1,20270105090000,1123.5",
+  ])
+}
+
+fn consolidated() -> Text {
+  [
+    "100,NEM12,202701060000,MERGED,RETAIL",
+    "200,NMI1,E1,1,E1,N1,M2,kWh,30,",
+    "300,20270104,{"1.000,".repeat(20)}{"0.251,".repeat(28)}V,,,20270202000000,",
+    "400,1,20,A,,",
+    "400,21,25,E54,,",
+    "400,26,48,A,,",
+    "900\r\n",
+  ].join("\r\n")
+}
+
+fn with_tool(scene: fn()) {
+  scenarios.run(main, autostart: false, () => {
+    write_file("a", first_delivery())
+    write_file("b", second_delivery())
+    scene()
+  })
+}
+
+fn refused(exit_code: u8, message: Str) -> CommandResult {
+  CommandResult { exit_code, stderr: "consolidate: {message}\n" }
+}
+
+test "deliveries give the same file in any order, and however often they're loaded" with scenarios {
+  with_tool(() => {
+    for names in ["a b", "b a", "a b a", "b b a a"] {
+      expect run_command("{names} --out out") == CommandResult {}
+      expect read_file("out") == consolidated()
+    }
+  })
+}
+
+test "the header comes from the newest delivery" with scenarios {
+  with_tool(() => {
+    write_file("c", "100,NEM12,202703010000,MDP,OFFICE\n900\n")
+    expect run_command("a c b --out out") == CommandResult {}
+    expect read_file("out")?.lines()[0] == "100,NEM12,202703010000,MERGED,OFFICE"
+  })
+}
+
+test "a bad delivery leaves the last output as it was" with scenarios {
+  with_tool(() => {
+    write_file("out", consolidated())
+    write_file("short", file_of([meter_line(), day_line(4, "1", "A", count: 47)]))
+    write_file("reactive", file_of([meter_line(unit: "kVArh"), day_line(4, "1", "A")]))
+    write_file("binary", [0xff, 0xfe])
+    expect run_command("a short -o out")
+      == refused(1, "short:3: expected 48 readings and then a quality")
+    expect run_command("a reactive -o out")
+      == refused(1, "reactive: NMI1 E1 is in VArh, but was delivered before in Wh")
+    expect run_command("a binary -o out") == refused(1, "binary: this isn't UTF-8 text")
+    expect run_command("a lost -o out") == refused(2, "lost: no such file or folder")
+    expect run_command("a out -o out")
+      == refused(1, "out: this is a consolidated file; name the deliveries that it was made from")
+    expect read_file("out") == consolidated()
+  })
+}
+
+test "only a consolidated or empty file is replaced" with scenarios {
+  with_tool(() => {
+    write_file("notes", "Call the meter reader\n")
+    for name in ["a", "b", "notes"] {
+      before = read_file(name)
+      expect run_command("a -o {name}")
+        == refused(2, "{name}: this isn't a consolidated file, so it won't be replaced")
+      expect read_file(name) == before
+    }
+
+    write_file("empty", "")
+    expect run_command("a b -o empty") == CommandResult {}
+    expect read_file("empty") == consolidated()
+  })
+}
+
+test "mistakes on the command line" with scenarios {
+  with_tool(() => {
+    expect run_command("a").exit_code == 2
+    expect run_command("-o out").exit_code == 2
+    expect run_command("a -o nowhere/out") == refused(3, "nowhere/out: no such file or folder")
+  })
+}
+
+test "whatever fails, the output is the old one or the new one" with scenarios {
+  with_tool(() => {
+    expect run_command("a -o out") == CommandResult {}
+    check_all_or_nothing("a b -o out")
+  })
+}
+
+test "two runs at once act as if one ran after the other" with scenarios {
+  with_tool(() => check_concurrent("a -o out", "a b -o out"))
+}
