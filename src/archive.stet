@@ -93,6 +93,17 @@ pub fn Archive.keys(self) -> List<ChannelDay> { @days.keys().sorted() }
 // Returns none if the day was never delivered.
 pub fn Archive.day(self, key: ChannelDay) -> Day? { (try @days.get(key)).consolidate() }
 
+// Each day that rests on a disputed reading, with the number of its half hours that do.
+pub fn Archive.disputes(self) -> List<(ChannelDay, Int)> {
+  var disputes = List<(ChannelDay, Int)>()
+  for key, versions in @days {
+    count = versions.disputed_count()
+    if count > 0 { disputes.push((key, count)) }
+  }
+
+  disputes.sorted()
+}
+
 pub fn Archive.measure(self, channel: Channel) -> Measure? { try @measures.get(channel) }
 
 // Merging these versions in would make no difference.

@@ -77,6 +77,15 @@ pub fn Versions.consolidate(self) -> Day {
   Day { half_hours: List.filled_by(half_hours_per_day, at => @half_hour(at)), latest }
 }
 
+// Counts the half hours that use a disputed reading.
+pub fn Versions.disputed_count(self) -> Int {
+  is_disputed = @fives.any(each => each.is_disputed)
+    or @quarters.any(each => each.is_disputed)
+    or @halves.any(each => each.is_disputed)
+  if not is_disputed { return 0 }  // Nearly every day ends here, without being consolidated.
+  @consolidate().half_hours.count(half_hour => half_hour.is_disputed)
+}
+
 fn Versions.half_hour(self, at: Int) -> HalfHour {
   require 0 <= at < half_hours_per_day
   claim @is_true_to_readings(at, result)

@@ -37,6 +37,10 @@ fn report(exit_code: u8, message: Str) -> u8 {
   io.report(exit_code, "consolidate: {system.unquoted_line(message)}")
 }
 
+fn warn(message: Str) {
+  Log.line("consolidate: warning: {system.unquoted_line(message)}")
+}
+
 fn run(options: Options) {
   out = options.out.path()
   if not (may_replace(out) catch e { fail Failure.bad_argument(e.unquoted()) }) {
@@ -52,6 +56,13 @@ fn run(options: Options) {
 
   io.save_with(out, add => output.write(archive, newest, add)) catch e {
     fail Failure.write_failed(e.unquoted())
+  }
+
+  for (key, count) in archive.disputes() {
+    warn(
+      "{key}: versions of the same quality and revision disagree in "
+        + "{count.with_noun("half hour", "half hours")}, so the smaller were kept"
+    )
   }
 }
 

@@ -60,6 +60,20 @@ test "the header comes from the newest delivery" with scenarios {
   })
 }
 
+test "a tie that affects the output is reported" with scenarios {
+  with_tool(() => {
+    write_file("rival", first_delivery().replace(",1,V", ",2,V").replace("04,1,1,", "04,0,3,"))
+    warning = "consolidate: warning: NMI1 E1 2027-01-04: versions of the same quality and revision"
+    expect run_command("a rival -o out")
+      == CommandResult { stderr: "{warning} disagree in 3 half hours, so the smaller were kept\n" }
+    expect read_file("out")?.lines()[2].starts_with("300,20270104,0.000,1.000,") == true
+
+    // The second delivery settles the last half hour.
+    expect run_command("rival b a -o out")
+      == CommandResult { stderr: "{warning} disagree in 2 half hours, so the smaller were kept\n" }
+  })
+}
+
 test "a bad delivery leaves the last output as it was" with scenarios {
   with_tool(() => {
     write_file("out", consolidated())
