@@ -90,6 +90,8 @@ fn key_of(day: DeliveredDay) -> ChannelDay {
 // Sorted by meter, suffix and date.
 pub fn Archive.keys(self) -> List<ChannelDay> { @days.keys().sorted() }
 
+pub fn Archive.has(self, key: ChannelDay) -> Bool { @days.has(key) }
+
 // Returns none if the day was never delivered.
 pub fn Archive.day(self, key: ChannelDay) -> Day? { (try @days.get(key)).consolidate() }
 
@@ -104,7 +106,9 @@ pub fn Archive.disputes(self) -> List<(ChannelDay, Int)> {
   disputes.sorted()
 }
 
-pub fn Archive.measure(self, channel: Channel) -> Measure? { try @measures.get(channel) }
+pub fn Archive.measure(self, channel: Channel) -> Measure {
+  @measures.get(channel) else panic("only a channel that was loaded is asked about")
+}
 
 // Merging these versions in would make no difference.
 spec fn includes(days: Map<ChannelDay, Versions>, key: ChannelDay, versions: Versions) -> Bool {

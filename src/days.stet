@@ -1,7 +1,7 @@
 // All that has been delivered for one channel on one day.
 import ./combining { HalfHour, choose, combine }
 import ./energy { Energy }
-import ./readings { Reading, Source, better }
+import ./readings { Quality, Reading, Source, better }
 
 pub const half_hours_per_day = 48
 
@@ -25,6 +25,11 @@ pub type Versions {
 pub data Day { half_hours: List<HalfHour>, latest: Frozen<Source> }
 
 pub fn Day.total(self) -> Energy { @half_hours.sum(half_hour => half_hour.energy) }
+
+pub fn Day.worst_quality(self) -> Quality {
+  worst = @half_hours.min_by(each => each.mark.quality.rank) else panic("a day has half hours")
+  worst.mark.quality
+}
 
 pub fn Versions.of(length: Length, take readings: List<Reading>) -> Versions {
   require readings.size == length.per_day

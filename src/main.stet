@@ -2,20 +2,25 @@
 import cli
 import io
 import system
-import ./archive { Archive }
+import ./archive { Archive, ChannelDay }
+import ./billing
 import ./deliveries
+import ./energy { Energy }
 import ./output
-import ./records { FileHeader, Record }
+import ./records { FileHeader, InvalidLine, Record }
 
 // Combines NEM12 deliveries into one half-hourly file. Name every delivery, old and new.
 data Options {
   deliveries: Deliveries,
-  out: cli.File,  // the consolidated file to write
+  out: cli.File,      // the consolidated file to write
+  billed: cli.File?,  // a CSV of meter,suffix,date,total; the days that have moved are printed
 }
 
 type Deliveries = List<cli.File> where it.size > 0
 
-Options is cli.Cli { deliveries as "DELIVERY", out as "-o --out FILE" }
+Options is cli.Cli {
+  deliveries as "DELIVERY", out as "-o --out FILE", billed as "-b --billed FILE"
+}
 
 // Each case holds the message for the user.
 type Failure = bad_input(Text) | bad_argument(Text) | write_failed(Text)
@@ -49,6 +54,7 @@ fn run(options: Options) {
     )
   }
 
+  billed = options.billed.map(file => read_billed(file))
   var archive = Archive(), headers = List<FileHeader>()
   for file in options.deliveries { headers.push(load_delivery(edit archive, file)) }
   newest = headers.max_by(header => (header.created, header.recipient[..]))
@@ -58,11 +64,28 @@ fn run(options: Options) {
     fail Failure.write_failed(e.unquoted())
   }
 
+  warn_of_disputes(archive)
+  if billed is some(totals) { list_moves(archive, totals) }
+}
+
+fn warn_of_disputes(archive: Archive) {
   for (key, count) in archive.disputes() {
     warn(
       "{key}: versions of the same quality and revision disagree in "
         + "{count.with_noun("half hour", "half hours")}, so the smaller were kept"
     )
+  }
+}
+
+fn list_moves(archive: Archive, billed: Map<ChannelDay, Energy>) {
+  undelivered = billing.undelivered(archive, billed)
+  if undelivered.first() is some(first) {
+    count = undelivered.size.with_noun("billed day", "billed days")
+    warn("no delivery covers {count}, such as {first}")
+  }
+
+  io.write_stdout(billing.report(billing.moves(archive, billed))) catch e {
+    fail Failure.write_failed("the list of moved days is incomplete: {e.unquoted()}")
   }
 }
 
@@ -82,11 +105,18 @@ fn read_text(file: cli.File) -> Text {
   contents.into_text() else fail Failure.bad_input("{file.text()}: this isn't UTF-8 text")
 }
 
+fn bad_line(file: cli.File, invalid: InvalidLine) -> Failure {
+  :bad_input("{file.text()}:{invalid.line_number}: {invalid.problem}")
+}
+
+fn read_billed(file: cli.File) -> Map<ChannelDay, Energy> {
+  text = read_text(file)
+  billing.parse(text) catch e { fail bad_line(file, e) }
+}
+
 fn load_delivery(edit archive: Archive, file: cli.File) -> FileHeader {
   text = read_text(file)
-  delivery = deliveries.parse(text) catch e {
-    fail Failure.bad_input("{file.text()}:{e.line_number}: {e.problem}")
-  }
+  delivery = deliveries.parse(text) catch e { fail bad_line(file, e) }
 
   // Its revisions are only kept by the day, so an old reading could outrank its own correction.
   if output.is_consolidated(delivery.header) {

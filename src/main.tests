@@ -74,6 +74,29 @@ test "a tie that affects the output is reported" with scenarios {
   })
 }
 
+test "a correction lists the billed day that it moves" with scenarios {
+  with_tool(() => {
+    heading = "meter,suffix,date,billed,now,change,unit,quality\n"
+    write_file("billed", "meter,suffix,date,total\nNMI1,E1,2027-01-04,48\n")
+    expect run_command("a -o out --billed billed") == CommandResult { stdout: heading }
+    row = "NMI1,E1,2027-01-04,48.000,27.028,-20.972,kWh,estimated\n"
+    expect run_command("a b -o out --billed billed") == CommandResult { stdout: heading + row }
+    expect read_file("out") == consolidated()
+
+    write_file("other", "meter,suffix,date,total\nNMI2,E1,2027-01-04,1\nNMI3,E1,2027-01-04,1\n")
+    warning = "consolidate: warning: no delivery covers 2 billed days, such as NMI2 E1 2027-01-04\n"
+    expect run_command("a -o out -b other") == CommandResult { stdout: heading, stderr: warning }
+  })
+}
+
+test "a bad list of billed days stops the run before anything is written" with scenarios {
+  with_tool(() => {
+    expect run_command("a -o out -b b")
+      == refused(1, "b:1: expected the columns meter, suffix, date, total")
+    expect read_file("out") is none
+  })
+}
+
 test "a bad delivery leaves the last output as it was" with scenarios {
   with_tool(() => {
     write_file("out", consolidated())

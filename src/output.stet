@@ -25,8 +25,7 @@ pub fn write(archive: Archive, newest: FileHeader, add: fn([u8]) fails io.Error)
   var current_header = ""
   for key in archive.keys() {
     day = archive.day(key) else panic("each key has a day")
-    measure = archive.measure(key.channel) else panic("each loaded channel has a measure")
-    header = meter_header(key.channel, measure, day.latest.equipment.value)
+    header = meter_header(key.channel, archive.measure(key.channel), day.latest.equipment.value)
     if header != current_header {
       add(header)
       current_header = header

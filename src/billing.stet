@@ -1,0 +1,103 @@
+// Compares the daily totals that were billed with what the deliveries now say.
+import csv
+import time { Date }
+import ./archive { Archive, ChannelDay }
+import ./energy { Energy, Measure, format_energy, parse_energy }
+import ./readings { Quality }
+import ./records { Channel, InvalidLine }
+
+// A billed day whose total has moved. `quality` is the worst of its half hours.
+pub data Move { key: ChannelDay, billed: Energy, now: Energy, measure: Measure, quality: Quality }
+
+const columns: List<Text> = ["meter", "suffix", "date", "total"]
+
+// Reads a CSV file with those columns, in any order and among any others. A day may be repeated,
+// but only with the same total.
+pub fn parse(text: Str) -> Map<ChannelDay, Energy> {
+  read_rows(text) catch csv.ParseError(e) {
+    fail InvalidLine { line_number: e.line, problem: "{e.kind.message()}" }
+  }
+}
+
+fn read_rows(text: Str) -> Map<ChannelDay, Energy> {
+  var rows = csv.named_reader(text, ',')
+  rows.rename_columns(name => name.trim().lower_ascii())
+  if not columns.all(name => rows.names.has(name)) {
+    fail InvalidLine { line_number: 1, problem: "expected the columns {columns.join(", ")}" }
+  }
+
+  var billed = Map<ChannelDay, Energy>()
+  while rows.next() {
+    channel = Channel.of(cell(rows, "meter"), cell(rows, "suffix"))
+      else fail invalid(rows, "the meter and its suffix must be letters and digits")
+    date = Date.parse(cell(rows, "date"))
+      else fail invalid(rows, "'{cell(rows, "date")}' isn't a date such as 2027-01-31")
+    total = parse_energy(cell(rows, "total"), :kilo)
+      else fail invalid(rows, "'{cell(rows, "total")}' isn't a valid amount")
+    key = ChannelDay { channel, date }
+    if billed.get_or_insert(key, total) != total {
+      fail invalid(rows, "{key} is listed again with another total")
+    }
+  }
+
+  billed
+}
+
+fn cell(rows: csv.Reader, column: Str) -> Str {
+  (rows.get(column) else panic("the columns were checked")).trim()
+}
+
+fn invalid(rows: csv.Reader, problem: Str) -> InvalidLine {
+  InvalidLine { line_number: rows.line, problem }
+}
+
+// Sorted by meter, suffix and date.
+pub fn moves(archive: Archive, billed: Map<ChannelDay, Energy>) -> List<Move> {
+  claim every key, total in billed {
+    if move_of(archive, key, total) is some(move) { result.has(move) }
+  }
+
+  claim every move in result {
+    billed.get(move.key) is some(total) and move_of(archive, move.key, total) == move
+  }
+
+  var found = List<Move>()
+  for key, total in billed {
+    if move_of(archive, key, total) is some(move) { found.push(move) }
+  }
+
+  found.sort_by(move => move.key)
+  found
+}
+
+fn move_of(archive: Archive, key: ChannelDay, billed: Energy) -> Move? {
+  claim (result is not none) == (archive.day(key) is some(day) and day.total() != billed)
+  claim if result is some(move) {
+    move.key == key and move.billed == billed and move.now == archive.day(key)?.total()
+  }
+
+  day = try archive.day(key)
+  now = day.total()
+  if now == billed { return none }
+  Move { key, billed, now, measure: archive.measure(key.channel), quality: day.worst_quality() }
+}
+
+// The billed days that no delivery covers, so that nothing can be said about them.
+pub fn undelivered(archive: Archive, billed: Map<ChannelDay, Energy>) -> List<ChannelDay> {
+  billed.keys().filter(key => not archive.has(key))
+}
+
+// No cell needs quoting, since names are only letters and digits.
+pub fn report(moved: [Move]) -> Text {
+  var text = "meter,suffix,date,billed,now,change,unit,quality\n"
+  for move in moved {
+    text.add("{move.key.channel.meter},{move.key.channel.suffix},{move.key.date},")
+    for amount in [move.billed, move.now, move.now - move.billed] {
+      text.add("{format_energy(amount)},")
+    }
+
+    text.add("{move.measure.output_unit().symbol()},{move.quality.name}\n")
+  }
+
+  text
+}

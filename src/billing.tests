@@ -1,0 +1,52 @@
+import ./deliveries
+import ./samples { day_line, file_of, meter_line }
+
+fn refusal(text: Str) -> Text {
+  _ = parse(text) catch e { return "{e.line_number}: {e.problem}" }
+  "accepted"
+}
+
+const heading = "meter,suffix,date,total\n"
+
+test "only the billed days whose totals differ are listed" {
+  var archive = Archive()
+  archive.load(deliveries.parse(file_of([
+    meter_line(),
+    day_line(1, "1", "A"),
+    day_line(2, "1", "A"),
+    day_line(3, "1", "V"),
+    "400,1,47,A",
+    "400,48,48,S14",
+    day_line(4, "1", "A"),
+    meter_line("NMI2", "VArh"),
+    day_line(1, "10", "E52"),
+  ])))
+  billed = parse(
+    heading
+      + "NMI2,E1,2027-01-01,0\nNMI1,E1,2027-01-03,50\nNMI1,E1,2027-01-02,47.999999\n"
+      + "NMI1,E1,2027-01-01,48\nNMI1,E1,2027-01-09,48\n"
+  )
+  expect report(moves(archive, billed)).lines()[1..] == [
+    "NMI1,E1,2027-01-02,47.999999,48.000,0.000001,kWh,actual",
+    "NMI1,E1,2027-01-03,50.000,48.000,-2.000,kWh,substituted",
+    "NMI2,E1,2027-01-01,0.000,0.480,0.480,kVArh,estimated",
+  ]
+  expect undelivered(archive, billed).map(key => "{key}") == ["NMI1 E1 2027-01-09"]
+}
+
+test "the columns may come in any order, among others" {
+  expect parse("Total,invoice,Date, Meter,suffix\r\n1.5,\"7, a\",2027-01-01, nmi1,e1\r\n")
+    == parse("{heading}NMI1,E1,2027-01-01,1.500\nNMI1,E1,2027-01-01,1.5\n")
+}
+
+test "a bad row is refused with its line" {
+  expect refusal(each("", "meter,date,total\n"))
+    == "1: expected the columns meter, suffix, date, total"
+  expect refusal("{heading}N 1,E1,2027-01-01,1")
+    == "2: the meter and its suffix must be letters and digits"
+  expect refusal("{heading}N1,E1,2027-02-30,1") == "2: '2027-02-30' isn't a date such as 2027-01-31"
+  expect refusal("{heading}N1,E1,2027-01-01,-1") == "2: '-1' isn't a valid amount"
+  expect refusal("{heading}N1,E1,2027-01-01").starts_with("2: ")
+  expect refusal("{heading}N1,E1,2027-01-01,1\nn1,E1,2027-01-01,2")
+    == "3: N1 E1 2027-01-01 is listed again with another total"
+}
