@@ -1,0 +1,42 @@
+#!/bin/sh
+# Runs the built program on a month for 2,000 meters, a tenth of which send five-minute readings.
+# Each of the 30 deliveries measures its day, and estimates both the day before and the day after.
+set -eu
+
+awk 'BEGIN {
+  print "meter,suffix,date,total" > "billed"
+  for (day = 1; day <= 30; day++) {
+    file = sprintf("delivery%02d", day)
+    print "100,NEM12,202702010000,MDP,RETAIL" > file
+    for (meter = 0; meter < 2000; meter++) {
+      minutes = meter % 10 == 0 ? 5 : 30
+      actual = estimate = ""
+      for (at = 0; at < 1440; at += minutes) {
+        actual = actual (minutes * (meter + day)) ","
+        estimate = estimate "7,"
+      }
+      printf "200,NMI%07d,E1,1,E1,N1,M1,Wh,%d,\n", meter, minutes > file
+      for (near = day - 1; near <= day + 1; near++) {
+        if (near < 1 || near > 30) continue
+        rest = near == day ? actual "A" : estimate "E52"
+        printf "300,202701%02d,%s,,,202701%02d040000,\n", near, rest, day + 1 > file
+      }
+      watt_hours = 1440 * (meter + day) - (meter == 1230 && day == 17)
+      printf "NMI%07d,E1,2027-01-%02d,%.3f\n", meter, day, watt_hours / 1000 > "billed"
+    }
+    print "900" > file
+    close(file)
+  }
+}'
+
+"$PROGRAM" delivery* --out out --billed billed > moved 2> warnings
+test ! -s warnings
+test "$(grep -c '^300,.*,A,,,' out)" = 60000
+test "$(wc -l < out)" -eq 62002
+diff - moved <<END
+meter,suffix,date,billed,now,change,unit,quality
+NMI0001230,E1,2027-01-17,1795.679,1795.680,0.001,kWh,actual
+END
+
+"$PROGRAM" $(ls -r delivery*) delivery15 --out again
+cmp out again
