@@ -27,3 +27,29 @@ SPEC.md is a short brief. These are the answers that the program takes today.
 4. The quality records give every half hour of a day its own quality, with no gap or overlap.
 5. A billed day is listed if its total has moved, by however little, and not otherwise.
 6. A bad delivery or a crash never leaves a partly written file, and no input is overwritten.
+
+## Other rules
+
+- A channel is a meter's NMI and suffix. Both are letters and digits, and case is ignored.
+- Intervals are 5, 15 or 30 minutes. A day always has 24 hours, and no time zone is applied.
+- Units are Wh, VArh and VAh, plain or with k or M. Others, such as kW, can't be added up and are
+  refused. So is a channel that changes from one of those three to another.
+- A reading is a plain decimal, from 0 to under ten billion kWh, in steps of a thousandth of a
+  watt-hour. Anything else is refused, and nothing is rounded.
+- Amounts are written in kWh, kVArh or kVAh, with three decimal places, or up to six if needed.
+- One fault in any file stops the run before anything is written. That includes a file with no 900
+  record, and quality records that don't cover their day exactly and in order.
+- Files are UTF-8. Blank lines, spaces around fields, and empty fields at a line's end are ignored.
+- A revision time is trusted, even if it's in the future. Only a day that's wholly missing may leave
+  it out, and then takes its file's time.
+- If a longer reading and the shorter ones tie in quality and revision, the shorter ones are kept
+  with no warning.
+- A combined half hour takes its method and reason from the first of its worst parts.
+- An output day takes its revision time and meter details from the most recently revised reading
+  that it uses.
+- The output is sorted by meter, suffix and date, and its lines end in CR LF. Its sender is MERGED,
+  and its time and recipient are those of the newest delivery.
+- 500 records, next read dates and market load times aren't carried over.
+- `--out` only replaces a file that's empty or that has the sender MERGED.
+- Billed days that no delivery covers aren't listed. A warning counts them.
+- A billed day may appear twice only with the same total. Other columns are ignored.
