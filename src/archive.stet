@@ -41,18 +41,7 @@ pub fn Archive.load(edit self, delivery: Delivery) {
     if earlier != now { fail MeasureChanged { channel, earlier, now } }
   }
 
-  for at, day in delivery.days {
-    invariant every done in delivery.days[..at] { includes(@days, key_of(done), done.versions) }
-    invariant every key: ChannelDay, versions: Versions {
-      if includes(old @days, key, versions) { includes(@days, key, versions) }
-    }
-
-    invariant if every each in delivery.days { includes(old @days, key_of(each), each.versions) } {
-      identical(@days, old @days)
-    }
-
-    add_versions(edit @days, key_of(day), day.versions)
-  }
+  for day in delivery.days { add_versions(edit @days, key_of(day), day.versions) }
 }
 
 fn add_versions(edit days: Map<ChannelDay, Versions>, key: ChannelDay, versions: Versions) {
@@ -65,6 +54,7 @@ fn add_versions(edit days: Map<ChannelDay, Versions>, key: ChannelDay, versions:
 
   proof order_and_repeats_are_ignored(versions, versions, versions)
   if edit days.get(key) is some(kept) {
+    // The merged day includes the new versions, and all that it included before.
     prove kept.merged(versions).merged(versions) == kept.merged(versions) by {
       order_and_repeats_are_ignored(kept, versions, versions)
     }

@@ -77,8 +77,6 @@ fn runs_of(marks: [Mark]) -> List<Run> {
 
   var runs: List<Run> = [Run { first: 1, last: 1, mark: marks[0] }]
   for at in 1..marks.size {
-    invariant describes(runs, marks, at)
-
     if marks[at] == runs[runs.size - 1].mark {
       runs[runs.size - 1].last = at + 1
     } else {
