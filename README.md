@@ -52,6 +52,7 @@ NOTES.md has the open questions and the smaller rules.
 ## What's only tested
 
 - Reading and writing the files and the list, converting units, and adding up a day's total.
+- The order of the five qualities, apart from actual above estimate, and how a tie is settled.
 - The rest of rule 2, and how its choices fit together on a day with several lengths. Generated
   deliveries are compared with a separate model, and checked for any estimate of a measured time.
 - That a bad input, a crash or a second run never leaves a partly written file, and that no input
