@@ -46,9 +46,10 @@ SPEC.md is a short brief. These are the answers that the program takes today.
   with no warning.
 - A combined half hour takes its method and reason from the first of its worst parts.
 - An output day takes its revision time and meter details from the most recently revised reading
-  that it uses.
+  that it uses. If several tie, that's the earliest in the day.
 - The output is sorted by meter, suffix and date, and its lines end in CR LF. Its sender is MERGED,
-  and its time and recipient are those of the newest delivery.
+  and its time and recipient are those of the newest delivery. If several are the newest, the
+  recipient is the one that sorts last.
 - 500 records, next read dates and market load times aren't carried over.
 - `--out` only replaces a file that's empty or that has the sender MERGED.
 - Billed days that no delivery covers aren't listed. A warning counts them.

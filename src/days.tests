@@ -45,6 +45,13 @@ test "a late half-hourly estimate leaves a finer actual reading in place" {
   expect day.latest.revised == Moment.from_seconds(1)
 }
 
+test "a tie at any length is disputed, until a longer or shorter reading settles it" {
+  length = each(Length.all)
+  tie = delivered(length, 1, [:actual], 1).merged(delivered(length, 2, [:actual], 1))
+  expect tie.disputed_count() == 48
+  expect tie.merged(delivered(each(Length.all), 3, [:actual], 2)).disputed_count() == 0
+}
+
 test "the largest readings don't overflow" {
   day = delivered(:five_minutes, 9_999_999_999.999999, [:actual], 1).consolidate()
   expect day.total() == 2_879_999_999_999.999712

@@ -60,6 +60,17 @@ test "the header comes from the newest delivery" with scenarios {
   })
 }
 
+test "two deliveries of one time give the same header in either order" with scenarios {
+  with_tool(() => {
+    write_file("c", "100,NEM12,202703010000,MDP1,OFFICE\n900\n")
+    write_file("d", "100,NEM12,202703010000,MDP2,BILLING\n900\n")
+    for names in ["a c d", "d c a"] {
+      expect run_command("{names} --out out") == CommandResult {}
+      expect read_file("out")?.lines()[0] == "100,NEM12,202703010000,MERGED,OFFICE"
+    }
+  })
+}
+
 test "a tie that affects the output is reported" with scenarios {
   with_tool(() => {
     write_file("rival", first_delivery().replace(",1,V", ",2,V").replace("04,1,1,", "04,0,3,"))

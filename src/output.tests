@@ -45,9 +45,31 @@ test "quality records are renumbered in half hours, and split where the reason c
     ]
 }
 
-test "an outage for a whole day keeps its quality record" {
-  expect written([meter_line(), day_line(4, "1.5", "A"), "400,1,48,A,79"])[2..5]
-    == ["300,20270104,1.500 x 48,A,79,,20270201000000,", "400,1,48,A,79,", "900"]
+test "a meter event for a whole day, such as an outage, keeps its quality record" {
+  reason = each("61", "79", "89")
+  expect written([meter_line(), day_line(4, "1.5", "A"), "400,1,48,A,{reason}"])[2..5]
+    == ["300,20270104,1.500 x 48,A,{reason},,20270201000000,", "400,1,48,A,{reason},", "900"]
+}
+
+test "another reason doesn't, and nor does that reason on a day that isn't actual" {
+  mark = each("A,6", "A,78", "S14,79", "E52,61", "F14,89")
+  expect written([meter_line(), day_line(4, "1.5", "V"), "400,1,48,{mark}"])[2..4]
+    == ["300,20270104,1.500 x 48,{mark},,20270201000000,", "900"]
+}
+
+test "when revisions tie, the day's earliest reading gives the meter details" {
+  (early, late) = each(("M1", "M2"), ("M2", "M1"))
+  lines = written([
+    meter_line(serial: late),
+    day_line(4, "1.5", "V"),
+    "400,1,24,N",
+    "400,25,48,A",
+    meter_line(serial: early),
+    day_line(4, "1.5", "V"),
+    "400,1,24,A",
+    "400,25,48,N",
+  ])
+  expect lines[1] == "200,NMI1,E1,1,E1,N1,{early},kWh,30,"
 }
 
 test "a meter header is repeated only where it changes" {
