@@ -33,6 +33,8 @@ pub fn Day.worst_quality(self) -> Quality {
 
 pub fn Versions.of(length: Length, take readings: List<Reading>) -> Versions {
   require readings.size == length.per_day
+  claim result.readings(length) == old readings
+  claim every other: Length { other == length or result.readings(other).size == 0 }
 
   match length {
     :five_minutes => Versions { fives: readings }
@@ -42,6 +44,10 @@ pub fn Versions.of(length: Length, take readings: List<Reading>) -> Versions {
 }
 
 pub fn Versions.merged(self, other: Versions) -> Versions {
+  claim every length: Length {
+    is_best_of(result.readings(length), @readings(length), other.readings(length))
+  }
+
   Versions {
     fives: merge_readings(@fives, other.fives),
     quarters: merge_readings(@quarters, other.quarters),
@@ -51,7 +57,7 @@ pub fn Versions.merged(self, other: Versions) -> Versions {
 
 fn merge_readings(kept: [Reading], offered: [Reading]) -> List<Reading> {
   require kept.is_empty() or offered.is_empty() or kept.size == offered.size
-  claim result.size == max(kept.size, offered.size)
+  claim is_best_of(result, kept, offered)
 
   // No interval's quality ever falls.
   claim every at, reading in kept { result[at].rank() >= reading.rank() }
@@ -62,10 +68,49 @@ fn merge_readings(kept: [Reading], offered: [Reading]) -> List<Reading> {
   List.filled_by(kept.size, at => better(kept[at], offered[at]))
 }
 
+// Empty if the day was never delivered at this length.
+pub spec fn Versions.readings(self, length: Length) -> [Reading] {
+  match length {
+    :five_minutes => @fives
+    :quarter_hour => @quarters
+    :half_hour => @halves
+  }
+}
+
+// Each interval is one of the two versions of that very interval, and is as good as both.
+spec fn is_best_of(merged: [Reading], a: [Reading], b: [Reading]) -> Bool {
+  merged.size == max(a.size, b.size)
+    and (every at, reading in merged {
+      (at < a.size and reading.is_version(a[at])) or (at < b.size and reading.is_version(b[at]))
+    })
+    and (every at, reading in a { merged[at].is_as_good_as(reading) })
+    and (every at, reading in b { merged[at].is_as_good_as(reading) })
+}
+
 pub proof fn order_and_repeats_are_ignored(a: Versions, b: Versions, c: Versions) {
   claim a.merged(a) == a
   claim a.merged(b) == b.merged(a)
   claim a.merged(b).merged(c) == a.merged(b.merged(c))
+
+  // Taking one length at a time keeps the search short.
+  grouping_is_ignored(a.fives, b.fives, c.fives, 288)
+  grouping_is_ignored(a.quarters, b.quarters, c.quarters, 96)
+  grouping_is_ignored(a.halves, b.halves, c.halves, 48)
+}
+
+proof fn grouping_is_ignored(a: List<Reading>, b: List<Reading>, c: List<Reading>, size: u16) {
+  require a.size == 0 or a.size == size,
+    b.size == 0 or b.size == size,
+    c.size == 0 or c.size == size
+  claim merge_readings(merge_readings(a, b), c) == merge_readings(a, merge_readings(b, c))
+
+  if a.size > 0 and b.size > 0 and c.size > 0 {
+    prove every at in 0..a.size {
+      better(better(a[at], b[at]), c[at]) == better(a[at], better(b[at], c[at]))
+    } by {
+      readings.order_and_repeats_are_ignored(a[at], b[at], c[at])
+    }
+  }
 }
 
 pub fn Versions.consolidate(self) -> Day {

@@ -10,6 +10,13 @@ pub table Quality | rank: Int | flag: Str {
   actual          | 4         | "A"
 }
 
+// Other claims compare ranks, so this one ties them to the order in NOTES.md.
+claim Quality.actual.rank
+  > Quality.final.rank
+  > Quality.substituted.rank
+  > Quality.estimated.rank
+  > Quality.missing.rank
+
 // What a quality record says about a run of intervals. Any of the texts may be empty.
 pub data Mark { quality: Quality, method: Text = "", reason: Text = "", description: Text = "" }
 
@@ -52,12 +59,18 @@ fn Source.tie_key(self) -> (Str, Str, Str, Str, Str, Str, Str) {
 // smaller, so that the customer isn't overcharged.
 pub fn better(a: Reading, b: Reading) -> Reading {
   claim result.is_version(a) or result.is_version(b)
+  claim result.is_as_good_as(a) and result.is_as_good_as(b)
   claim result.rank() == max(a.rank(), b.rank())
   claim if a.rank() == b.rank() { result.revised() == max(a.revised(), b.revised()) }
 
   // An estimate never replaces an actual reading, on whichever side it arrives.
   claim if a.quality() == :actual and b.quality() == :estimated { result == a }
   claim if b.quality() == :actual and a.quality() == :estimated { result == b }
+
+  // A tie between different amounts is disputed, and stays so until it's outranked.
+  claim result.is_disputed
+    == ((result.ties_with(a) and (a.is_disputed or a.energy != result.energy))
+      or (result.ties_with(b) and (b.is_disputed or b.energy != result.energy)))
 
   if a.outranks(b) { return a }
   if b.outranks(a) { return b }
@@ -72,8 +85,23 @@ pub fn better(a: Reading, b: Reading) -> Reading {
   Reading { ..kept, is_disputed: a.is_disputed or b.is_disputed or a.energy != b.energy }
 }
 
-spec fn Reading.is_version(self, other: Reading) -> Bool {
+pub spec fn Reading.is_version(self, other: Reading) -> Bool {
   @energy == other.energy and @source == other.source
+}
+
+// It has the better quality, or else the later revision, or else no more energy.
+pub spec fn Reading.is_as_good_as(self, other: Reading) -> Bool {
+  (own, others) = (@source, other.source)
+  if own.mark.quality != others.mark.quality {
+    return own.mark.quality.rank > others.mark.quality.rank
+  }
+
+  if own.revised != others.revised { return own.revised > others.revised }
+  @energy <= other.energy
+}
+
+spec fn Reading.ties_with(self, other: Reading) -> Bool {
+  @source.mark.quality == other.source.mark.quality and @source.revised == other.source.revised
 }
 
 // Together, these mean that the choice depends only on which versions were seen.
