@@ -8,9 +8,7 @@ pub data HalfHour { energy: Energy, mark: Mark, is_disputed: Bool }
 // Adds up the readings that make a half hour. The first of the worst gives the method and reason.
 pub fn combine(parts: [Reading]) -> HalfHour {
   require not parts.is_empty()
-  claim result.energy.units == parts.sum(part => part.energy.units)
-  claim every part in parts { result.mark.quality.rank <= part.rank() }
-  claim any part in parts { result.mark == part.source.mark }
+  claim result.is_combined_from(parts)
 
   worst = parts.min_by(part => part.rank()) else panic("there's at least one part")
   HalfHour {
@@ -20,9 +18,24 @@ pub fn combine(parts: [Reading]) -> HalfHour {
   }
 }
 
+// It has exactly the parts' energy and the mark of the first of the worst, and is disputed if any
+// part is.
+pub spec fn HalfHour.is_combined_from(self, parts: [Reading]) -> Bool {
+  @energy.units == parts.sum(part => part.energy.units)
+    and (every part in parts { @mark.quality.rank <= part.rank() })
+    and (any at, worst in parts {
+      @mark == worst.source.mark and every before in 0..at { parts[before].rank() > worst.rank() }
+    })
+    and @is_disputed == parts.any(part => part.is_disputed)
+}
+
 // Chooses between one reading and the shorter ones that cover the same time. Either may be absent.
 pub fn choose(longer: Reading?, take shorter: List<Reading>) -> List<Reading> {
-  claim result == old shorter or (longer is some(whole) and result == [whole])
+  claim if longer is some(whole) and is_preferred(whole, old shorter) {
+    result == [whole]
+  } else {
+    result == old shorter
+  }
 
   // An estimate never replaces an actual reading, whichever of them is the longer.
   claim if longer?.quality() == :estimated
@@ -45,4 +58,14 @@ fn replaces(whole: Reading, parts: [Reading]) -> Bool {
   if has_better { return false }
 
   parts.all(part => part.revised() < whole.revised())
+}
+
+// Step 2 of "How a value is chosen" in README.md, written apart from the code that it checks.
+pub spec fn is_preferred(longer: Reading, shorter: [Reading]) -> Bool {
+  if longer.quality() == :estimated and shorter.any(part => part.quality().is_firm()) {
+    return false
+  }
+
+  shorter.any(part => part.rank() < longer.rank())
+    or shorter.all(part => part.quality() == longer.quality() and part.revised() < longer.revised())
 }

@@ -1,5 +1,7 @@
 // All that has been delivered for one channel on one day.
-import ./combining { HalfHour, choose, combine }
+part day_rules
+
+import ./combining { HalfHour, choose, combine, is_preferred }
 import ./energy { Energy }
 import ./readings { Quality, Reading, Source, better }
 
@@ -116,6 +118,7 @@ proof fn grouping_is_ignored(a: List<Reading>, b: List<Reading>, c: List<Reading
 pub fn Versions.consolidate(self) -> Day {
   claim result.half_hours.size == half_hours_per_day
   claim every at, half_hour in result.half_hours { @is_true_to_readings(at, half_hour) }
+  claim every at, half_hour in result.half_hours { half_hour.is_combined_from(@used(at)) }
 
   var latest = @parts_of_half_hour(0)[0].source
   for at in 0..half_hours_per_day {
@@ -139,6 +142,7 @@ pub fn Versions.disputed_count(self) -> Int {
 fn Versions.half_hour(self, at: Int) -> HalfHour {
   require 0 <= at < half_hours_per_day
   claim @is_true_to_readings(at, result)
+  claim result.is_combined_from(@used(at))
 
   combine(@parts_of_half_hour(at))
 }
@@ -146,40 +150,15 @@ fn Versions.half_hour(self, at: Int) -> HalfHour {
 // Returns the chosen readings, which cover the half hour exactly once.
 fn Versions.parts_of_half_hour(self, at: Int) -> List<Reading> {
   require 0 <= at < half_hours_per_day
+  claim result == @used(at)
 
   choose(@halves.get(at), @parts_of_quarter(2 * at) + @parts_of_quarter(2 * at + 1))
 }
 
 fn Versions.parts_of_quarter(self, at: Int) -> List<Reading> {
   require 0 <= at < 2 * half_hours_per_day
+  claim result == @within_quarter(@shorter_length(at), at)
 
   shorter: List<Reading> = if @fives.is_empty() { [] } else { copy @fives[3 * at..3 * at + 3] }
   choose(@quarters.get(at), shorter)
-}
-
-spec fn Versions.is_true_to_readings(self, at: Int, half_hour: HalfHour) -> Bool {
-  is_true_to(@fives, 6, at, half_hour, @quarters.size + @halves.size == 0)
-    and is_true_to(@quarters, 2, at, half_hour, @fives.size + @halves.size == 0)
-    and is_true_to(@halves, 1, at, half_hour, @fives.size + @quarters.size == 0)
-}
-
-// `readings` is a day at one length, with `count` of them to a half hour. A half hour that they
-// measured in full stays actual. If no other length was delivered, it has exactly their energy and
-// their worst quality.
-spec fn is_true_to(
-  readings: [Reading],
-  count: Int,
-  at: Int,
-  half_hour: HalfHour,
-  is_alone: Bool,
-) -> Bool {
-  if readings.size == 0 { return true }
-  parts = readings[count * at..count * at + count]
-  quality = half_hour.mark.quality
-  if parts.all(part => part.quality() == :actual) and quality != :actual { return false }
-  if not is_alone { return true }
-
-  half_hour.energy.units == parts.sum(part => part.energy.units)
-    and parts.all(part => quality.rank <= part.rank())
-    and parts.any(part => quality == part.quality())
 }

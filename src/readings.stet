@@ -17,6 +17,9 @@ claim Quality.actual.rank
   > Quality.estimated.rank
   > Quality.missing.rank
 
+// Better than an estimate.
+pub spec fn Quality.is_firm(self) -> Bool { self is :actual | :final | :substituted }
+
 // What a quality record says about a run of intervals. Any of the texts may be empty.
 pub data Mark { quality: Quality, method: Text = "", reason: Text = "", description: Text = "" }
 
