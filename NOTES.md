@@ -21,7 +21,8 @@ SPEC.md is a short brief. These are the answers that the program takes today.
 
 ## Rules that must always hold
 
-1. An estimate never replaces an actual reading, however recently it arrived.
+1. An estimate never replaces an actual reading, however recently it arrived. Nor does it replace a
+   substitute, final or not. The code calls those three qualities firm.
 2. Combining intervals keeps the exact watt-hours, and takes the worst quality among them.
 3. Loading a delivery twice changes nothing, and neither does the order of the deliveries.
 4. The quality records give every half hour of a day its own quality, with no gap or overlap.

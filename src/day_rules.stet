@@ -68,3 +68,53 @@ spec fn is_true_to(
     and parts.all(part => quality.rank <= part.rank())
     and parts.any(part => quality == part.quality())
 }
+
+// However the lengths were chosen, each minute is counted once, and the choice did no harm.
+spec fn Versions.is_fairly_made(self, at: Int, half_hour: HalfHour) -> Bool {
+  require 0 <= at < 48
+
+  any first: Length, second: Length {
+    @can_cover(first, second)
+      and half_hour.is_combined_from(@cover(at, first, second))
+      and @keeps_firm_readings(2 * at, first)
+      and @keeps_firm_readings(2 * at + 1, second)
+  }
+}
+
+// Whether a half hour can be made from its first quarter at one length and its second at another.
+spec fn Versions.can_cover(self, first: Length, second: Length) -> Bool {
+  @readings(first).size > 0
+    and @readings(second).size > 0
+    and (first == :half_hour) == (second == :half_hour)
+}
+
+spec fn Versions.cover(self, at: Int, first: Length, second: Length) -> [Reading] {
+  require 0 <= at < 48, @can_cover(first, second)
+
+  if first == :half_hour { return [@halves[at]] }
+  @within_quarter(first, 2 * at) + @within_quarter(second, 2 * at + 1)
+}
+
+// If a time has a firm reading at any length, the one that's used isn't estimated or missing.
+spec fn Versions.keeps_firm_readings(self, quarter: Int, used: Length) -> Bool {
+  require 0 <= quarter < 96
+
+  every slot in 3 * quarter..3 * quarter + 3 {
+    if @is_firm(slot, :five_minutes)
+        or @is_firm(slot, :quarter_hour)
+        or @is_firm(slot, :half_hour) {
+      @is_firm(slot, used)
+    }
+  }
+}
+
+// A slot is five minutes. This asks about the reading of one length that includes it.
+spec fn Versions.is_firm(self, slot: Int, length: Length) -> Bool {
+  reading = match length {
+    :five_minutes => @fives.get(slot)
+    :quarter_hour => @quarters.get(slot / 3)
+    :half_hour => @halves.get(slot / 6)
+  }
+
+  reading is some(found) and found.quality().is_firm()
+}

@@ -1,5 +1,5 @@
 // All that has been delivered for one channel on one day.
-part day_rules
+part day_rules, day_lemmas
 
 import ./combining { HalfHour, choose, combine, is_preferred }
 import ./energy { Energy }
@@ -117,8 +117,11 @@ proof fn grouping_is_ignored(a: List<Reading>, b: List<Reading>, c: List<Reading
 
 pub fn Versions.consolidate(self) -> Day {
   claim result.half_hours.size == half_hours_per_day
-  claim every at, half_hour in result.half_hours { @is_true_to_readings(at, half_hour) }
   claim every at, half_hour in result.half_hours { half_hour.is_combined_from(@used(at)) }
+
+  // These are about harm, and don't rest on the rule for choosing between lengths.
+  claim every at, half_hour in result.half_hours { @is_true_to_readings(at, half_hour) }
+  claim every at, half_hour in result.half_hours { @is_fairly_made(at, half_hour) }
 
   var latest = @parts_of_half_hour(0)[0].source
   for at in 0..half_hours_per_day {
@@ -141,8 +144,11 @@ pub fn Versions.disputed_count(self) -> Int {
 
 fn Versions.half_hour(self, at: Int) -> HalfHour {
   require 0 <= at < half_hours_per_day
-  claim @is_true_to_readings(at, result)
   claim result.is_combined_from(@used(at))
+  claim @is_true_to_readings(at, result)
+  claim @is_fairly_made(at, result)
+
+  proof used_is_fair(self, at)
 
   combine(@parts_of_half_hour(at))
 }

@@ -1,0 +1,92 @@
+// Two more harms that never happen to a day, and then the steps that the proofs of days.stet need.
+part of days
+
+// A half hour is at least as good as any firm readings that cover it, whatever their lengths.
+pub proof fn no_firm_cover_is_passed_over(
+  versions: Versions,
+  at: Int,
+  first: Length,
+  second: Length,
+) {
+  require 0 <= at < 48, versions.can_cover(first, second)
+  claim every quality: Quality {
+    if quality.is_firm()
+        and versions.cover(at, first, second).all(part => part.rank() >= quality.rank) {
+      versions.consolidate().half_hours[at].mark.quality.rank >= quality.rank
+    }
+  }
+}
+
+// Whatever their length and however late they are, estimates leave a firm half hour as it was.
+pub proof fn estimates_change_nothing_firm(kept: Versions, estimates: Versions, at: Int) {
+  require 0 <= at < 48
+  require every length: Length {
+    estimates.readings(length).all(each => not each.quality().is_firm())
+  }
+
+  claim if kept.half_hour(at).mark.quality.is_firm() {
+    kept.merged(estimates).half_hour(at) == kept.half_hour(at)
+  }
+
+  spec merged = kept.merged(estimates)
+  prove has_same_firm(kept.fives, merged.fives) by { firm_is_kept(kept.fives, estimates.fives) }
+  prove has_same_firm(kept.quarters, merged.quarters) by {
+    firm_is_kept(kept.quarters, estimates.quarters)
+  }
+
+  prove has_same_firm(kept.halves, merged.halves) by { firm_is_kept(kept.halves, estimates.halves) }
+  used_is_kept(kept, merged, at)
+}
+
+// Only readings that aren't firm have been added or changed.
+spec fn has_same_firm(before: [Reading], after: [Reading]) -> Bool {
+  before.size <= after.size and every at, reading in after {
+    if at < before.size and before[at].quality().is_firm() {
+      reading == before[at]
+    } else {
+      not reading.quality().is_firm()
+    }
+  }
+}
+
+spec fn all_firm(parts: [Reading]) -> Bool { parts.all(part => part.quality().is_firm()) }
+
+proof fn firm_is_kept(kept: List<Reading>, estimates: List<Reading>) {
+  require kept.size == 0 or estimates.size == 0 or kept.size == estimates.size
+  require estimates.all(each => not each.quality().is_firm())
+  claim has_same_firm(kept, merge_readings(kept, estimates))
+}
+
+proof fn quarter_is_kept(before: Versions, after: Versions, quarter: Int) {
+  require 0 <= quarter < 96
+  require has_same_firm(before.fives, after.fives), has_same_firm(before.quarters, after.quarters)
+
+  spec was = before.within_quarter(before.shorter_length(quarter), quarter)
+  spec now = after.within_quarter(after.shorter_length(quarter), quarter)
+  claim if was.size > 0 and all_firm(was) { now == was }
+  claim if not all_firm(was) { not all_firm(now) }
+  claim if was.size == 0 { now.size == 0 or not all_firm(now) }
+}
+
+proof fn used_is_kept(before: Versions, after: Versions, at: Int) {
+  require 0 <= at < 48
+  require has_same_firm(before.fives, after.fives), has_same_firm(before.quarters, after.quarters)
+  require has_same_firm(before.halves, after.halves)
+  claim if all_firm(before.used(at)) { after.used(at) == before.used(at) }
+
+  quarter_is_kept(before, after, 2 * at)
+  quarter_is_kept(before, after, 2 * at + 1)
+}
+
+// Names the lengths that `is_fairly_made` says exist.
+proof fn used_is_fair(versions: Versions, at: Int) {
+  require 0 <= at < 48
+
+  spec is_whole =
+    versions.halves.size > 0 and is_preferred(versions.halves[at], versions.shorter(at))
+  spec first = if is_whole { Length.half_hour } else { versions.shorter_length(2 * at) }
+  spec second = if is_whole { Length.half_hour } else { versions.shorter_length(2 * at + 1) }
+  claim versions.can_cover(first, second) and versions.used(at) == versions.cover(at, first, second)
+  claim versions.keeps_firm_readings(2 * at, first)
+  claim versions.keeps_firm_readings(2 * at + 1, second)
+}
