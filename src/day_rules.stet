@@ -13,6 +13,28 @@ spec fn Versions.used(self, at: Int) -> [Reading] {
   }
 }
 
+// Of the readings that are used, it's the source of the first that has the latest revision.
+spec fn Versions.is_latest(self, source: Frozen<Source>) -> Bool {
+  (any at: Int, index: Int { @is_first_latest(source, at, index) })
+    and every at in 0..48 { none_later(@used(at), source) }
+}
+
+spec fn Versions.is_first_latest(self, source: Frozen<Source>, at: Int, index: Int) -> Bool {
+  0 <= at < 48
+    and 0 <= index < @used(at).size
+    and @used(at)[index].source == source
+    and (every before in 0..at { all_earlier(@used(before), source) })
+    and all_earlier(@used(at)[..index], source)
+}
+
+spec fn none_later(parts: [Reading], source: Frozen<Source>) -> Bool {
+  every part in parts { part.source.revised <= source.revised }
+}
+
+spec fn all_earlier(parts: [Reading], source: Frozen<Source>) -> Bool {
+  every part in parts { part.source.revised < source.revised }
+}
+
 // The best that a half hour has without its 30-minute reading.
 spec fn Versions.shorter(self, at: Int) -> [Reading] {
   require 0 <= at < 48

@@ -118,23 +118,47 @@ proof fn grouping_is_ignored(a: List<Reading>, b: List<Reading>, c: List<Reading
 pub fn Versions.consolidate(self) -> Day {
   claim result.half_hours.size == half_hours_per_day
   claim every at, half_hour in result.half_hours { half_hour.is_combined_from(@used(at)) }
+  claim @is_latest(result.latest)
 
   // These are about harm, and don't rest on the rule for choosing between lengths.
   claim every at, half_hour in result.half_hours { @is_true_to_readings(at, half_hour) }
   claim every at, half_hour in result.half_hours { @is_fairly_made(at, half_hour) }
 
+  Day { half_hours: List.filled_by(half_hours_per_day, at => @half_hour(at)), latest: @latest() }
+}
+
+// Of the sources whose revisions tie, this keeps the earliest in the day.
+fn Versions.latest(self) -> Frozen<Source> {
+  claim @is_latest(result)
+
   var latest = @parts_of_half_hour(0)[0].source
+  spec var found_at = 0, found_part = 0
   for at in 0..half_hours_per_day {
-    for part in @parts_of_half_hour(at) {
-      if part.revised() > latest.revised { latest = part.source }
+    invariant @is_first_latest(latest, found_at, found_part) and found_at <= at
+    invariant every done in 0..at { none_later(@used(done), latest) }
+
+    parts = @parts_of_half_hour(at)
+    for index, part in parts {
+      invariant @is_first_latest(latest, found_at, found_part) and found_at <= at
+      invariant every done in 0..at { none_later(@used(done), latest) }
+      invariant none_later(parts[..index], latest)
+
+      if part.revised() > latest.revised {
+        latest = part.source
+        spec found_at = at
+        spec found_part = index
+      }
     }
   }
 
-  Day { half_hours: List.filled_by(half_hours_per_day, at => @half_hour(at)), latest }
+  prove @is_first_latest(latest, found_at, found_part)
+  latest
 }
 
 // Counts the half hours that use a disputed reading.
 pub fn Versions.disputed_count(self) -> Int {
+  claim result == @consolidate().half_hours.count(half_hour => half_hour.is_disputed)
+
   is_disputed = @fives.any(each => each.is_disputed)
     or @quarters.any(each => each.is_disputed)
     or @halves.any(each => each.is_disputed)
