@@ -1,8 +1,9 @@
 // Every day of every delivery that has been loaded.
 import time { Date }
-import ./days { Day, Versions, order_and_repeats_are_ignored }
+import ./days { Day, Length, Versions, order_and_repeats_are_ignored }
 import ./deliveries { DeliveredDay, Delivery }
 import ./energy { Measure }
+import ./readings { Reading }
 import ./records { Channel }
 
 pub data ChannelDay { channel: Channel, date: Date }
@@ -17,8 +18,13 @@ pub ChannelDay is Shown {
 pub data MeasureChanged { channel: Channel, earlier: Measure, now: Measure }
 
 pub type Archive { days: Map<ChannelDay, Versions>, measures: Map<Channel, Measure> }
+  claim every key, _ in @days { @measures.has(key.channel) }
 
-pub fn Archive.new() -> Archive { Archive { days: Map(), measures: Map() } }
+pub fn Archive.new() -> Archive {
+  claim result.days.size == 0 and result.measures.size == 0
+
+  Archive { days: Map(), measures: Map() }
+}
 
 pub fn Archive.load(edit self, delivery: Delivery) {
   // Loading a delivery twice changes nothing, even if others are loaded in between.
@@ -34,17 +40,57 @@ pub fn Archive.load(edit self, delivery: Delivery) {
     identical(@days, old @days)
   }
 
-  for day in delivery.days {
-    channel = day.meter.channel
-    now = day.meter.unit.measure
-    earlier = @measures.get_or_insert(channel, now)
-    if earlier != now { fail MeasureChanged { channel, earlier, now } }
+  // Other days are untouched, and no reading comes from another day, length or interval.
+  claim every key: ChannelDay {
+    delivery.days.any(day => key_of(day) == key) or @days.get(key) == (old @days).get(key)
   }
 
-  for day in delivery.days { add_versions(edit @days, key_of(day), day.versions) }
+  claim holds_only(@days, old @days, delivery.days)
+
+  // It's refused exactly if a channel would have two measures, and then none of it is loaded.
+  claim succeeds == measures_agree(old @measures, delivery.days)
+  claim if fails { identical(@days, old @days) }
+  claim if succeeds {
+    every day in delivery.days { @measures.get(day.meter.channel) == day.meter.unit.measure }
+  }
+
+  claim every channel, measure in old @measures { @measures.get(channel) == measure }
+
+  add_measures(edit @measures, delivery.days)
+  for at, day in delivery.days {
+    invariant holds_only(@days, old @days, delivery.days[..at])
+
+    add_versions(edit @days, key_of(day), day.versions)
+  }
+}
+
+fn add_measures(edit measures: Map<Channel, Measure>, days: [DeliveredDay]) {
+  claim succeeds == measures_agree(old measures, days)
+  claim if succeeds {
+    every day in days { measures.get(day.meter.channel) == day.meter.unit.measure }
+  }
+
+  claim every channel, measure in old measures { measures.get(channel) == measure }
+
+  for at, day in days {
+    invariant every channel, measure in measures {
+      (old measures).get(channel) == measure
+        or days[..at].any(
+          done => done.meter.channel == channel and done.meter.unit.measure == measure
+        )
+    }
+
+    channel = day.meter.channel
+    now = day.meter.unit.measure
+    earlier = measures.get_or_insert(channel, now)
+    if earlier != now { fail MeasureChanged { channel, earlier, now } }
+  }
 }
 
 fn add_versions(edit days: Map<ChannelDay, Versions>, key: ChannelDay, versions: Versions) {
+  claim days.get(key)
+    == if (old days).get(key) is some(kept) { kept.merged(versions) } else { versions }
+  claim every other: ChannelDay { other == key or days.get(other) == (old days).get(other) }
   claim includes(days, key, versions)
   claim every other_key: ChannelDay, other: Versions {
     if includes(old days, other_key, other) { includes(days, other_key, other) }
@@ -103,4 +149,42 @@ pub fn Archive.measure(self, channel: Channel) -> Measure {
 // Merging these versions in would make no difference.
 spec fn includes(days: Map<ChannelDay, Versions>, key: ChannelDay, versions: Versions) -> Bool {
   days.get(key) is some(kept) and kept.merged(versions) == kept
+}
+
+// So each interval of a day that was loaded has a reading that's at least as good as that day's.
+pub proof fn included_readings_are_weighed(archive: Archive, key: ChannelDay, versions: Versions) {
+  require includes(archive.days, key, versions)
+  claim every length: Length {
+    every at, reading in versions.readings(length) {
+      archive.days[key].readings(length)[at].is_as_good_as(reading)
+    }
+  }
+}
+
+// Each reading was there before, or was delivered for that very channel, date and interval.
+spec fn holds_only(
+  days: Map<ChannelDay, Versions>,
+  before: Map<ChannelDay, Versions>,
+  delivered: [DeliveredDay],
+) -> Bool {
+  every key, versions in days {
+    every length: Length {
+      every at, reading in versions.readings(length) {
+        (before.get(key) is some(kept) and kept.offers(reading, length, at))
+          or any day in delivered {
+            key_of(day) == key and day.versions.offers(reading, length, at)
+          }
+      }
+    }
+  }
+}
+
+spec fn measures_agree(known: Map<Channel, Measure>, days: [DeliveredDay]) -> Bool {
+  every day in days {
+    (known.get(day.meter.channel) else day.meter.unit.measure) == day.meter.unit.measure
+      and every other in days {
+        other.meter.channel != day.meter.channel
+          or other.meter.unit.measure == day.meter.unit.measure
+      }
+  }
 }

@@ -32,6 +32,14 @@ test "a correction from a replaced meter, in another unit, replaces the same day
   expect loaded([second, first, second, first]) == loaded([first, second])
 }
 
+test "a delivery that's refused adds none of its days" {
+  var archive = loaded([[meter_line(), day_line(4, "1", "A")]])
+  mixed =
+    file_of([meter_line(), day_line(5, "1", "A"), meter_line(unit: "kVAh"), day_line(6, "1", "A")])
+  expect archive.load(deliveries.parse(mixed)) fails MeasureChanged { now: :apparent, .. }
+  expect totals(archive) == ["NMI1 E1 2027-01-04: 48.000000"]
+}
+
 test "a channel can't change what it measures" {
   expect loaded([
     [meter_line(unit: "kWh"), day_line(4, "1", "A")],

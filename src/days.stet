@@ -79,6 +79,10 @@ pub spec fn Versions.readings(self, length: Length) -> [Reading] {
   }
 }
 
+pub spec fn Versions.offers(self, reading: Reading, length: Length, at: Int) -> Bool {
+  @readings(length).get(at) is some(own) and reading.is_version(own)
+}
+
 // Each interval is one of the two versions of that very interval, and is as good as both.
 spec fn is_best_of(merged: [Reading], a: [Reading], b: [Reading]) -> Bool {
   merged.size == max(a.size, b.size)
