@@ -1,4 +1,6 @@
 // Every day of every delivery that has been loaded.
+part archive_order
+
 import time { Date }
 import ./days { Day, Length, Versions, order_and_repeats_are_ignored }
 import ./deliveries { DeliveredDay, Delivery }
@@ -47,6 +49,13 @@ pub fn Archive.load(edit self, delivery: Delivery) {
 
   claim holds_only(@days, old @days, delivery.days)
 
+  // Whatever includes both the old day and the delivered ones also includes the new day.
+  claim every key: ChannelDay, bound: Versions {
+    if is_within(old @days, key, bound) and are_within(delivery.days, key, bound) {
+      is_within(@days, key, bound)
+    }
+  }
+
   // It's refused exactly if a channel would have two measures, and then none of it is loaded.
   claim succeeds == measures_agree(old @measures, delivery.days)
   claim if fails { identical(@days, old @days) }
@@ -91,6 +100,12 @@ fn add_versions(edit days: Map<ChannelDay, Versions>, key: ChannelDay, versions:
   claim days.get(key)
     == if (old days).get(key) is some(kept) { kept.merged(versions) } else { versions }
   claim every other: ChannelDay { other == key or days.get(other) == (old days).get(other) }
+  claim every bound: Versions {
+    if is_within(old days, key, bound) and bound.merged(versions) == bound {
+      is_within(days, key, bound)
+    }
+  }
+
   claim includes(days, key, versions)
   claim every other_key: ChannelDay, other: Versions {
     if includes(old days, other_key, other) { includes(days, other_key, other) }
@@ -111,6 +126,14 @@ fn add_versions(edit days: Map<ChannelDay, Versions>, key: ChannelDay, versions:
       order_and_repeats_are_ignored(kept, versions, other)
       order_and_repeats_are_ignored(versions, other, other)
       order_and_repeats_are_ignored(kept, other, versions)
+    }
+
+    prove every bound: Versions {
+      if bound.merged(kept) == bound and bound.merged(versions) == bound {
+        bound.merged(kept.merged(versions)) == bound
+      }
+    } by {
+      order_and_repeats_are_ignored(bound, kept, versions)
     }
 
     kept = kept.merged(versions)
@@ -187,4 +210,13 @@ spec fn measures_agree(known: Map<Channel, Measure>, days: [DeliveredDay]) -> Bo
           or other.meter.unit.measure == day.meter.unit.measure
       }
   }
+}
+
+// The archive holds nothing for this day that `bound` doesn't include.
+spec fn is_within(days: Map<ChannelDay, Versions>, key: ChannelDay, bound: Versions) -> Bool {
+  if days.get(key) is some(kept) { bound.merged(kept) == bound } else { true }
+}
+
+spec fn are_within(days: [DeliveredDay], key: ChannelDay, bound: Versions) -> Bool {
+  every day in days { key_of(day) != key or bound.merged(day.versions) == bound }
 }
