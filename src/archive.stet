@@ -147,12 +147,24 @@ fn key_of(day: DeliveredDay) -> ChannelDay {
 }
 
 // Sorted by meter, suffix and date.
-pub fn Archive.keys(self) -> List<ChannelDay> { @days.keys().sorted() }
+pub fn Archive.keys(self) -> List<ChannelDay> {
+  claim is_permutation(result, @days.keys()) and result.is_sorted()
+
+  @days.keys().sorted()
+}
 
 pub fn Archive.has(self, key: ChannelDay) -> Bool { @days.has(key) }
 
 // Returns none if the day was never delivered.
-pub fn Archive.day(self, key: ChannelDay) -> Day? { (try @days.get(key)).consolidate() }
+pub fn Archive.day(self, key: ChannelDay) -> Day? {
+  claim if @days.get(key) is some(versions) {
+    result == versions.consolidate()
+  } else {
+    result is none
+  }
+
+  (try @days.get(key)).consolidate()
+}
 
 // Each day that rests on a disputed reading, with the number of its half hours that do.
 pub fn Archive.disputes(self) -> List<(ChannelDay, Int)> {

@@ -2,6 +2,7 @@
 import csv
 import time { Date }
 import ./archive { Archive, ChannelDay }
+import ./days { Day }
 import ./energy { Energy, Measure, format_energy, parse_energy }
 import ./readings { Quality }
 import ./records { Channel, InvalidLine }
@@ -61,8 +62,22 @@ pub fn moves(archive: Archive, billed: Map<ChannelDay, Energy>) -> List<Move> {
     billed.get(move.key) is some(total) and move_of(archive, move.key, total) == move
   }
 
+  claim every key: ChannelDay { result.count(move => move.key == key) <= 1 }
+
   var found = List<Move>()
   for key, total in billed {
+    invariant every other: ChannelDay {
+      found.count(move => move.key == other) <= if _rest.has(other) { 0 } else { 1 }
+    }
+
+    invariant every move in found {
+      billed.get(move.key) is some(sum) and move_of(archive, move.key, sum) == move
+    }
+
+    invariant every done, sum in billed {
+      if not _rest.has(done) and move_of(archive, done, sum) is some(move) { found.has(move) }
+    }
+
     if move_of(archive, key, total) is some(move) { found.push(move) }
   }
 
@@ -71,9 +86,13 @@ pub fn moves(archive: Archive, billed: Map<ChannelDay, Energy>) -> List<Move> {
 }
 
 fn move_of(archive: Archive, key: ChannelDay, billed: Energy) -> Move? {
-  claim (result is not none) == (archive.day(key) is some(day) and day.total() != billed)
+  claim (result is not none) == (archive.day(key) is some(day) and shown_total(day) != billed.units)
   claim if result is some(move) {
-    move.key == key and move.billed == billed and move.now == archive.day(key)?.total()
+    move.key == key
+      and move.billed == billed
+      and archive.day(key) is some(day)
+      and move.now.units == shown_total(day)
+      and move.quality == day.worst_quality()
   }
 
   day = try archive.day(key)
@@ -82,8 +101,15 @@ fn move_of(archive: Archive, key: ChannelDay, billed: Energy) -> Move? {
   Move { key, billed, now, measure: archive.measure(key.channel), quality: day.worst_quality() }
 }
 
+// The exact sum of the 48 amounts that output.stet writes for the day.
+spec fn shown_total(day: Day) -> Int { day.half_hours.sum(half_hour => half_hour.energy.units) }
+
 // The billed days that no delivery covers, so that nothing can be said about them.
 pub fn undelivered(archive: Archive, billed: Map<ChannelDay, Energy>) -> List<ChannelDay> {
+  claim every key: ChannelDay {
+    result.has(key) == (billed.has(key) and archive.day(key) is none)
+  }
+
   billed.keys().filter(key => not archive.has(key))
 }
 

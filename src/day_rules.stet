@@ -15,6 +15,7 @@ spec fn Versions.used(self, at: Int) -> [Reading] {
 
 // Of the readings that are used, it's the source of the first that has the latest revision.
 spec fn Versions.is_latest(self, source: Frozen<Source>) -> Bool {
+  opaque
   (any at: Int, index: Int { @is_first_latest(source, at, index) })
     and every at in 0..48 { none_later(@used(at), source) }
 }
@@ -93,6 +94,8 @@ spec fn is_true_to(
 
 // However the lengths were chosen, each minute is counted once, and the choice did no harm.
 spec fn Versions.is_fairly_made(self, at: Int, half_hour: HalfHour) -> Bool {
+  opaque
+
   require 0 <= at < 48
 
   any first: Length, second: Length {

@@ -24,11 +24,23 @@ pub type Versions {
   claim @fives.size + @quarters.size + @halves.size > 0
 
 // A consolidated day. `latest` is the source of its most recently revised reading.
-pub data Day { half_hours: List<HalfHour>, latest: Frozen<Source> }
+pub type Day { pub readonly half_hours: List<HalfHour>, pub readonly latest: Frozen<Source> }
+  claim @half_hours.size == 48
 
-pub fn Day.total(self) -> Energy { @half_hours.sum(half_hour => half_hour.energy) }
+  // A half hour has at most six readings.
+  claim every half_hour in @half_hours { 0 <= half_hour.energy < 60_000_000_000 }
+
+pub fn Day.total(self) -> Energy {
+  claim never panics
+  claim result.units == @half_hours.sum(half_hour => half_hour.energy.units)
+
+  @half_hours.sum(half_hour => half_hour.energy)
+}
 
 pub fn Day.worst_quality(self) -> Quality {
+  claim every half_hour in @half_hours { result.rank <= half_hour.mark.quality.rank }
+  claim any half_hour in @half_hours { result == half_hour.mark.quality }
+
   worst = @half_hours.min_by(each => each.mark.quality.rank) else panic("a day has half hours")
   worst.mark.quality
 }
@@ -120,7 +132,6 @@ proof fn grouping_is_ignored(a: List<Reading>, b: List<Reading>, c: List<Reading
 }
 
 pub fn Versions.consolidate(self) -> Day {
-  claim result.half_hours.size == half_hours_per_day
   claim every at, half_hour in result.half_hours { half_hour.is_combined_from(@used(at)) }
   claim @is_latest(result.latest)
 
@@ -166,6 +177,10 @@ pub fn Versions.disputed_count(self) -> Int {
   is_disputed = @fives.any(each => each.is_disputed)
     or @quarters.any(each => each.is_disputed)
     or @halves.any(each => each.is_disputed)
+  prove if not is_disputed {
+    every at in 0..48 { not @used(at).any(part => part.is_disputed) }
+  }  // This step keeps the search short.
+
   if not is_disputed { return 0 }  // Nearly every day ends here, without being consolidated.
   @consolidate().half_hours.count(half_hour => half_hour.is_disputed)
 }
@@ -175,6 +190,7 @@ fn Versions.half_hour(self, at: Int) -> HalfHour {
   claim result.is_combined_from(@used(at))
   claim @is_true_to_readings(at, result)
   claim @is_fairly_made(at, result)
+  claim 0 <= result.energy < 60_000_000_000
 
   proof used_is_fair(self, at)
 

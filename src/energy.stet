@@ -54,6 +54,10 @@ pub fn parse_energy(text: Str, prefix: Prefix) -> Energy? {
 
 // Writes three decimal places, which is whole watt-hours, and more only if they're needed.
 pub fn format_energy(amount: Energy) -> Text {
+  // It's std's exact text with all six places, less at most three zeros from the end.
+  claim result.bytes.is_prefix_of(amount.text().bytes) and result.size >= amount.text().size - 3
+  claim every at in result.size..amount.text().size { amount.text()[at] == '0' }
+
   var text = amount.text()
   for _ in 0..3 {
     if text.ends_with("0") { _ = text.pop() }

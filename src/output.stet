@@ -44,19 +44,31 @@ fn meter_header(channel: Channel, measure: Measure, equipment: Equipment) -> Tex
 }
 
 fn day_records(date: Date, day: Day) -> Text {
-  runs = runs_of(day.half_hours.map(half_hour => half_hour.mark))
-  var text = "300,{stamps.format_date(date)},"
-  for half_hour in day.half_hours {
-    text.add(format_energy(half_hour.energy))
-    text.push(',')
-  }
+  claim day_start(date, day).bytes.is_prefix_of(result.bytes)
 
+  runs = runs_of(day.half_hours.map(half_hour => half_hour.mark))
+  var text = day_start(date, day)
   text.add(if runs is [only] { mark_fields(only.mark) } else { "V,," })
   text.add(",{stamps.format_to_second(day.latest.revised)},{line_end}")
   if runs.size > 1 or is_meter_event(runs[0].mark) {
     for run in runs {
       text.add("400,{run.first},{run.last},{mark_fields(run.mark)}{line_end}")
     }
+  }
+
+  text
+}
+
+// The day's record, as far as its quality.
+fn day_start(date: Date, day: Day) -> Text {
+  claim result.bytes
+    == "300,{stamps.format_date(date)},".bytes
+      + day.half_hours.flat_map(half_hour => "{format_energy(half_hour.energy)},".bytes)
+
+  var text = "300,{stamps.format_date(date)},"
+  for half_hour in day.half_hours {
+    text.add(format_energy(half_hour.energy))
+    text.push(',')
   }
 
   text
