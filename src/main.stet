@@ -25,6 +25,19 @@ Options is cli.Cli {
 // Each case holds the message for the user.
 type Failure = bad_input(Text) | bad_argument(Text) | write_failed(Text)
 
+// The only change to any file is one whole save, of a path that was found safe to replace.
+claim never uses files except [files.read, io.save_with]
+claim before io.save_with(_, _, _) { io.save_with never called }
+claim before io.save_with(path, _, _) { may_replace(path) returned true }
+
+// One fault in any file stops the run before anything is written.
+claim before io.save_with(_, _, _) { load_delivery never failed and read_billed never failed }
+claim before load_delivery(_, _) { io.save_with never called }
+claim before read_billed(_) { io.save_with never called }
+
+// A list of moved days always goes with a file that was saved.
+claim before list_moves(_, _) { io.save_with returned _ }
+
 fn main() -> u8 {
   options = cli.read<Options>("consolidate") catch e { return cli.report(e) }
   run(options) catch failure {
@@ -47,6 +60,10 @@ fn warn(message: Str) {
 }
 
 fn run(options: Options) {
+  claim before io.save_with(_, _, _) { load_delivery.calls.size == options.deliveries.size }
+  claim if succeeds { io.save_with returned _ }
+  claim if succeeds and options.billed is not none { list_moves returned _ }
+
   out = options.out.path()
   if not (may_replace(out) catch e { fail Failure.bad_argument(e.unquoted()) }) {
     fail Failure.bad_argument(
@@ -57,8 +74,7 @@ fn run(options: Options) {
   billed = options.billed.map(file => read_billed(file))
   var archive = Archive(), headers = List<FileHeader>()
   for file in options.deliveries { headers.push(load_delivery(edit archive, file)) }
-  newest = headers.max_by(header => (header.created, header.recipient[..]))
-    else panic("there's at least one delivery")
+  newest = output.newest_of(headers)
 
   io.save_with(out, add => output.write(archive, newest, add)) catch e {
     fail Failure.write_failed(e.unquoted())
@@ -115,6 +131,8 @@ fn read_billed(file: cli.File) -> Map<ChannelDay, Energy> {
 }
 
 fn load_delivery(edit archive: Archive, file: cli.File) -> FileHeader {
+  claim if succeeds { deliveries.parse returned _ and Archive.load returned _ }
+
   text = read_text(file)
   delivery = deliveries.parse(text) catch e { fail bad_line(file, e) }
 

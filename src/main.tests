@@ -1,6 +1,7 @@
 // These tests run the real main on a simulated machine.
 import server/scenarios {
-  CommandResult, check_all_or_nothing, check_concurrent, read_file, run_command, write_file,
+  CommandResult, check_all_or_nothing, check_concurrent, read_file, read_file_bytes, run_command,
+  write_file,
 }
 import ./samples { day_line, file_of, meter_line }
 
@@ -129,7 +130,9 @@ test "a bad delivery leaves the last output as it was" with scenarios {
 test "only a consolidated or empty file is replaced" with scenarios {
   with_tool(() => {
     write_file("notes", "Call the meter reader\n")
-    for name in ["a", "b", "notes"] {
+    write_file("spaced", "\n{first_delivery()}")
+    write_file("marked", "\u{feff}{first_delivery()}")
+    for name in ["a", "b", "notes", "spaced", "marked"] {
       before = read_file(name)
       expect run_command("a -o {name}")
         == refused(2, "{name}: this isn't a consolidated file, so it won't be replaced")
@@ -139,6 +142,31 @@ test "only a consolidated or empty file is replaced" with scenarios {
     write_file("empty", "")
     expect run_command("a b -o empty") == CommandResult {}
     expect read_file("empty") == consolidated()
+  })
+}
+
+test "a list of billed days isn't replaced, and nor is a file that isn't text" with scenarios {
+  with_tool(() => {
+    write_file("billed", "meter,suffix,date,total\n")
+    write_file("binary", [0xff, 0xfe])
+    for name in ["billed", "binary"] {
+      before = read_file_bytes(name)
+      expect run_command("a -b billed -o {name}")
+        == refused(2, "{name}: this isn't a consolidated file, so it won't be replaced")
+      expect read_file_bytes(name) == before
+    }
+  })
+}
+
+// These are the two kinds of file that may be replaced.
+test "an empty or consolidated file is never accepted as an input" with scenarios {
+  with_tool(() => {
+    for contents in [Text(""), consolidated()] {
+      write_file("out", contents)
+      expect run_command("a out -o out").exit_code == 1
+      expect run_command("a -b out -o out").exit_code == 1
+      expect read_file("out") == contents
+    }
   })
 }
 

@@ -18,6 +18,19 @@ const line_end = "\r\n"
 
 pub fn is_consolidated(header: FileHeader) -> Bool { header.sender == sender }
 
+// The recipient settles a tie, so that what's written doesn't depend on the headers' order.
+pub fn newest_of(headers: [FileHeader]) -> FileHeader {
+  require not headers.is_empty()
+  claim headers.has(result)
+  claim every header in headers {
+    header.created < result.created
+      or (header.created == result.created and header.recipient <= result.recipient)
+  }
+
+  headers.max_by(header => (header.created, header.recipient[..]))
+    else panic("there's at least one header")
+}
+
 // The file takes its time from the newest delivery and not from the clock, so that the same
 // deliveries always give the same bytes.
 pub fn write(archive: Archive, newest: FileHeader, add: fn([u8]) fails io.Error) {
