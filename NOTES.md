@@ -43,6 +43,8 @@ SPEC.md is a short brief. These are the answers that the program takes today.
 - Files are UTF-8. Blank lines, spaces around fields, and empty fields at a line's end are ignored.
 - A revision time is trusted, even if it's in the future. Only a day that's wholly missing may leave
   it out, and then takes its file's time.
+- If two versions tie and have the same amount, there's no warning. The one whose method, reason and
+  meter details sort first is kept.
 - If a longer reading and the shorter ones tie in quality and revision, the shorter ones are kept
   with no warning.
 - A combined half hour takes its method and reason from the first of its worst parts.

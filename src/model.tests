@@ -3,7 +3,7 @@
 import ./archive { Archive }
 import ./deliveries
 import ./output
-import ./samples { file_of, meter_line }
+import ./samples { file_of }
 
 // In order from worst to best.
 table Flag | text: Str {
@@ -20,40 +20,102 @@ table Span | minutes: Int {
   thirty   | 30
 }
 
+// Each holds a reason code and a description. These and the fittings are in sorted order.
+table Reason | text: Str {
+  unstated   | ","
+  flood      | "0,Flooded"
+  outage     | "79,"
+}
+
+table Fitting | before_suffix: Str | after_suffix: Str {
+  original    | "E1,1"             | "N1,M1"
+  replaced    | "E1,1"             | "N1,M2"
+  rewired     | "E1Q1,2"           | "N2,M1"
+}
+
+table Scale | prefix: Str | before_digit: Str {
+  single    | ""          | ""
+  thousand  | "k"         | "0.00"
+  million   | "M"         | ".00000"
+}
+
+// The streams and the dates are in the order of the output.
+table Stream | meter: Str | suffix: Str | unit: Str {
+  imports    | "NMI1"     | "E1"        | "Wh"
+  reactive   | "NMI1"     | "Q1"        | "VArh"
+  neighbor   | "NMI2"     | "E1"        | "Wh"
+}
+
+table When | digits: Str | text: Str {
+  eve      | "20261231"  | "2026-12-31"
+  new_year | "20270101"  | "2027-01-01"
+}
+
 // The ranges are small, so that versions often tie.
 type Revision = Int where 1 <= it <= 3
 type WattHours = Int where 0 <= it <= 9
-data Cell { flag: Flag, watt_hours: WattHours }
+data Cell { flag: Flag, watt_hours: WattHours, reason: Reason }
 
-// A delivery of one day, which repeats its cells from midnight on.
-data Sent { span: Span, revision: Revision, cells: Cells }
+// One version of a day, which repeats its cells from midnight on.
+data Sent { span: Span, revision: Revision, fitting: Fitting, scale: Scale, cells: Cells }
 type Cells = List<Cell> where 1 <= it.size <= 7
 type History = List<Sent> where 1 <= it.size <= 6
 
-data Version { cell: Cell, revision: Int }
+data Version { cell: Cell, revision: Int, fitting: Fitting, is_disputed: Bool = false }
 
 fn Sent.cell_at(self, minute: Int) -> Cell { @cells[minute / @span.minutes % @cells.size] }
 
-fn Sent.text(self) -> Text {
-  var day = "300,20270104,", runs = List<Text>()
+fn Cell.mark(self) -> Text { "{@flag.text},{@reason.text}" }
+
+fn header_line(stream: Stream, fitting: Fitting, scale: Scale, span: Span) -> Text {
+  "200,{stream.meter},{fitting.before_suffix},{stream.suffix},{fitting.after_suffix},"
+    + "{scale.prefix}{stream.unit},{span.minutes},"
+}
+
+fn Sent.lines(self, stream: Stream, date: When) -> List<Text> {
+  var day = "300,{date.digits},", runs = List<Text>()
   for minute in 0..1440 by @span.minutes {
     cell = @cell_at(minute)
-    day.add("{cell.watt_hours},")
-    runs.push("400,{runs.size + 1},{runs.size + 1},{cell.flag.text}")
+    day.add("{@scale.before_digit}{cell.watt_hours},")
+    runs.push("400,{runs.size + 1},{runs.size + 1},{cell.mark()}")
   }
 
   day.add("V,,,2027020{@revision}000000")
-  var lines: List<Text> = [meter_line(unit: "Wh", minutes: @span.minutes), day]
-  file_of(lines + runs)
+  var lines: List<Text> = [header_line(stream, @fitting, @scale, @span), day]
+  lines + runs
 }
 
-// The lines for the day, without the headers and the end.
+// The lines for the day, from its meter header on.
 fn consolidated(history: [Sent]) -> List<Text> {
   var archive = Archive(), text = ""
-  for sent in history { archive.load(deliveries.parse(sent.text())) }
+  for sent in history {
+    archive.load(deliveries.parse(file_of(sent.lines(:imports, :eve))))
+  }
+
   output.write(archive, deliveries.parse(file_of([])).header, bytes => text.add(bytes.utf8_lossy()))
   lines = text.lines()
-  lines[2..lines.size - 1].map(line => Text(line))
+  lines[1..lines.size - 1].map(line => Text(line))
+}
+
+fn best_version(history: [Sent], start: Int, minutes: Int) -> Version? {
+  versions = history.filter(sent => sent.span.minutes == minutes).map(sent => Version {
+    cell: sent.cell_at(start),
+    revision: sent.revision,
+    fitting: sent.fitting,
+  })
+
+  best = try versions.min_by(
+    each => (
+      -Int(each.cell.flag),
+      -each.revision,
+      each.cell.watt_hours,
+      Int(each.cell.reason),
+      Int(each.fitting),
+    )
+  )
+  rivals =
+    versions.filter(each => each.cell.flag == best.cell.flag and each.revision == best.revision)
+  Version { ..best, is_disputed: rivals.any(each => each.cell.watt_hours != best.cell.watt_hours) }
 }
 
 fn chosen(history: [Sent], start: Int, minutes: Int) -> List<Version> {
@@ -63,11 +125,7 @@ fn chosen(history: [Sent], start: Int, minutes: Int) -> List<Version> {
     for at in start..start + minutes by step { shorter.append(chosen(history, at, step)) }
   }
 
-  versions = history
-    .filter(sent => sent.span.minutes == minutes)
-    .map(sent => Version { cell: sent.cell_at(start), revision: sent.revision })
-  whole = versions.max_by(each => (Int(each.cell.flag), each.revision, -each.cell.watt_hours))
-    else return shorter
+  whole = best_version(history, start, minutes) else return shorter
   if shorter.is_empty() { return [whole] }
 
   flags = shorter.map(each => Int(each.cell.flag)).sorted()
@@ -77,30 +135,33 @@ fn chosen(history: [Sent], start: Int, minutes: Int) -> List<Version> {
   if own > worst or (own == best and is_later) { [whole] } else { shorter }
 }
 
-fn modeled(history: [Sent]) -> List<Text> {
-  var day = "300,20270104,", flags = List<Int>(), revision = 0
+// The lines for the day, from its meter header on.
+fn modeled(history: [Sent], stream: Stream, date: When) -> List<Text> {
+  var day = "300,{date.digits},", marks = List<Text>(), used = List<Version>()
   for start in 0..1440 by 30 {
     parts = chosen(history, start, 30)
     day.add("0.{parts.sum(part => Int(part.cell.watt_hours)).zero_pad(3)},")
-    flags.push(parts.map(part => Int(part.cell.flag)).sorted()[0])
-    for part in parts { revision = max(revision, part.revision) }
+    marks.push(parts.sorted_by(part => Int(part.cell.flag))[0].cell.mark())
+    used.append(parts)
   }
 
   var runs = List<Text>(), first = 1
   for last in 1..=48 {
-    if last < 48 and flags[last] == flags[last - 1] { continue }
-    runs.push("400,{first},{last},{Flag.all[flags[last - 1]].text},,")
+    if last < 48 and marks[last] == marks[last - 1] { continue }
+    runs.push("400,{first},{last},{marks[last - 1]}")
     first = last + 1
   }
 
-  ending = ",,,2027020{revision}000000,"
-  if runs.size == 1 { return ["{day}{Flag.all[flags[0]].text}{ending}"] }
-  runs.insert(0, "{day}V{ending}")
-  runs
+  latest = used.sorted_by(part => -part.revision)[0]
+  day.add(if runs.size == 1 { marks[0] } else { "V,," })
+  day.add(",2027020{latest.revision}000000,")
+  var lines: List<Text> = [header_line(stream, latest.fitting, :thousand, :thirty), day]
+  if runs.size > 1 or marks[0] == "A,79," { lines.append(runs) }
+  lines
 }
 
 test "the output matches the model" (history: History) {
-  expect consolidated(history) == modeled(history)
+  expect consolidated(history) == modeled(history, :imports, :eve)
 }
 
 test "loading everything again, backward, changes nothing" (history: History) {
@@ -113,12 +174,12 @@ test "no time that was ever measured is estimated" (history: History) {
   var traced = copy history
   for edit sent in traced {
     sent.cells = sent.cells.map(cell => Cell {
-      flag: cell.flag,
+      ..cell,
       watt_hours: if cell.flag == :estimate { sent.span.minutes / 5 } else { 0 },
     })
   }
 
-  fields = consolidated(traced)[0].split(',').map(field => Text(field))
+  fields = consolidated(traced)[1].split(',').map(field => Text(field))
   for half_hour in 0..48 {
     var unmeasured = 0
     for minute in half_hour * 30..half_hour * 30 + 30 by 5 {
