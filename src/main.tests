@@ -3,6 +3,7 @@ import server/scenarios {
   CommandResult, check_all_or_nothing, check_concurrent, read_file, read_file_bytes, run_command,
   write_file,
 }
+import ./run_model { Batches, Billings, expected_run }
 import ./samples { day_line, file_of, meter_line }
 
 fn first_delivery() -> Text {
@@ -49,6 +50,24 @@ test "deliveries give the same file in any order, and however often they're load
     for names in ["a b", "b a", "a b a", "b b a a"] {
       expect run_command("{names} --out out") == CommandResult {}
       expect read_file("out") == consolidated()
+    }
+  })
+}
+
+test "a whole run matches the model" (batches: Batches, billings: Billings) with scenarios {
+  expected = expected_run(batches, billings)
+  with_tool(() => {
+    write_file("billed", expected.billed)
+    var names = List<Text>()
+    for at, batch in batches {
+      write_file("batch{at}", batch.text())
+      names.push("batch{at}")
+    }
+
+    for order in [names, names.reversed() + names] {
+      expect run_command("{order.join(" ")} -o out -b billed")
+        == CommandResult { stdout: expected.list, stderr: expected.warnings }
+      expect read_file("out") == expected.file
     }
   })
 }

@@ -6,58 +6,58 @@ import ./output
 import ./samples { file_of }
 
 // In order from worst to best.
-table Flag | text: Str {
-  null     | "N"
-  estimate | "E52"
-  stand_in | "S14"
-  final    | "F14"
-  actual   | "A"
+pub table Flag | text: Str {
+  null         | "N"
+  estimate     | "E52"
+  stand_in     | "S14"
+  final        | "F14"
+  actual       | "A"
 }
 
-table Span | minutes: Int {
-  five     | 5
-  fifteen  | 15
-  thirty   | 30
+pub table Span | minutes: Int {
+  five         | 5
+  fifteen      | 15
+  thirty       | 30
 }
 
 // Each holds a reason code and a description. These and the fittings are in sorted order.
-table Reason | text: Str {
-  unstated   | ","
-  flood      | "0,Flooded"
-  outage     | "79,"
+pub table Reason | text: Str {
+  unstated       | ","
+  flood          | "0,Flooded"
+  outage         | "79,"
 }
 
-table Fitting | before_suffix: Str | after_suffix: Str {
-  original    | "E1,1"             | "N1,M1"
-  replaced    | "E1,1"             | "N1,M2"
-  rewired     | "E1Q1,2"           | "N2,M1"
+pub table Fitting | before_suffix: Str | after_suffix: Str {
+  original        | "E1,1"             | "N1,M1"
+  replaced        | "E1,1"             | "N1,M2"
+  rewired         | "E1Q1,2"           | "N2,M1"
 }
 
-table Scale | prefix: Str | before_digit: Str {
-  single    | ""          | ""
-  thousand  | "k"         | "0.00"
-  million   | "M"         | ".00000"
+pub table Scale | prefix: Str | before_digit: Str {
+  single        | ""          | ""
+  thousand      | "k"         | "0.00"
+  million       | "M"         | ".00000"
 }
 
 // The streams and the dates are in the order of the output.
-table Stream | meter: Str | suffix: Str | unit: Str {
-  imports    | "NMI1"     | "E1"        | "Wh"
-  reactive   | "NMI1"     | "Q1"        | "VArh"
-  neighbor   | "NMI2"     | "E1"        | "Wh"
+pub table Stream | meter: Str | suffix: Str | unit: Str {
+  imports        | "NMI1"     | "E1"        | "Wh"
+  reactive       | "NMI1"     | "Q1"        | "VArh"
+  neighbor       | "NMI2"     | "E1"        | "Wh"
 }
 
-table When | digits: Str | text: Str {
-  eve      | "20261231"  | "2026-12-31"
-  new_year | "20270101"  | "2027-01-01"
+pub table When | digits: Str | text: Str {
+  eve          | "20261231"  | "2026-12-31"
+  new_year     | "20270101"  | "2027-01-01"
 }
 
 // The ranges are small, so that versions often tie.
 type Revision = Int where 1 <= it <= 3
 type WattHours = Int where 0 <= it <= 9
-data Cell { flag: Flag, watt_hours: WattHours, reason: Reason }
+pub data Cell { flag: Flag, watt_hours: WattHours, reason: Reason }
 
 // One version of a day, which repeats its cells from midnight on.
-data Sent { span: Span, revision: Revision, fitting: Fitting, scale: Scale, cells: Cells }
+pub data Sent { span: Span, revision: Revision, fitting: Fitting, scale: Scale, cells: Cells }
 type Cells = List<Cell> where 1 <= it.size <= 7
 type History = List<Sent> where 1 <= it.size <= 6
 
@@ -72,7 +72,7 @@ fn header_line(stream: Stream, fitting: Fitting, scale: Scale, span: Span) -> Te
     + "{scale.prefix}{stream.unit},{span.minutes},"
 }
 
-fn Sent.lines(self, stream: Stream, date: When) -> List<Text> {
+pub fn Sent.lines(self, stream: Stream, date: When) -> List<Text> {
   var day = "300,{date.digits},", runs = List<Text>()
   for minute in 0..1440 by @span.minutes {
     cell = @cell_at(minute)
@@ -136,7 +136,7 @@ fn chosen(history: [Sent], start: Int, minutes: Int) -> List<Version> {
 }
 
 // The lines for the day, from its meter header on.
-fn modeled(history: [Sent], stream: Stream, date: When) -> List<Text> {
+pub fn modeled(history: [Sent], stream: Stream, date: When) -> List<Text> {
   var day = "300,{date.digits},", marks = List<Text>(), used = List<Version>()
   for start in 0..1440 by 30 {
     parts = chosen(history, start, 30)
@@ -158,6 +158,15 @@ fn modeled(history: [Sent], stream: Stream, date: When) -> List<Text> {
   var lines: List<Text> = [header_line(stream, latest.fitting, :thousand, :thirty), day]
   if runs.size > 1 or marks[0] == "A,79," { lines.append(runs) }
   lines
+}
+
+pub fn disputed_half_hours(history: [Sent]) -> Int {
+  var count = 0
+  for start in 0..1440 by 30 {
+    if chosen(history, start, 30).any(part => part.is_disputed) { count += 1 }
+  }
+
+  count
 }
 
 test "the output matches the model" (history: History) {

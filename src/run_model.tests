@@ -1,0 +1,118 @@
+// Extends the model of one day to a whole run: several files, channels and dates, and the bills.
+// main.tests compares the real command with it.
+import ./model { Sent, Stream, When, disputed_half_hours, modeled }
+
+// In sorted order.
+pub type Recipient = accounts | office
+
+pub data Entry { stream: Stream, date: When, sent: Sent }
+pub data Batch { hour: Hour, recipient: Recipient, entries: Entries }
+type Hour = Int where 1 <= it <= 2
+type Entries = List<Entry> where it.size <= 4
+pub type Batches = List<Batch> where 1 <= it.size <= 4
+
+// How a day was billed, compared with its true total.
+pub type Billing = under | exactly | over | unbilled
+pub type Billings = [Billing; 6]
+
+pub data Expected { file: Text, billed: Text, list: Text, warnings: Text }
+
+fn Batch.first_line(self, sender: Str) -> Text {
+  "100,NEM12,202702040{@hour}00,{sender},{@recipient.name}"
+}
+
+pub fn Batch.text(self) -> Text {
+  days = @entries.flat_map(entry => entry.sent.lines(entry.stream, entry.date))
+  "{@first_line("MDP")}\n{days.map(line => "{line}\n").join("")}900\n"
+}
+
+// Writes thousandths of a watt-hour as kilowatt-hours.
+fn kilo(amount: Int) -> Text {
+  whole = "{if amount < 0 { "-" } else { "" }}{amount.abs() / 1_000_000}"
+  rest = amount.abs() % 1_000_000
+  if rest % 1000 == 0 {
+    "{whole}.{(rest / 1000).zero_pad(3)}"
+  } else {
+    "{whole}.{rest.zero_pad(6)}"
+  }
+}
+
+// The total and the quality are read from the file's lines, as someone checking the list would.
+fn shown_total(day_line: Str) -> Int {
+  fields = day_line.split(',').list()
+  1000 * fields[2..50].sum(field => field.replace(".", "").to_int() else panic("it's a number"))
+}
+
+fn shown_quality(lines: [Text]) -> Str {
+  marks = lines.flat_map(line => line.split(',').list().map(field => Text(field)))
+  for (code, name) in [
+    ("N", "missing"),
+    ("E52", "estimated"),
+    ("S14", "substituted"),
+    ("F14", "final"),
+  ] {
+    if marks.has(code) { return name }
+  }
+
+  "actual"
+}
+
+pub fn expected_run(batches: [Batch], billings: Billings) -> Expected {
+  newest = batches.sorted_by(batch => (-batch.hour, -Int(batch.recipient)))[0]
+  var lines: List<Text> = [newest.first_line("MERGED")]
+  var billed = "meter,suffix,date,total\n"
+  var list = "meter,suffix,date,billed,now,change,unit,quality\n"
+  var warnings = "", undelivered = List<Text>(), meter_header = ""
+  for stream in Stream.all {
+    for date in When.all {
+      cells = "{stream.meter},{stream.suffix},{date.text}"
+      name = cells.replace(",", " ")
+      billing = billings[2 * Int(stream) + Int(date)]
+      history = batches
+        .flat_map(
+          batch => batch.entries.filter(entry => entry.stream == stream and entry.date == date)
+        )
+        .map(entry => entry.sent)
+      if history.is_empty() {
+        if billing != :unbilled {
+          billed.add("{cells},1\n")
+          undelivered.push(name)
+        }
+
+        continue
+      }
+
+      day = modeled(history, stream, date)
+      lines.extend(day[if day[0] == meter_header { 1 } else { 0 }..])
+      meter_header = day[0]
+      warnings.add(dispute_warning(name, disputed_half_hours(history)))
+
+      now = shown_total(day[1])
+      total = match billing {
+        :under => max(now - 1, 0)
+        :exactly => now
+        :over => now + 1
+        :unbilled => continue
+      }
+
+      billed.add("{cells},{kilo(total)}\n")
+      if total != now {
+        list.add("{cells},{kilo(total)},{kilo(now)},{kilo(now - total)},")
+        list.add("k{stream.unit},{shown_quality(day[1..])}\n")
+      }
+    }
+  }
+
+  if undelivered.first() is some(first) {
+    count = undelivered.size.with_noun("billed day", "billed days")
+    warnings.add("consolidate: warning: no delivery covers {count}, such as {first}\n")
+  }
+
+  Expected { file: "{lines.join("\r\n")}\r\n900\r\n", billed, list, warnings }
+}
+
+fn dispute_warning(day: Str, count: Int) -> Text {
+  if count == 0 { return "" }
+  "consolidate: warning: {day}: versions of the same quality and revision disagree in "
+    + "{count.with_noun("half hour", "half hours")}, so the smaller were kept\n"
+}
