@@ -47,6 +47,6 @@ test "a bad row is refused with its line" {
   expect refusal("{heading}N1,E1,2027-02-30,1") == "2: '2027-02-30' isn't a date such as 2027-01-31"
   expect refusal("{heading}N1,E1,2027-01-01,-1") == "2: '-1' isn't a valid amount"
   expect refusal("{heading}N1,E1,2027-01-01").starts_with("2: ")
-  expect refusal("{heading}N1,E1,2027-01-01,1\nn1,E1,2027-01-01,2")
+  expect refusal("{heading}N1,E1,2027-01-01,1\nn1,E1,2027-01-01,{each(0, 2)}")
     == "3: N1 E1 2027-01-01 is listed again with another total"
 }

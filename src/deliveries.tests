@@ -30,6 +30,13 @@ test "a file with every kind of record" {
   expect half_hours[2].mark.description == "No signal"
 }
 
+test "spaces, blank lines and 500 records make no difference" {
+  plain: List<Text> = [meter_line(), day_line(4, "1", "V"), "400,1,48,A", day_line(5, "2", "A")]
+  var padded = plain.flat_map(line => [" {line.replace(",", " , ")} ,,", "  "])
+  padded.append(["500,S,ORDER1", "500,S,ORDER2"])
+  expect parse(file_of(padded) + " \n") == parse(file_of(plain))
+}
+
 test "a file that's cut short anywhere is refused" {
   text = file_of([meter_line(), day_line(4, "1", "V"), "400,1,48,A,,"]).trim()
   for size in 0..text.size { expect parse(text[..size]) fails InvalidLine { .. } }
@@ -63,6 +70,12 @@ test "a day of one quality may have runs for its reasons, but not for another qu
 test "only a day with no data may leave out its revision" {
   start = "300,20270104,{"0,".repeat(48)}"
   expect refusal(file_of([meter_line(), "{start}A,,,,"])) == "3: the day has no revision time"
+  expect refusal(file_of([
+    meter_line(),
+    "{start}V",
+    "400,1,47,N",
+    "400,48,48,{each("A", "F", "S", "E")}",
+  ])) == "3: the day has no revision time"
   delivery = parse(file_of([meter_line(), "{start}N,,,,"]))
   expect delivery.days[0].versions.consolidate().latest.revised == delivery.header.created
 }

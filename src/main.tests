@@ -193,6 +193,8 @@ test "mistakes on the command line" with scenarios {
   with_tool(() => {
     expect run_command("a").exit_code == 2
     expect run_command("-o out").exit_code == 2
+    write_file("folder/file", "")
+    expect run_command("a -o folder") == refused(3, "folder: it's a folder")
     expect run_command("a -o nowhere/out") == refused(3, "nowhere/out: no such file or folder")
   })
 }

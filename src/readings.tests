@@ -25,6 +25,24 @@ test "a tie keeps the smaller reading, and is disputed until it's corrected" {
   expect not better(tie, reading(3, :actual, revision: 1)).is_disputed
 }
 
+test "of versions that differ in just one text, the one that sorts first is kept" {
+  first = reading(2, :substituted)
+  var source = copy first.source.value, equipment = copy source.equipment.value
+  match each(0..6) {
+    0 => source.mark.method = "z"
+    1 => source.mark.description = "z"
+    2 => equipment.configuration = "z"
+    3 => equipment.register = "z"
+    4 => equipment.data_stream = "z"
+    else => equipment.serial = "z"
+  }
+
+  source.equipment = Frozen.of(equipment)
+  second = Reading { ..first, source: Frozen.of(source) }
+  expect better(first, second) == first
+  expect better(second, first) == first
+}
+
 test "versions that differ only in their reason aren't disputed" {
   a = reading(2, :substituted, reason: "1")
   b = reading(2, :substituted, reason: "2")

@@ -12,7 +12,7 @@ fn problem_of<T>(read_it: fn() -> T fails InvalidLine) -> Text {
 }
 
 test "a file header may be padded" {
-  found = Record(1, "100, NEM12,202701050400,MDP,RETAIL,,,,").file_header()
+  found = Record(1, "100, nem12 ,202701050400,MDP ,RETAIL,,,,").file_header()
   expect found.sender == "MDP" and found.recipient == "RETAIL"
   expect Record(1, "100,NEM13,202701050400,MDP,RETAIL").file_header() fails InvalidLine { .. }
 }
@@ -27,6 +27,17 @@ test "a meter header" {
   expect problem_of(() => header("kWh", "10")) == "the interval must be 5, 15 or 30 minutes"
   expect problem_of(() => Record(2, "200,,E1,1,E1,N1,M1,kWh,30").meter_header())
     == "the meter and its suffix must be letters and digits"
+  expect problem_of(() => Record(2, "200,NMI1,E1,1,{each("", "E-1")},N1,M1,kWh,30").meter_header())
+    == "the meter and its suffix must be letters and digits"
+}
+
+test "a record with a field too many is refused" {
+  expect problem_of(() => Record(1, "100,NEM12,202701050400,MDP,RETAIL,x").file_header())
+    == "a 100 record has at most 5 fields"
+  expect problem_of(() => Record(2, "200,NMI1,E1,1,E1,N1,M1,kWh,30,,x").meter_header())
+    == "a 200 record has at most 10 fields"
+  expect problem_of(() => Record(4, "400,1,48,S14,0,Flooded,then dried").run())
+    == "a 400 record has at most 6 fields"
 }
 
 test "a day's readings are converted from the header's unit" {
@@ -52,6 +63,7 @@ test "a reading that's empty, negative, inexact or too large is refused" {
 test "the fields after the readings are checked" {
   readings = "1,".repeat(48)
   expect problem_of(() => day(readings, "X,,,20270105030000")) == "'X' isn't a quality"
+  expect problem_of(() => day(readings, "V1,,,20270105030000")) == "'V1' isn't a quality"
   expect problem_of(() => day(readings, "Ax,,,20270105030000")) == "'Ax' isn't a quality"
   expect problem_of(() => day(readings, "A,no,,20270105030000")) == "'no' isn't a reason code"
   expect problem_of(() => day(readings, "A,,,2027")) == "'2027' isn't a date and time"

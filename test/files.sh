@@ -23,6 +23,10 @@ for name in soft hard ./delivery; do
   cmp "$name" original
 done
 
+# The list can be had without the file.
+exits_with 0 delivery --out /dev/null --billed billed > list
+test "$(cat list)" = meter,suffix,date,billed,now,change,unit,quality
+
 # A list that's lost is reported, and the file that was saved before it is whole.
 if [ -c /dev/full ]; then
   exits_with 3 delivery --out out --billed billed > /dev/full
