@@ -18,6 +18,9 @@ SPEC.md is a short brief. These are the answers that the program takes today.
    consolidated file can't stand in for them, since it has lost the finer intervals and each
    interval's revision, so it's refused as a delivery.
 6. **How are billed days known?** From a CSV file of the daily totals that were billed.
+7. **Should that file be read as loosely as a delivery?** It isn't. Each row needs exactly the
+   header's number of cells, even if the last are empty. Otherwise an unquoted total of 1,234.5
+   could be read as 1. A row of only spaces or commas is refused too.
 
 ## Rules that must always hold
 
@@ -40,7 +43,8 @@ SPEC.md is a short brief. These are the answers that the program takes today.
 - Amounts are written in kWh, kVArh or kVAh, with three decimal places, or up to six if needed.
 - One fault in any file stops the run before anything is written. That includes a file with no 900
   record, and quality records that don't cover their day exactly and in order.
-- Files are UTF-8. Blank lines, spaces around fields, and empty fields at a line's end are ignored.
+- Files are UTF-8. Empty lines and spaces around fields are ignored. In a delivery, so are lines of
+  only spaces, and empty fields at a line's end.
 - A revision time is trusted, even if it's in the future. Only a day that's wholly missing may leave
   it out, and then takes its file's time.
 - If two versions tie and have the same amount, there's no warning. The one whose method, reason and

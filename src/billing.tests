@@ -39,6 +39,16 @@ test "the columns may come in any order, among others" {
     == parse("{heading}NMI1,E1,2027-01-01,1.500\nNMI1,E1,2027-01-01,1.5\n")
 }
 
+test "a byte-order mark and empty lines are ignored" {
+  expect parse("\u{feff}{heading}\nN1,E1,2027-01-01,1\n\n") == parse("{heading}N1,E1,2027-01-01,1")
+}
+
+test "a row of the wrong width is refused, so that 1,234.5 isn't read as 1" {
+  row = each("N1,E1,2027-01-01,1,234.5,", "N1,E1,2027-01-01,1", " ")
+  expect refusal("meter,suffix,date,total,note\n{row}\n")
+    == "2: a row has a different number of cells than the header"
+}
+
 test "a bad row is refused with its line" {
   expect refusal(each("", "meter,date,total\n"))
     == "1: expected the columns meter, suffix, date, total"
