@@ -74,10 +74,6 @@ pub fn moves(archive: Archive, billed: Map<ChannelDay, Energy>) -> List<Move> {
       billed.get(move.key) is some(sum) and move_of(archive, move.key, sum) == move
     }
 
-    invariant every done, sum in billed {
-      if not _rest.has(done) and move_of(archive, done, sum) is some(move) { found.has(move) }
-    }
-
     if move_of(archive, key, total) is some(move) { found.push(move) }
   }
 

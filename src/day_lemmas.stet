@@ -28,14 +28,7 @@ pub proof fn estimates_change_nothing_firm(kept: Versions, estimates: Versions, 
     kept.merged(estimates).half_hour(at) == kept.half_hour(at)
   }
 
-  spec merged = kept.merged(estimates)
-  prove has_same_firm(kept.fives, merged.fives) by { firm_is_kept(kept.fives, estimates.fives) }
-  prove has_same_firm(kept.quarters, merged.quarters) by {
-    firm_is_kept(kept.quarters, estimates.quarters)
-  }
-
-  prove has_same_firm(kept.halves, merged.halves) by { firm_is_kept(kept.halves, estimates.halves) }
-  used_is_kept(kept, merged, at)
+  used_is_kept(kept, kept.merged(estimates), at)
 }
 
 // Only readings that aren't firm have been added or changed.
@@ -50,12 +43,6 @@ spec fn has_same_firm(before: [Reading], after: [Reading]) -> Bool {
 }
 
 spec fn all_firm(parts: [Reading]) -> Bool { parts.all(part => part.quality().is_firm()) }
-
-proof fn firm_is_kept(kept: List<Reading>, estimates: List<Reading>) {
-  require kept.size == 0 or estimates.size == 0 or kept.size == estimates.size
-  require estimates.all(each => not each.quality().is_firm())
-  claim has_same_firm(kept, merge_readings(kept, estimates))
-}
 
 proof fn quarter_is_kept(before: Versions, after: Versions, quarter: Int) {
   require 0 <= quarter < 96
@@ -89,4 +76,17 @@ proof fn used_is_fair(versions: Versions, at: Int) {
   claim versions.can_cover(first, second) and versions.used(at) == versions.cover(at, first, second)
   claim versions.keeps_firm_readings(2 * at, first)
   claim versions.keeps_firm_readings(2 * at + 1, second)
+}
+
+proof fn grouping_is_ignored(a: List<Reading>, b: List<Reading>, c: List<Reading>, size: u16) {
+  require a.size == 0 or a.size == size,
+    b.size == 0 or b.size == size,
+    c.size == 0 or c.size == size
+  claim merge_readings(merge_readings(a, b), c) == merge_readings(a, merge_readings(b, c))
+
+  if a.size > 0 and b.size > 0 and c.size > 0 {
+    prove every at in 0..a.size {
+      better(better(a[at], b[at]), c[at]) == better(a[at], better(b[at], c[at]))
+    }
+  }
 }

@@ -116,21 +116,6 @@ pub proof fn order_and_repeats_are_ignored(a: Versions, b: Versions, c: Versions
   grouping_is_ignored(a.halves, b.halves, c.halves, 48)
 }
 
-proof fn grouping_is_ignored(a: List<Reading>, b: List<Reading>, c: List<Reading>, size: u16) {
-  require a.size == 0 or a.size == size,
-    b.size == 0 or b.size == size,
-    c.size == 0 or c.size == size
-  claim merge_readings(merge_readings(a, b), c) == merge_readings(a, merge_readings(b, c))
-
-  if a.size > 0 and b.size > 0 and c.size > 0 {
-    prove every at in 0..a.size {
-      better(better(a[at], b[at]), c[at]) == better(a[at], better(b[at], c[at]))
-    } by {
-      readings.order_and_repeats_are_ignored(a[at], b[at], c[at])
-    }
-  }
-}
-
 pub fn Versions.consolidate(self) -> Day {
   claim every at, half_hour in result.half_hours { half_hour.is_combined_from(@used(at)) }
   claim @is_latest(result.latest)
@@ -147,11 +132,8 @@ fn Versions.latest(self) -> Frozen<Source> {
   claim @is_latest(result)
 
   var latest = @parts_of_half_hour(0)[0].source
-  spec var found_at = 0, found_part = 0
+  spec var found_at = 0, found_part = 0  // These tell the proof where `latest` came from.
   for at in 0..half_hours_per_day {
-    invariant @is_first_latest(latest, found_at, found_part) and found_at <= at
-    invariant every done in 0..at { none_later(@used(done), latest) }
-
     parts = @parts_of_half_hour(at)
     for index, part in parts {
       invariant @is_first_latest(latest, found_at, found_part) and found_at <= at
@@ -166,7 +148,6 @@ fn Versions.latest(self) -> Frozen<Source> {
     }
   }
 
-  prove @is_first_latest(latest, found_at, found_part)
   latest
 }
 
