@@ -36,26 +36,53 @@ NOTES.md has the open questions and the smaller rules.
 
 ## What's proved
 
-- Of two versions of an interval, the one that's kept has the better quality, and then the later
-  revision. An estimate never replaces an actual reading of the same length, and when a longer
-  reading is weighed against the shorter ones that it covers, an estimate never replaces an actual
-  one among them.
-- A half hour whose readings at any one length are all actual comes out actual.
-- A combined half hour has exactly the energy of its parts, and their worst quality. For a day
-  that was delivered at one length, those parts are the readings of that very half hour.
-- Loading a delivery again leaves every day's readings as they were, even after other deliveries.
-  The versions of a day merge to the same result in any order.
+The proofs about readings start from deliveries that have been parsed, and stop where text is
+written. A *firm* reading is one that's actual, final or substituted.
+
+**Choosing a version**
+- Each interval's reading is one that was delivered for that very channel, date, length and
+  interval. No other version has a better quality, or else a later revision, or else a smaller
+  amount. The qualities rank as in step 1.
+- Loading a delivery leaves other days untouched. Loading it again leaves every day's readings as
+  they were, even after other deliveries. Two deliveries leave the same readings in either order.
+- A parsed delivery is refused exactly if it would give a channel two of Wh, VArh and VAh.
+
+**Making half hours, at any mix of lengths**
+- A half hour is made from the readings that step 2 chooses, which cover each of its minutes once.
+  It has exactly their energy, and the quality, method and reason of the first of the worst.
+- If any five minutes have a firm reading at any length, the reading that's used for them is never
+  estimated or missing. That holds in a half hour that's only partly actual too.
+- A half hour is at least as good as any firm readings that cover it, so one that was measured in
+  full comes out actual. Once it's firm, no estimate can change it.
+- A day's revision and meter details are those of the first of the latest readings that it uses.
+- A tie between different amounts is marked as disputed, and a day's count of disputes is the number
+  of its half hours that use such a reading.
+
+**The file and the list**
+- A day's line begins with its date and its 48 half hours' amounts, in order. Only zeros are dropped
+  from the end of an amount.
 - The rebuilt runs cover the day with no gap or overlap, give each half hour its own quality, method
   and reason, and are as few as they can be.
-- A billed day that was delivered is among the moves exactly if its total differs.
+- A billed day that was delivered is among the moves, once, exactly if its total differs from the
+  sum of those 48 amounts. That sum is its `now`, and can't overflow. The other billed days are
+  exactly those that count as undelivered.
+- The header that's chosen is the newest, and of those, the one whose recipient sorts last.
+- The program changes files only by one whole save, of a path that passed the check for replacing
+  it. Nothing is saved after a fault in a delivery or the billed file, and neither is read after
+  the save. The moves are only listed once the save has succeeded.
 
 ## What's only tested
 
-- Reading and writing the files and the list, converting units, and adding up a day's total.
-- The order of the five qualities, apart from actual above estimate, and how a tie is settled.
-- The rest of rule 2, and how its choices fit together on a day with several lengths. Generated
-  deliveries are compared with a separate model, and checked for any estimate of a measured time.
-- That a bad input, a crash or a second run never leaves a partly written file, and that no input
-  is overwritten.
+- Parsing the deliveries and the billed file, and converting units.
+- The rest of the text: that every day is written under its own meter header, the header and quality
+  lines, the list's rows and their order, and the warnings.
+- Which of two versions is kept if they differ only in their method, reason or meter details.
+- That the check for replacing a file refuses every input, even by a link.
+- That a crash, a failing disk or a second run never leaves a partly written file.
 
-Indexes and arithmetic that the compiler couldn't prove safe are checked at run time.
+Generated runs of the command, with several files, channels, dates, units and meters, are compared
+with a separate model, on the whole file, the list and the warnings. The model shares this program's
+reading of NEM12, and no real delivery has been tried.
+
+Indexes, arithmetic and `require` lines that the compiler couldn't prove safe are checked at run
+time. Apart from the day's total, it isn't proved that the program never panics.
