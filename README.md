@@ -74,8 +74,8 @@ written. A *firm* reading is one that's actual, final or substituted.
 ## What's only tested
 
 - Parsing the deliveries and the billed file, and converting units.
-- The rest of the text: that every day is written under its own meter header, the header and quality
-  lines, the list's rows and their order, and the warnings.
+- The rest of the text: that every day is written under its own meter header, dates and times, the
+  header and quality lines, the list's rows and their order, and the warnings.
 - Which of two versions is kept if they differ only in their method, reason or meter details.
 - That the check for replacing a file refuses every input, even by a link.
 - That a crash, a failing disk or a second run never leaves a partly written file.

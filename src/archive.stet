@@ -143,6 +143,9 @@ fn add_versions(edit days: Map<ChannelDay, Versions>, key: ChannelDay, versions:
 }
 
 fn key_of(day: DeliveredDay) -> ChannelDay {
+  // The claims on `load` call this too, so they wouldn't notice a slip here.
+  claim result.channel == day.meter.channel and result.date == day.date
+
   ChannelDay { channel: day.meter.channel, date: day.date }
 }
 
