@@ -42,6 +42,16 @@ test "a file that's cut short anywhere is refused" {
   for size in 0..text.size { expect parse(text[..size]) fails InvalidLine { .. } }
 }
 
+test "a meter header that has run into a 500 record doesn't give its days to the meter before" {
+  joined = "500,S,ORDER1,20270105090000,1123.5{meter_line("NMI2")}"
+  expect refusal(file_of([
+    meter_line("NMI1"),
+    day_line(4, "1", "A"),
+    joined,
+    day_line(4, "9", "A"),
+  ])) == "4: a 500 record has at most 5 fields"
+}
+
 test "records must come in order" {
   expect refusal("") == "1: the file ends without a 900 record, so it may have been cut short"
   expect refusal(meter_line()) == "1: expected a header that begins 100,NEM12"
