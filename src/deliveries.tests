@@ -52,6 +52,24 @@ test "a meter header that has run into a 500 record doesn't give its days to the
   ])) == "4: a 500 record has at most 5 fields"
 }
 
+// Each kind of record runs into each that can follow it, and last, the end runs into another file.
+test "a file is refused if any line has run into the next" {
+  visit = "500,S,ORDER1,20270105090000,1123.5"
+  varied: List<Text> = [day_line(4, "1", "V"), "400,1,2,A", "400,3,48,E52"]
+  steady: List<Text> = [day_line(5, "2", "A")]
+  ending = each(varied, steady) + each(List<Text>(), [visit], [visit, visit])
+  text = file_of([meter_line("NMI1")] + ending + ending + [meter_line("NMI2")] + ending)
+  expect refusal(text) == "accepted"
+
+  lines = text.lines()
+  joint = each("", "\r", ",", ",,,\r")
+  for at in 1..lines.size {
+    expect parse("{lines[..at].join("\n")}{joint}{lines[at..].join("\n")}") fails InvalidLine { .. }
+  }
+
+  expect parse("{text.trim()}{joint}{lines.join(joint)}") fails InvalidLine { .. }
+}
+
 test "records must come in order" {
   expect refusal("") == "1: the file ends without a 900 record, so it may have been cut short"
   expect refusal(meter_line()) == "1: expected a header that begins 100,NEM12"
