@@ -42,7 +42,8 @@ SPEC.md is a short brief. These are the answers that the program takes today.
   watt-hour. Anything else is refused, and nothing is rounded.
 - Amounts are written in kWh, kVArh or kVAh, with three decimal places, or up to six if needed.
 - One fault in any file stops the run before anything is written. That includes a file with no 900
-  record, and quality records that don't cover their day exactly and in order.
+  record, a record with more fields than NEM12 gives it, and quality records that don't cover their
+  day exactly and in order.
 - Files are UTF-8. Empty lines and spaces around fields are ignored. In a delivery, so are lines of
   only spaces, and empty fields at a line's end.
 - A revision time is trusted, even if it's in the future. Only a day that's wholly missing may leave

@@ -38,12 +38,13 @@ pub fn parse(text: Str) -> Delivery {
       days.push(read_day(edit lines, meter, header.created))
 
       // These tell of meter visits and register reads, which don't affect any interval.
-      while lines.next_is("500") { _ = lines.next() }
+      while lines.next_is("500") { lines.next().check_width(5) }
     }
   }
 
   end = lines.next()
   if end.kind() != "900" { fail end.invalid("a '{end.kind()}' record can't come here") }
+  end.check_width(1)
   if not lines.all[lines.position..].all(line => line.is_blank()) {
     fail end.invalid("the file goes on after its 900 record")
   }

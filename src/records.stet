@@ -50,9 +50,10 @@ pub fn Record.invalid(self, problem: Str) -> InvalidLine {
 
 fn Record.field(self, at: Int) -> Str { @fields.get(at) else "" }
 
-fn Record.check_width(self, width: Int) {
+// Every record needs this, even one that isn't read, or a lost line break could hide the next.
+pub fn Record.check_width(self, width: Int) {
   if @fields.size > width {
-    fail @invalid("a {@kind()} record has at most {width} fields")
+    fail @invalid("a {@kind()} record has at most {width.with_noun("field", "fields")}")
   }
 }
 
