@@ -199,6 +199,19 @@ test "mistakes on the command line" with scenarios {
   })
 }
 
+test "a second billed file or output is refused, so that the first isn't passed over"
+    with scenarios {
+  with_tool(() => {
+    write_file("moved", "meter,suffix,date,total\nNMI1,E1,2027-01-04,1\n")
+    write_file("steady", "meter,suffix,date,total\n")
+    expect run_command("a -o out --billed moved --billed steady")
+      == refused(2, "--billed was given twice (see --help)")
+    expect run_command("a --out out --out other")
+      == refused(2, "--out was given twice (see --help)")
+    expect read_file("out") is none and read_file("other") is none
+  })
+}
+
 test "whatever fails, the output is the old one or the new one" with scenarios {
   with_tool(() => {
     expect run_command("a -o out") == CommandResult {}
