@@ -59,6 +59,7 @@ SPEC.md is a short brief. These are the answers that the program takes today.
   and its time and recipient are those of the newest delivery. If several are the newest, the
   recipient is the one that sorts last.
 - 500 records, next read dates and market load times aren't carried over.
+- `--out` and `--billed` may each be given only once.
 - `--out` only replaces a file that's empty or that has the sender MERGED.
 - Billed days that no delivery covers aren't listed. A warning counts them.
 - A billed day may appear twice only with the same total. Other columns are ignored.

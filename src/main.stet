@@ -39,7 +39,7 @@ claim before read_billed(_) { io.save_with never called }
 claim before list_moves(_, _) { io.save_with returned _ }
 
 fn main() -> u8 {
-  options = cli.read<Options>("consolidate") catch e { return cli.report(e) }
+  options = cli.read<Options>("consolidate", reject_repeats: true) catch e { return cli.report(e) }
   run(options) catch failure {
     return match failure {
       :bad_input(message) => report(1, message)
