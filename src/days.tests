@@ -45,6 +45,13 @@ test "a late half-hourly estimate leaves a finer actual reading in place" {
   expect day.latest.revised == Moment.from_seconds(1)
 }
 
+test "a corrected reading doesn't come back beside one that's no later than the correction" {
+  wrong = delivered(:quarter_hour, 100, [:actual], 1)
+  correction = delivered(:half_hour, 2, [:actual], 2)
+  partial = delivered(:quarter_hour, 1, [:actual, :missing], 2)
+  expect wrong.merged(correction).merged(partial).consolidate().total() == 48 * 2
+}
+
 test "a tie at any length is disputed, until a longer or shorter reading settles it" {
   length = each(Length.all)
   tie = delivered(length, 1, [:actual], 1).merged(delivered(length, 2, [:actual], 1))
