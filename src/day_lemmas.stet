@@ -76,6 +76,7 @@ proof fn used_is_fair(versions: Versions, at: Int) {
   claim versions.can_cover(first, second) and versions.used(at) == versions.cover(at, first, second)
   claim versions.keeps_firm_readings(2 * at, first)
   claim versions.keeps_firm_readings(2 * at + 1, second)
+  claim not versions.is_outdone(at, first, second)
 }
 
 proof fn grouping_is_ignored(a: List<Reading>, b: List<Reading>, c: List<Reading>, size: u16) {

@@ -103,6 +103,7 @@ spec fn Versions.is_fairly_made(self, at: Int, half_hour: HalfHour) -> Bool {
       and half_hour.is_combined_from(@cover(at, first, second))
       and @keeps_firm_readings(2 * at, first)
       and @keeps_firm_readings(2 * at + 1, second)
+      and not @is_outdone(at, first, second)
   }
 }
 
@@ -133,13 +134,40 @@ spec fn Versions.keeps_firm_readings(self, quarter: Int, used: Length) -> Bool {
   }
 }
 
-// A slot is five minutes. This asks about the reading of one length that includes it.
+// Another way to cover the half hour is no worse for any of its minutes, and is better for some.
+spec fn Versions.is_outdone(self, at: Int, first: Length, second: Length) -> Bool {
+  require 0 <= at < 48
+
+  any other_first: Length, other_second: Length {
+    @can_cover(other_first, other_second)
+      and not (@is_ever_better(2 * at, first, other_first)
+        or @is_ever_better(2 * at + 1, second, other_second))
+      and (@is_ever_better(2 * at, other_first, first)
+        or @is_ever_better(2 * at + 1, other_second, second))
+  }
+}
+
+// For some of the quarter, one length has a better quality than the other, or else a later
+// revision.
+spec fn Versions.is_ever_better(self, quarter: Int, one: Length, other: Length) -> Bool {
+  require 0 <= quarter < 96
+
+  any slot in 3 * quarter..3 * quarter + 3 {
+    @reading_at(slot, one) is some(a)
+      and @reading_at(slot, other) is some(b)
+      and (a.rank() > b.rank() or (a.rank() == b.rank() and a.revised() > b.revised()))
+  }
+}
+
 spec fn Versions.is_firm(self, slot: Int, length: Length) -> Bool {
-  reading = match length {
+  @reading_at(slot, length) is some(found) and found.quality().is_firm()
+}
+
+// A slot is five minutes. This is the reading of one length that includes it.
+spec fn Versions.reading_at(self, slot: Int, length: Length) -> Reading? {
+  match length {
     :five_minutes => @fives.get(slot)
     :quarter_hour => @quarters.get(slot / 3)
     :half_hour => @halves.get(slot / 6)
   }
-
-  reading is some(found) and found.quality().is_firm()
 }
