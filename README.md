@@ -27,8 +27,8 @@ argument or a file that can't be read, and 3 if the output or the list couldn't 
    substitute (S), estimate (E), missing (N). Then the later revision (UpdateDateTime) wins. If they
    still tie, the smaller reading is kept, with a warning.
 2. A 15- or 30-minute reading replaces the shorter ones that it covers if it's better than the
-   worst of them, or if all have its quality and it's later than each. But an estimate never
-   replaces shorter ones if any of them is better than an estimate.
+   worst of them, or if all have its quality, and some are earlier than it and none is later. But an
+   estimate never replaces shorter ones if any of them is better than an estimate.
 3. What's left is added up into half hours, each with the worst quality of its parts, and the
    quality (400) records are rebuilt.
 

@@ -49,6 +49,8 @@ pub fn choose(longer: Reading?, take shorter: List<Reading>) -> List<Reading> {
 }
 
 fn replaces(whole: Reading, parts: [Reading]) -> Bool {
+  if parts.is_empty() { return true }
+
   has_worse = parts.any(part => part.rank() < whole.rank())
   has_better = parts.any(part => part.rank() > whole.rank())
 
@@ -57,7 +59,9 @@ fn replaces(whole: Reading, parts: [Reading]) -> Bool {
   if has_worse { return true }
   if has_better { return false }
 
-  parts.all(part => part.revised() < whole.revised())
+  has_earlier = parts.any(part => part.revised() < whole.revised())
+  has_later = parts.any(part => part.revised() > whole.revised())
+  has_earlier and not has_later
 }
 
 // Step 2 of "How a value is chosen" in README.md, written apart from the code that it checks.
@@ -66,6 +70,9 @@ pub spec fn is_preferred(longer: Reading, shorter: [Reading]) -> Bool {
     return false
   }
 
-  shorter.any(part => part.rank() < longer.rank())
-    or shorter.all(part => part.quality() == longer.quality() and part.revised() < longer.revised())
+  shorter.is_empty()
+    or shorter.any(part => part.rank() < longer.rank())
+    or (shorter.all(part => part.quality() == longer.quality())
+      and shorter.all(part => part.revised() <= longer.revised())
+      and shorter.any(part => part.revised() < longer.revised()))
 }

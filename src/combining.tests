@@ -40,10 +40,15 @@ test "a longer reading doesn't replace better ones of which none is worse" {
   expect not is_longer_chosen(:missing, 9, :missing, :estimated)
 }
 
-test "at one quality, the longer reading has to be later than all the shorter ones" {
+test "at one quality, the longer reading has to be later than a shorter one, and earlier than none" {
   quality = each(Quality.all)
-  expect is_longer_chosen(quality, 7, quality, quality)
-  expect not is_longer_chosen(quality, each(5, 6), quality, quality)
+  expect is_longer_chosen(quality, each(6, 7), quality, quality)
+  expect not is_longer_chosen(quality, each(3, 4, 5), quality, quality)
+}
+
+test "if they all tie in quality and revision, the shorter readings are kept" {
+  part = reading(5, each(Quality.all), 4)
+  expect choose(reading(1, part.quality(), 4), [part, part]) == [part, part]
 }
 
 test "with only one length, that one is chosen" {

@@ -77,6 +77,44 @@ proof fn used_is_fair(versions: Versions, at: Int) {
   claim versions.keeps_firm_readings(2 * at, first)
   claim versions.keeps_firm_readings(2 * at + 1, second)
   claim not versions.is_outdone(at, first, second)
+
+  quarter_is_weighed(versions, 2 * at)
+  quarter_is_weighed(versions, 2 * at + 1)
+}
+
+// How the readings that a quarter would use compare with those of each other length.
+proof fn quarter_is_weighed(versions: Versions, quarter: Int) {
+  require 0 <= quarter < 96
+
+  spec chosen = versions.shorter_length(quarter)
+  spec parts = versions.within_quarter(chosen, quarter)
+  claim every length: Length { not versions.is_ever_better(quarter, length, length) }
+  claim every other: Length {
+    if other != :half_hour and versions.is_ever_better(quarter, other, chosen) {
+      versions.is_ever_better(quarter, chosen, other)
+    }
+  }
+
+  claim if versions.halves.get(quarter / 2) is some(whole) {
+    versions.is_ever_better(quarter, chosen, :half_hour) == parts.any(part => beats(part, whole))
+      and versions.is_ever_better(quarter, :half_hour, chosen)
+        == parts.any(part => beats(whole, part))
+  }
+
+  // If any shorter length is nowhere worse than the half hour, the chosen one stands up to it too.
+  claim every other: Length {
+    if versions.halves.get(quarter / 2) is some(whole)
+        and other != :half_hour
+        and versions.readings(other).size > 0
+        and not versions.is_ever_better(quarter, :half_hour, other) {
+      (whole.quality() == :estimated and parts.any(part => part.quality().is_firm()))
+        or (parts.size > 0
+          and parts.all(part => part.rank() >= whole.rank())
+          and (parts.any(part => beats(part, whole))
+            or not (parts.any(part => beats(whole, part))
+              or versions.is_ever_better(quarter, other, :half_hour))))
+    }
+  }
 }
 
 proof fn grouping_is_ignored(a: List<Reading>, b: List<Reading>, c: List<Reading>, size: u16) {

@@ -150,13 +150,17 @@ spec fn Versions.is_outdone(self, at: Int, first: Length, second: Length) -> Boo
 // For some of the quarter, one length has a better quality than the other, or else a later
 // revision.
 spec fn Versions.is_ever_better(self, quarter: Int, one: Length, other: Length) -> Bool {
+  opaque
+
   require 0 <= quarter < 96
 
   any slot in 3 * quarter..3 * quarter + 3 {
-    @reading_at(slot, one) is some(a)
-      and @reading_at(slot, other) is some(b)
-      and (a.rank() > b.rank() or (a.rank() == b.rank() and a.revised() > b.revised()))
+    @reading_at(slot, one) is some(a) and @reading_at(slot, other) is some(b) and beats(a, b)
   }
+}
+
+spec fn beats(a: Reading, b: Reading) -> Bool {
+  a.rank() > b.rank() or (a.rank() == b.rank() and a.revised() > b.revised())
 }
 
 spec fn Versions.is_firm(self, slot: Int, length: Length) -> Bool {

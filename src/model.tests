@@ -131,7 +131,8 @@ fn chosen(history: [Sent], start: Int, minutes: Int) -> List<Version> {
   flags = shorter.map(each => Int(each.cell.flag)).sorted()
   (worst, best, own) = (flags[0], flags[flags.size - 1], Int(whole.cell.flag))
   if whole.cell.flag == :estimate and best > own { return shorter }
-  is_later = shorter.all(each => each.revision < whole.revision)
+  revisions = shorter.map(each => each.revision).sorted()
+  is_later = revisions[0] < whole.revision and revisions[revisions.size - 1] <= whole.revision
   if own > worst or (own == best and is_later) { [whole] } else { shorter }
 }
 
