@@ -37,6 +37,10 @@ test "spaces, blank lines and 500 records make no difference" {
   expect parse(file_of(padded) + " \n") == parse(file_of(plain))
 }
 
+test "a spreadsheet's empty row at the end is ignored" {
+  expect refusal(file_of([meter_line(), day_line(4, "1", "A")]) + ",,,,,,\r\n") == "accepted"
+}
+
 test "a file that's cut short anywhere is refused" {
   text = file_of([meter_line(), day_line(4, "1", "V"), "400,1,48,A,,"]).trim()
   for size in 0..text.size { expect parse(text[..size]) fails InvalidLine { .. } }
