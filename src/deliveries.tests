@@ -41,6 +41,15 @@ test "a spreadsheet's empty row at the end is ignored" {
   expect refusal(file_of([meter_line(), day_line(4, "1", "A")]) + ",,,,,,\r\n") == "accepted"
 }
 
+test "a line with nothing in its fields makes no difference anywhere" (fields: List<Bool>) {
+  empty = fields.map(has_space => Text(if has_space { " " } else { "" })).join(",")
+  text = file_of([meter_line(), day_line(4, "1", "V"), "400,1,2,A", "400,3,48,E52", "500,S"])
+  lines = text.lines()
+  for at in 0..=lines.size {
+    expect parse("{lines[..at].join("\n")}\n{empty}\n{lines[at..].join("\n")}") == parse(text)
+  }
+}
+
 test "a file that's cut short anywhere is refused" {
   text = file_of([meter_line(), day_line(4, "1", "V"), "400,1,48,A,,"]).trim()
   for size in 0..text.size { expect parse(text[..size]) fails InvalidLine { .. } }
