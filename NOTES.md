@@ -45,7 +45,7 @@ SPEC.md is a short brief. These are the answers that the program takes today.
   record, a record with more fields than NEM12 gives it, and quality records that don't cover their
   day exactly and in order.
 - Files are UTF-8. Empty lines and spaces around fields are ignored. In a delivery, so are lines of
-  only spaces, and empty fields at a line's end.
+  only spaces and commas, and empty fields at a line's end.
 - A revision time is trusted, even if it's in the future. Only a day that's wholly missing may leave
   it out, and then takes its file's time.
 - If two versions tie and have the same amount, there's no warning. The one whose method, reason and

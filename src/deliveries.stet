@@ -11,9 +11,12 @@ pub data DeliveredDay { meter: Frozen<MeterHeader>, date: Date, versions: Versio
 // The lines that haven't been read yet.
 type Lines { all: List<Str>, position: Size = 0 }
 
-// Skips blank lines. A file can only end at its 900 record, so running out is a fault.
+// A spreadsheet saves an empty row as a line of commas.
+fn is_empty_line(line: Str) -> Bool { line.bytes.all(byte => byte == ',' or byte.is_space()) }
+
+// Skips empty lines. A file can only end at its 900 record, so running out is a fault.
 fn Lines.peek(edit self) -> Str {
-  while @all.get(@position) is some(line) and line.is_blank() { @position += 1 }
+  while @all.get(@position) is some(line) and is_empty_line(line) { @position += 1 }
   @all.get(@position) else fail InvalidLine {
     line_number: @position + 1,
     problem: "the file ends without a 900 record, so it may have been cut short",
@@ -45,7 +48,7 @@ pub fn parse(text: Str) -> Delivery {
   end = lines.next()
   if end.kind() != "900" { fail end.invalid("a '{end.kind()}' record can't come here") }
   end.check_width(1)
-  if not lines.all[lines.position..].all(line => line.is_blank()) {
+  if not lines.all[lines.position..].all(is_empty_line) {
     fail end.invalid("the file goes on after its 900 record")
   }
 
