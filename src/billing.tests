@@ -39,6 +39,11 @@ test "the columns may come in any order, among others" {
     == parse("{heading}NMI1,E1,2027-01-01,1.500\nNMI1,E1,2027-01-01,1.5\n")
 }
 
+test "two other columns may have the same name" {
+  expect parse("id,meter,suffix,date,total,ID\n7,NMI1,E1,2027-01-01,1.5,8\n")
+    == parse("{heading}NMI1,E1,2027-01-01,1.5\n")
+}
+
 test "a byte-order mark and empty lines are ignored" {
   expect parse("\u{feff}{heading}\nN1,E1,2027-01-01,1\n\n") == parse("{heading}N1,E1,2027-01-01,1")
 }
