@@ -44,6 +44,29 @@ test "two other columns may have the same name" {
     == parse("{heading}NMI1,E1,2027-01-01,1.5\n")
 }
 
+data Column { name: Text, cell: Text, place: u8 }
+
+// Each other column comes twice, so that names are repeated.
+test "other columns make no difference, whatever they hold" (others: List<Column>) {
+  var all: List<Column> = [
+    Column { name: "meter", cell: "NMI1", place: 50 },
+    Column { name: "suffix", cell: "E1", place: 100 },
+    Column { name: "date", cell: "2027-01-01", place: 150 },
+    Column { name: "total", cell: "1.5", place: 200 },
+  ]
+  all.extend((others + others).filter(other => not columns.has(other.name.trim().lower_ascii())))
+  all.sort_by(column => column.place)
+  var file = csv.Writer.for_programs(',')
+  file.write_row(all.map(column => column.name))
+  file.write_row(all.map(column => column.cell))
+  expect parse(file.take_text()) == parse("{heading}NMI1,E1,2027-01-01,1.5\n")
+}
+
+test "a column that's read can't come twice" {
+  name = each("meter", "Suffix", " date", "TOTAL")
+  expect refusal("meter,suffix,date,total,{name}\n") == "1: two columns have the same name"
+}
+
 test "a byte-order mark and empty lines are ignored" {
   expect parse("\u{feff}{heading}\nN1,E1,2027-01-01,1\n\n") == parse("{heading}N1,E1,2027-01-01,1")
 }
