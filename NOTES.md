@@ -62,4 +62,5 @@ SPEC.md is a short brief. These are the answers that the program takes today.
 - `--out` and `--billed` may each be given only once.
 - `--out` only replaces a file that's empty or that has the sender MERGED.
 - Billed days that no delivery covers aren't listed. A warning counts them.
-- A billed day may appear twice only with the same total. Other columns are ignored.
+- A billed day may appear twice only with the same total. Other columns are ignored, even a `unit`.
+  The file has to be valid CSV throughout, so there can be no space outside a cell's quotes.

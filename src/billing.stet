@@ -20,21 +20,30 @@ pub fn parse(text: Str) -> Map<ChannelDay, Energy> {
   }
 }
 
+// csv.named_reader would refuse any repeated name, even of a column that isn't read.
 fn read_rows(text: Str) -> Map<ChannelDay, Energy> {
-  var rows = csv.named_reader(text, ',')
-  rows.rename_columns(name => name.trim().lower_ascii())
-  if not columns.all(name => rows.names.has(name)) {
-    fail InvalidLine { line_number: 1, problem: "expected the columns {columns.join(", ")}" }
+  var rows = csv.reader(text, ',')
+  names: List<Text> = if rows.next() { rows.row.map(name => name.trim().lower_ascii()) } else { [] }
+  if not columns.all(column => names.has(column)) {
+    fail invalid(rows, "expected the columns {columns.join(", ")}")
+  }
+
+  if columns.any(column => names.count(name => name == column) > 1) {
+    fail invalid(rows, "two columns have the same name")
   }
 
   var billed = Map<ChannelDay, Energy>()
   while rows.next() {
-    channel = Channel.of(cell(rows, "meter"), cell(rows, "suffix"))
+    if rows.row.size != names.size {
+      fail invalid(rows, "a row has a different number of cells than the header")
+    }
+
+    channel = Channel.of(cell(rows, names, "meter"), cell(rows, names, "suffix"))
       else fail invalid(rows, "the meter and its suffix must be letters and digits")
-    date = Date.parse(cell(rows, "date"))
-      else fail invalid(rows, "'{cell(rows, "date")}' isn't a date such as 2027-01-31")
-    total = parse_energy(cell(rows, "total"), :kilo)
-      else fail invalid(rows, "'{cell(rows, "total")}' isn't a valid amount")
+    date = Date.parse(cell(rows, names, "date"))
+      else fail invalid(rows, "'{cell(rows, names, "date")}' isn't a date such as 2027-01-31")
+    total = parse_energy(cell(rows, names, "total"), :kilo)
+      else fail invalid(rows, "'{cell(rows, names, "total")}' isn't a valid amount")
     key = ChannelDay { channel, date }
     if billed.get_or_insert(key, total) != total {
       fail invalid(rows, "{key} is listed again with another total")
@@ -44,8 +53,9 @@ fn read_rows(text: Str) -> Map<ChannelDay, Energy> {
   billed
 }
 
-fn cell(rows: csv.Reader, column: Str) -> Str {
-  (rows.get(column) else panic("the columns were checked")).trim()
+fn cell(rows: csv.Reader, names: [Text], column: Str) -> Str {
+  at = names.find_where(name => name == column) else panic("the columns were checked")
+  rows.row[at].trim()
 }
 
 fn invalid(rows: csv.Reader, problem: Str) -> InvalidLine {

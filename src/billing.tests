@@ -80,6 +80,7 @@ test "a row of the wrong width is refused, so that 1,234.5 isn't read as 1" {
 test "a bad row is refused with its line" {
   expect refusal(each("", "meter,date,total\n"))
     == "1: expected the columns meter, suffix, date, total"
+  expect refusal("\n\nmeter\n") == "3: expected the columns meter, suffix, date, total"
   expect refusal("{heading}N 1,E1,2027-01-01,1")
     == "2: the meter and its suffix must be letters and digits"
   expect refusal("{heading}N1,E1,2027-02-30,1") == "2: '2027-02-30' isn't a date such as 2027-01-31"
