@@ -45,7 +45,7 @@ written. A *firm* reading is one that's actual, final or substituted.
   amount. The qualities rank as in step 1.
 - Loading a delivery leaves other days untouched. Loading it again leaves every day's readings as
   they were, even after other deliveries. Two deliveries leave the same readings in either order.
-- A parsed delivery is refused exactly if it would give a channel two of Wh, VArh and VAh.
+- Loading refuses a delivery exactly if it would give a channel two of Wh, VArh and VAh.
 
 **Making half hours, at any mix of lengths**
 - A half hour is made from the readings that step 2 chooses, which cover each of its minutes once.
@@ -54,9 +54,12 @@ written. A *firm* reading is one that's actual, final or substituted.
   estimated or missing. That holds in a half hour that's only partly actual too.
 - A half hour is at least as good as any firm readings that cover it, so one that was measured in
   full comes out actual. Once it's firm, no estimate can change it.
+- No other way to cover a half hour is as good for every minute and better for some, by quality and
+  then revision. Where each is better for some minutes, step 2 decides, and may keep a shorter
+  reading that had been corrected (question 8 in NOTES.md).
 - A day's revision and meter details are those of the first of the latest readings that it uses.
-- A tie between different amounts is marked as disputed, and a day's count of disputes is the number
-  of its half hours that use such a reading.
+- A tie between different amounts at one length is marked as disputed, and a day's count of disputes
+  is the number of its half hours that use such a reading. A tie between lengths isn't marked.
 
 **The file and the list**
 - A day's line begins with its date and its 48 half hours' amounts, in order. Only zeros are dropped
@@ -77,8 +80,9 @@ written. A *firm* reading is one that's actual, final or substituted.
 - The rest of the text: that every day is written under its own meter header, dates and times, the
   header and quality lines, the list's rows and their order, and the warnings.
 - Which of two versions is kept if they differ only in their method, reason or meter details.
+- That each delivery that's named is loaded, and that a consolidated file is refused as one.
 - That the check for replacing a file refuses every input, even by a link.
-- That a crash, a failing disk or a second run never leaves a partly written file.
+- That a crash, a failing disk or a second run never leaves the output partly written.
 
 Generated runs of the command, with several files, channels, dates, units and meters, are compared
 with a separate model, on the whole file, the list and the warnings. The model shares this program's
