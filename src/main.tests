@@ -4,7 +4,7 @@ import server/scenarios {
   write_file,
 }
 import ./run_model { Batches, Billings, expected_run }
-import ./samples { day_line, file_of, meter_line }
+import ./samples { day_line, day_starting, file_of, meter_line }
 
 fn first_delivery() -> Text {
   file_of([meter_line(), day_line(4, "1", "V"), "400,1,20,A", "400,21,48,E52"])
@@ -43,6 +43,23 @@ fn with_tool(scene: fn()) {
 
 fn refused(exit_code: u8, message: Str) -> CommandResult {
   CommandResult { exit_code, stderr: "consolidate: {message}\n" }
+}
+
+// Runs the command on deliveries for a day that was billed at this total.
+fn run_billed(names: Str, total: Int) -> CommandResult {
+  write_file("billed", "meter,suffix,date,total\nNMI1,E1,2027-01-04,{total}\n")
+  run_command("{names} --billed billed --out out")
+}
+
+// A run that lists that day as actual. `amounts` are its cells for billed, now and change.
+fn listed(amounts: Str, stderr: Str = "") -> CommandResult {
+  heading = "meter,suffix,date,billed,now,change,unit,quality"
+  CommandResult { stdout: "{heading}\nNMI1,E1,2027-01-04,{amounts},kWh,actual\n", stderr }
+}
+
+fn serials_warning(serials: Str) -> Text {
+  "consolidate: warning: NMI1 E1 2027-01-04: delivered under the serials {serials}, "
+    + "so one meter's readings may have replaced another's\n"
 }
 
 test "deliveries give the same file in any order, and however often they're loaded" with scenarios {
@@ -102,6 +119,19 @@ test "a tie that affects the output is reported" with scenarios {
     // The second delivery settles the last half hour.
     expect run_command("rival b a -o out")
       == CommandResult { stderr: "{warning} disagree in 2 half hours, so the smaller were kept\n" }
+  })
+}
+
+test "a meter that's replaced at noon gets a warning" with scenarios {
+  with_tool(() => {
+    write_file("a", file_of([
+      meter_line(serial: "M1"),
+      day_starting(List.filled(24, 1), "A", "20270105020000"),
+      meter_line(serial: "M2"),
+      day_starting(List.filled(24, 0) + List.filled(24, 2), "A", "20270105030000"),
+    ]))
+    expect run_billed("a", 72) == listed("72.000,48.000,-24.000", serials_warning("M1, M2"))
+    expect run_command("a -o out") == CommandResult { stderr: serials_warning("M1, M2") }
   })
 }
 

@@ -19,8 +19,8 @@ pub fn reading(
 }
 
 // A whole file, with these lines between its first and last.
-pub fn file_of(lines: [Text]) -> Text {
-  "100,NEM12,202701060000,MDP,RETAIL\n{lines.map(line => "{line}\n").join("")}900\n"
+pub fn file_of(lines: [Text], created: Str = "202701060000") -> Text {
+  "100,NEM12,{created},MDP,RETAIL\n{lines.map(line => "{line}\n").join("")}900\n"
 }
 
 pub fn meter_line(
@@ -35,4 +35,10 @@ pub fn meter_line(
 // A day in January 2027 with the same amount in every interval. It's revised on a day in February.
 pub fn day_line(day: Int, amount: Str, quality: Str, revised: Int = 1, count: Size = 48) -> Text {
   "300,202701{day.zero_pad(2)},{"{amount},".repeat(count)}{quality},,,202702{revised.zero_pad(2)}000000,"
+}
+
+// 4 January 2027, with these amounts from midnight on, and then zeros.
+pub fn day_starting(amounts: [Int], quality: Str, revised: Str, count: Size = 48) -> Text {
+  fields = List.filled_by(count, at => "{amounts.get(at) else 0}")
+  "300,20270104,{fields.join(",")},{quality},,,{revised},"
 }
