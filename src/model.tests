@@ -28,8 +28,10 @@ pub table Reason | text: Str {
 }
 
 pub table Fitting | before_suffix: Str | after_suffix: Str {
+  unnumbered      | "E1,1"             | "N1,"
   original        | "E1,1"             | "N1,M1"
   replaced        | "E1,1"             | "N1,M2"
+  lowercase       | "E1,1"             | "N1,m1"
   rewired         | "E1Q1,2"           | "N2,M1"
 }
 

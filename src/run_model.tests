@@ -62,7 +62,7 @@ pub fn expected_run(batches: [Batch], billings: Billings) -> Expected {
   var lines: List<Text> = [newest.first_line("MERGED")]
   var billed = "meter,suffix,date,total\n"
   var list = "meter,suffix,date,billed,now,change,unit,quality\n"
-  var warnings = "", undelivered = List<Text>(), meter_header = ""
+  var ties = "", serials = "", undelivered = List<Text>(), meter_header = ""
   for stream in Stream.all {
     for date in When.all {
       cells = "{stream.meter},{stream.suffix},{date.text}"
@@ -85,7 +85,8 @@ pub fn expected_run(batches: [Batch], billings: Billings) -> Expected {
       day = modeled(history, stream, date)
       lines.extend(day[if day[0] == meter_header { 1 } else { 0 }..])
       meter_header = day[0]
-      warnings.add(dispute_warning(name, disputed_half_hours(history)))
+      ties.add(dispute_warning(name, disputed_half_hours(history)))
+      serials.add(serials_warning(name, history))
 
       now = shown_total(day[1])
       total = match billing {
@@ -103,6 +104,7 @@ pub fn expected_run(batches: [Batch], billings: Billings) -> Expected {
     }
   }
 
+  var warnings = ties + serials
   if undelivered.first() is some(first) {
     count = undelivered.size.with_noun("billed day", "billed days")
     warnings.add("consolidate: warning: no delivery covers {count}, such as {first}\n")
@@ -115,4 +117,13 @@ fn dispute_warning(day: Str, count: Int) -> Text {
   if count == 0 { return "" }
   "consolidate: warning: {day}: versions of the same quality and revision disagree in "
     + "{count.with_noun("half hour", "half hours")}, so the smaller were kept\n"
+}
+
+fn serials_warning(day: Str, history: [Sent]) -> Text {
+  serials = ["M1", "M2", "m1"].filter(
+    serial => history.any(sent => sent.fitting.after_suffix.ends_with(serial))
+  )
+  if serials.size < 2 { return "" }
+  "consolidate: warning: {day}: delivered under the serials {serials.join(", ")}, "
+    + "so one meter's readings may have replaced another's\n"
 }
