@@ -19,13 +19,17 @@ pub ChannelDay is Shown {
 // A channel's readings can't be compared if some are in kWh and others in kVArh.
 pub data MeasureChanged { channel: Channel, earlier: Measure, now: Measure }
 
-pub type Archive { days: Map<ChannelDay, Versions>, measures: Map<Channel, Measure> }
+pub type Archive {
+  days: Map<ChannelDay, Versions>,
+  measures: Map<Channel, Measure>,
+  serials: Map<ChannelDay, Set<Text>>,  // This includes those whose readings have all lost.
+}
   claim every key, _ in @days { @measures.has(key.channel) }
 
 pub fn Archive.new() -> Archive {
-  claim result.days.size == 0 and result.measures.size == 0
+  claim result.days.size == 0 and result.measures.size == 0 and result.serials.size == 0
 
-  Archive { days: Map(), measures: Map() }
+  Archive { days: Map(), measures: Map(), serials: Map() }
 }
 
 pub fn Archive.load(edit self, delivery: Delivery) {
@@ -70,6 +74,15 @@ pub fn Archive.load(edit self, delivery: Delivery) {
     invariant holds_only(@days, old @days, delivery.days[..at])
 
     add_versions(edit @days, key_of(day), day.versions)
+  }
+
+  add_serials(edit @serials, delivery.days)
+}
+
+fn add_serials(edit serials: Map<ChannelDay, Set<Text>>, days: [DeliveredDay]) {
+  for day in days {
+    serial = day.meter.equipment.serial
+    if serial != "" { serials.get_or_insert(key_of(day), Set()).add(serial) }
   }
 }
 
@@ -178,6 +191,16 @@ pub fn Archive.disputes(self) -> List<(ChannelDay, Int)> {
   }
 
   disputes.sorted()
+}
+
+// Each day that was delivered under two or more serials, with those serials.
+pub fn Archive.mixed_serials(self) -> List<(ChannelDay, List<Text>)> {
+  var mixed = List<(ChannelDay, List<Text>)>()
+  for key, serials in @serials {
+    if serials.size > 1 { mixed.push((key, serials.keys().sorted())) }
+  }
+
+  mixed.sorted()
 }
 
 pub fn Archive.measure(self, channel: Channel) -> Measure {

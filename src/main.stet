@@ -81,6 +81,7 @@ fn run(options: Options) {
   }
 
   warn_of_disputes(archive)
+  warn_of_serials(archive)
   if billed is some(totals) { list_moves(archive, totals) }
 }
 
@@ -89,6 +90,15 @@ fn warn_of_disputes(archive: Archive) {
     warn(
       "{key}: versions of the same quality and revision disagree in "
         + "{count.with_noun("half hour", "half hours")}, so the smaller were kept"
+    )
+  }
+}
+
+fn warn_of_serials(archive: Archive) {
+  for (key, serials) in archive.mixed_serials() {
+    warn(
+      "{key}: delivered under the serials {serials.join(", ")}, "
+        + "so one meter's readings may have replaced another's"
     )
   }
 }

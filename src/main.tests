@@ -62,10 +62,15 @@ fn serials_warning(serials: Str) -> Text {
     + "so one meter's readings may have replaced another's\n"
 }
 
+// A run with both of the deliveries above, which come from different meters.
+fn mixed_run(stdout: Str = "") -> CommandResult {
+  CommandResult { stdout, stderr: serials_warning("M1, M2") }
+}
+
 test "deliveries give the same file in any order, and however often they're loaded" with scenarios {
   with_tool(() => {
     for names in ["a b", "b a", "a b a", "b b a a"] {
-      expect run_command("{names} --out out") == CommandResult {}
+      expect run_command("{names} --out out") == mixed_run()
       expect read_file("out") == consolidated()
     }
   })
@@ -92,7 +97,7 @@ test "a whole run matches the model" (batches: Batches, billings: Billings) with
 test "the header comes from the newest delivery" with scenarios {
   with_tool(() => {
     write_file("c", "100,NEM12,202703010000,MDP,OFFICE\n900\n")
-    expect run_command("a c b --out out") == CommandResult {}
+    expect run_command("a c b --out out") == mixed_run()
     expect read_file("out")?.lines()[0] == "100,NEM12,202703010000,MERGED,OFFICE"
   })
 }
@@ -117,8 +122,9 @@ test "a tie that affects the output is reported" with scenarios {
     expect read_file("out")?.lines()[2].starts_with("300,20270104,0.000,1.000,") == true
 
     // The second delivery settles the last half hour.
+    tie = "{warning} disagree in 2 half hours, so the smaller were kept\n"
     expect run_command("rival b a -o out")
-      == CommandResult { stderr: "{warning} disagree in 2 half hours, so the smaller were kept\n" }
+      == CommandResult { stderr: tie + serials_warning("M1, M2") }
   })
 }
 
@@ -141,7 +147,7 @@ test "a correction lists the billed day that it moves" with scenarios {
     write_file("billed", "meter,suffix,date,total\nNMI1,E1,2027-01-04,48\n")
     expect run_command("a -o out --billed billed") == CommandResult { stdout: heading }
     row = "NMI1,E1,2027-01-04,48.000,27.028,-20.972,kWh,estimated\n"
-    expect run_command("a b -o out --billed billed") == CommandResult { stdout: heading + row }
+    expect run_command("a b -o out --billed billed") == mixed_run(heading + row)
     expect read_file("out") == consolidated()
 
     write_file("other", "meter,suffix,date,total\nNMI2,E1,2027-01-04,1\nNMI3,E1,2027-01-04,1\n")
@@ -189,7 +195,7 @@ test "only a consolidated or empty file is replaced" with scenarios {
     }
 
     write_file("empty", "")
-    expect run_command("a b -o empty") == CommandResult {}
+    expect run_command("a b -o empty") == mixed_run()
     expect read_file("empty") == consolidated()
   })
 }
