@@ -23,7 +23,7 @@ fn second_delivery() -> Text {
 
 fn consolidated() -> Text {
   [
-    "100,NEM12,202701060000,MERGED,RETAIL",
+    "100,NEM12,202702280000,MERGED,RETAIL",
     "200,NMI1,E1,1,E1,N1,M2,kWh,30,",
     "300,20270104,{"1.000,".repeat(20)}{"0.251,".repeat(28)}V,,,20270202000000,",
     "400,1,20,A,,",

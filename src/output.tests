@@ -19,7 +19,7 @@ test "a day of one quality needs no quality records, even if it came with some" 
     "400,10,96,S14,0,Flooded",
   ])
     == [
-      "100,NEM12,202701060000,MERGED,RETAIL",
+      "100,NEM12,202702280000,MERGED,RETAIL",
       "200,NMI1,E1,1,E1,N1,M1,kWh,30,",
       "300,20270104,1.500 x 48,S14,0,Flooded,20270201000000,",
       "900",

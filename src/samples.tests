@@ -19,7 +19,7 @@ pub fn reading(
 }
 
 // A whole file, with these lines between its first and last.
-pub fn file_of(lines: [Text], created: Str = "202701060000") -> Text {
+pub fn file_of(lines: [Text], created: Str = "202702280000") -> Text {
   "100,NEM12,{created},MDP,RETAIL\n{lines.map(line => "{line}\n").join("")}900\n"
 }
 
