@@ -141,6 +141,21 @@ test "a meter that's replaced at noon gets a warning" with scenarios {
   })
 }
 
+test "a revision may be 24 hours after its own file's time, but no more" with scenarios {
+  with_tool(() => {
+    wrong = file_of([meter_line(), day_starting([100], "A", "20270106040000")], "202701050400")
+    right = file_of([meter_line(), day_starting([2], "A", "20270106020000")], "202701060400")
+    write_file("a", wrong.replace("20270106040000", "20270106040001"))
+    write_file("b", right)
+    expect run_billed("a b", 100)
+      == refused(1, "a:3: the revision is more than 24 hours after the file's own time")
+    expect read_file("out") is none
+
+    write_file("a", wrong)
+    expect run_billed("a b", 2) == listed("2.000,100.000,98.000")
+  })
+}
+
 test "a correction lists the billed day that it moves" with scenarios {
   with_tool(() => {
     heading = "meter,suffix,date,billed,now,change,unit,quality\n"
