@@ -1,7 +1,7 @@
 // Reads a whole NEM12 file. Any fault refuses the file, since a part of one could be billed as if
 // it were complete.
 import time { Date }
-import ./days { Versions }
+import ./days { Length, Versions }
 import ./readings { Reading, Source }
 import ./records { DayRecord, FileHeader, InvalidLine, MeterHeader, Record, Run }
 
@@ -32,6 +32,11 @@ fn Lines.next(edit self) -> Record {
 fn Lines.next_is(edit self, kind: Str) -> Bool { @peek().cut(',').0.trim() == kind }
 
 pub fn parse(text: Str) -> Delivery {
+  // No revision can block a correction that's made more than a day after its file.
+  claim if succeeds {
+    every day in result.days { is_revised_in_time(day.versions, result.header.created) }
+  }
+
   var lines = Lines { all: text.trim_prefix("\u{feff}").lines() }
   header = lines.next().file_header()
   var days = List<DeliveredDay>()
@@ -109,4 +114,10 @@ fn read_runs(edit lines: Lines, day_record: Record, day: DayRecord) -> List<Run>
   }
 
   runs
+}
+
+spec fn is_revised_in_time(versions: Versions, created: Moment) -> Bool {
+  every length: Length {
+    every reading in versions.readings(length) { reading.revised() - created <= 24h }
+  }
 }

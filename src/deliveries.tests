@@ -1,4 +1,5 @@
-import ./samples { day_line, file_of, meter_line }
+import ./samples { day_line, day_starting, file_of, meter_line }
+import ./stamps
 
 fn refusal(text: Str) -> Text {
   _ = parse(text) catch e { return "{e.line_number}: {e.problem}" }
@@ -119,4 +120,19 @@ test "only a day with no data may leave out its revision" {
   ])) == "3: the day has no revision time"
   delivery = parse(file_of([meter_line(), "{start}N,,,,"]))
   expect delivery.days[0].versions.consolidate().latest.revised == delivery.header.created
+}
+
+// The file's time ranges from 1970 to 2106, so the clock can have no part in it.
+test "a revision is refused exactly if it's over 24 hours late" (seconds: u32, excess: i32) {
+  created = Moment.from_seconds(seconds)
+  revised = Moment.from_seconds(Int(seconds) + 86_400 + excess)
+  quality = each("A", "F14", "S14", "E52", "N", "V")
+  var lines: List<Text> = [
+    meter_line(),
+    day_starting([], quality, stamps.format_to_second(revised)),
+  ]
+  if quality == "V" { lines.push("400,1,48,A") }
+  problem = "3: the revision is more than 24 hours after the file's own time"
+  expect refusal(file_of(lines, stamps.format_to_second(created)))
+    == if excess > 0 { problem } else { "accepted" }
 }
