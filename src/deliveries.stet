@@ -71,6 +71,10 @@ fn read_day(edit lines: Lines, meter: Frozen<MeterHeader>, created: Moment) -> D
   }
 
   revised = day.revised else created
+  if revised - created > 24h {
+    fail record.invalid("the revision is more than 24 hours after the file's own time")
+  }
+
   var readings = List<Reading>()
   for run in runs {
     source = Frozen.of(Source { mark: run.mark, revised, equipment: meter.equipment })
