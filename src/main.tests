@@ -62,6 +62,10 @@ fn serials_warning(serials: Str) -> Text {
     + "so one meter's readings may have replaced another's\n"
 }
 
+fn lengths_warning(count: Str) -> Text {
+  "consolidate: warning: NMI1 E1 2027-01-04: readings of different lengths leave {count} in doubt\n"
+}
+
 // A run with both of the deliveries above, which come from different meters.
 fn mixed_run(stdout: Str = "") -> CommandResult {
   CommandResult { stdout, stderr: serials_warning("M1, M2") }
@@ -153,6 +157,37 @@ test "a revision may be 24 hours after its own file's time, but no more" with sc
 
     write_file("a", wrong)
     expect run_billed("a b", 2) == listed("2.000,100.000,98.000")
+  })
+}
+
+// A delivery whose first half hour has this actual reading.
+fn in_halves(amount: Int, revised: Str) -> Text {
+  file_of([meter_line(), day_starting([amount], "A", revised)])
+}
+
+// A delivery that starts with these quarters. The first is actual, and the rest have this quality.
+fn in_quarters(amounts: [Int], rest: Str, revised: Str) -> Text {
+  day = day_starting(amounts, "V", revised, count: 96)
+  file_of([meter_line(minutes: 15), day, "400,1,1,A", "400,2,96,{rest}"])
+}
+
+test "a corrected reading that comes back gets a warning" with scenarios {
+  with_tool(() => {
+    write_file("a", in_quarters([100, 100], "A", "20270105020000"))
+    write_file("b", in_halves(2, "20270106020000"))
+    write_file("c", in_quarters([1], "N", "20270107020000"))
+    warning = lengths_warning("1 half hour")
+    expect run_billed("a b c", 2) == listed("2.000,101.000,99.000", warning)
+    expect run_command("c b a b -o out") == CommandResult { stderr: warning }
+    expect run_command("a b -o out") == CommandResult {}
+  })
+}
+
+test "so does a half hour that's kept over a later quarter" with scenarios {
+  with_tool(() => {
+    write_file("a", in_halves(2, "20270106020000"))
+    write_file("b", in_quarters([5, 5], "E52", "20270107020000"))
+    expect run_billed("a b", 10) == listed("10.000,2.000,-8.000", lengths_warning("1 half hour"))
   })
 }
 
