@@ -3,7 +3,8 @@ import server/scenarios {
   CommandResult, check_all_or_nothing, check_concurrent, read_file, read_file_bytes, run_command,
   write_file,
 }
-import ./run_model { Batches, Billings, expected_run }
+import ./model { History }
+import ./run_model { Batch, Batches, Billings, Entry, expected_run }
 import ./samples { day_line, day_starting, file_of, meter_line }
 
 fn first_delivery() -> Text {
@@ -80,7 +81,7 @@ test "deliveries give the same file in any order, and however often they're load
   })
 }
 
-test "a whole run matches the model" (batches: Batches, billings: Billings) with scenarios {
+fn compare_with_model(batches: [Batch], billings: Billings) {
   expected = expected_run(batches, billings)
   with_tool(() => {
     write_file("billed", expected.billed)
@@ -96,6 +97,21 @@ test "a whole run matches the model" (batches: Batches, billings: Billings) with
       expect read_file("out") == expected.file
     }
   })
+}
+
+test "a whole run matches the model" (batches: Batches, billings: Billings) with scenarios {
+  compare_with_model(batches, billings)
+}
+
+// Lengths meet far more often when all the deliveries are for one day.
+test "a run on one day's versions matches the model" (history: History) with scenarios {
+  batches = history.map(sent => Batch {
+    hour: 1,
+    recipient: :office,
+    entries: [Entry { stream: :imports, date: :eve, sent }],
+  })
+
+  compare_with_model(batches, [:unbilled; 6])
 }
 
 test "the header comes from the newest delivery" with scenarios {

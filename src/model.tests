@@ -61,9 +61,16 @@ pub data Cell { flag: Flag, watt_hours: WattHours, reason: Reason }
 // One version of a day, which repeats its cells from midnight on.
 pub data Sent { span: Span, revision: Revision, fitting: Fitting, scale: Scale, cells: Cells }
 type Cells = List<Cell> where 1 <= it.size <= 7
-type History = List<Sent> where 1 <= it.size <= 6
+pub type History = List<Sent> where 1 <= it.size <= 6
 
-data Version { cell: Cell, revision: Int, fitting: Fitting, is_disputed: Bool = false }
+data Version {
+  start: Int,
+  minutes: Int,
+  cell: Cell,
+  revision: Int,
+  fitting: Fitting,
+  is_disputed: Bool = false,
+}
 
 fn Sent.cell_at(self, minute: Int) -> Cell { @cells[minute / @span.minutes % @cells.size] }
 
@@ -101,6 +108,8 @@ fn consolidated(history: [Sent]) -> List<Text> {
 
 fn best_version(history: [Sent], start: Int, minutes: Int) -> Version? {
   versions = history.filter(sent => sent.span.minutes == minutes).map(sent => Version {
+    start,
+    minutes,
     cell: sent.cell_at(start),
     revision: sent.revision,
     fitting: sent.fitting,
@@ -170,6 +179,27 @@ pub fn disputed_half_hours(history: [Sent]) -> Int {
   }
 
   count
+}
+
+pub fn doubtful_half_hours(history: [Sent]) -> Int {
+  var count = 0
+  for start in 0..1440 by 30 {
+    if chosen(history, start, 30).any(part => was_corrected(history, part)) { count += 1 }
+  }
+
+  count
+}
+
+fn was_corrected(history: [Sent], used: Version) -> Bool {
+  if used.cell.flag is :null | :estimate { return false }
+  for minute in used.start..used.start + used.minutes by 5 {
+    for span in Span.all.filter(each => each.minutes != used.minutes) {
+      other = best_version(history, minute - minute % span.minutes, span.minutes) else continue
+      if other.cell.flag == used.cell.flag and other.revision > used.revision { return true }
+    }
+  }
+
+  false
 }
 
 test "the output matches the model" (history: History) {

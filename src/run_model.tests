@@ -1,6 +1,6 @@
 // Extends the model of one day to a whole run: several files, channels and dates, and the bills.
 // main.tests compares the real command with it.
-import ./model { Sent, Stream, When, disputed_half_hours, modeled }
+import ./model { Sent, Stream, When, disputed_half_hours, doubtful_half_hours, modeled }
 
 // In sorted order.
 pub type Recipient = accounts | office
@@ -62,7 +62,7 @@ pub fn expected_run(batches: [Batch], billings: Billings) -> Expected {
   var lines: List<Text> = [newest.first_line("MERGED")]
   var billed = "meter,suffix,date,total\n"
   var list = "meter,suffix,date,billed,now,change,unit,quality\n"
-  var ties = "", serials = "", undelivered = List<Text>(), meter_header = ""
+  var ties = "", serials = "", lengths = "", undelivered = List<Text>(), meter_header = ""
   for stream in Stream.all {
     for date in When.all {
       cells = "{stream.meter},{stream.suffix},{date.text}"
@@ -87,6 +87,7 @@ pub fn expected_run(batches: [Batch], billings: Billings) -> Expected {
       meter_header = day[0]
       ties.add(dispute_warning(name, disputed_half_hours(history)))
       serials.add(serials_warning(name, history))
+      lengths.add(lengths_warning(name, doubtful_half_hours(history)))
 
       now = shown_total(day[1])
       total = match billing {
@@ -104,7 +105,7 @@ pub fn expected_run(batches: [Batch], billings: Billings) -> Expected {
     }
   }
 
-  var warnings = ties + serials
+  var warnings = ties + serials + lengths
   if undelivered.first() is some(first) {
     count = undelivered.size.with_noun("billed day", "billed days")
     warnings.add("consolidate: warning: no delivery covers {count}, such as {first}\n")
@@ -126,4 +127,10 @@ fn serials_warning(day: Str, history: [Sent]) -> Text {
   if serials.size < 2 { return "" }
   "consolidate: warning: {day}: delivered under the serials {serials.join(", ")}, "
     + "so one meter's readings may have replaced another's\n"
+}
+
+fn lengths_warning(day: Str, count: Int) -> Text {
+  if count == 0 { return "" }
+  "consolidate: warning: {day}: readings of different lengths leave "
+    + "{count.with_noun("half hour", "half hours")} in doubt\n"
 }
