@@ -184,13 +184,23 @@ pub fn Archive.day(self, key: ChannelDay) -> Day? {
 
 // Each day that rests on a disputed reading, with the number of its half hours that do.
 pub fn Archive.disputes(self) -> List<(ChannelDay, Int)> {
-  var disputes = List<(ChannelDay, Int)>()
+  @count_by_day(versions => versions.disputed_count())
+}
+
+// Each day whose lengths leave it in doubt, with the number of its doubtful half hours.
+pub fn Archive.doubts(self) -> List<(ChannelDay, Int)> {
+  @count_by_day(versions => versions.doubtful_count())
+}
+
+// Sorted, and without the days whose count is 0.
+fn Archive.count_by_day(self, count_of: fn(Versions) -> Int) -> List<(ChannelDay, Int)> {
+  var counts = List<(ChannelDay, Int)>()
   for key, versions in @days {
-    count = versions.disputed_count()
-    if count > 0 { disputes.push((key, count)) }
+    count = count_of(versions)
+    if count > 0 { counts.push((key, count)) }
   }
 
-  disputes.sorted()
+  counts.sorted()
 }
 
 // Each day that was delivered under two or more serials, with those serials.

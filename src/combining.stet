@@ -64,6 +64,12 @@ fn replaces(whole: Reading, parts: [Reading]) -> Bool {
   has_earlier and not has_later
 }
 
+// Whether it was a guess to keep these shorter readings over the longer one for the same time.
+pub fn casts_doubt(longer: Reading?, kept: [Reading]) -> Bool {
+  whole = longer else return false
+  kept.any(part => whole.corrects(part))
+}
+
 // Step 2 of "How a value is chosen" in README.md, written apart from the code that it checks.
 pub spec fn is_preferred(longer: Reading, shorter: [Reading]) -> Bool {
   if longer.quality() == :estimated and shorter.any(part => part.quality().is_firm()) {

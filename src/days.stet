@@ -1,7 +1,7 @@
 // All that has been delivered for one channel on one day.
 part day_rules, day_lemmas
 
-import ./combining { HalfHour, choose, combine, is_preferred }
+import ./combining { HalfHour, casts_doubt, choose, combine, is_preferred }
 import ./energy { Energy }
 import ./readings { Quality, Reading, Source, better }
 
@@ -166,6 +166,48 @@ pub fn Versions.disputed_count(self) -> Int {
   @consolidate().half_hours.count(half_hour => half_hour.is_disputed)
 }
 
+// Counts the half hours where the choice between lengths was a guess.
+pub fn Versions.doubtful_count(self) -> Int {
+  lengths = [@fives.size, @quarters.size, @halves.size].count(size => size > 0)
+  if lengths == 1 { return 0 }  // Nearly every day ends here.
+
+  var count = 0
+  for at in 0..half_hours_per_day {
+    if @is_half_hour_doubtful(at) { count += 1 }
+  }
+
+  count
+}
+
+fn Versions.is_half_hour_doubtful(self, at: Int) -> Bool {
+  require 0 <= at < half_hours_per_day
+
+  parts = @parts_of_half_hour(at)
+  if parts is [whole] {
+    return @is_corrected_within(2 * at, whole) or @is_corrected_within(2 * at + 1, whole)
+  }
+
+  casts_doubt(@halves.get(at), parts)
+    or @is_quarter_doubtful(2 * at)
+    or @is_quarter_doubtful(2 * at + 1)
+}
+
+fn Versions.is_quarter_doubtful(self, at: Int) -> Bool {
+  require 0 <= at < 2 * half_hours_per_day
+
+  parts = @parts_of_quarter(at)
+  if parts is [whole] { return @is_corrected_within(at, whole) }
+  casts_doubt(@quarters.get(at), parts)
+}
+
+// Whether any reading within a quarter corrects the one that's used for all of it.
+fn Versions.is_corrected_within(self, quarter: Int, used: Reading) -> Bool {
+  require 0 <= quarter < 2 * half_hours_per_day
+
+  (@quarters.get(quarter) is some(other) and other.corrects(used))
+    or @fives_within(quarter).any(five => five.corrects(used))
+}
+
 fn Versions.half_hour(self, at: Int) -> HalfHour {
   require 0 <= at < half_hours_per_day
   claim result.is_combined_from(@used(at))
@@ -190,6 +232,11 @@ fn Versions.parts_of_quarter(self, at: Int) -> List<Reading> {
   require 0 <= at < 2 * half_hours_per_day
   claim result == @within_quarter(@shorter_length(at), at)
 
-  shorter: List<Reading> = if @fives.is_empty() { [] } else { copy @fives[3 * at..3 * at + 3] }
-  choose(@quarters.get(at), shorter)
+  choose(@quarters.get(at), copy @fives_within(at))
+}
+
+fn Versions.fives_within(self, quarter: Int) -> [Reading] {
+  require 0 <= quarter < 2 * half_hours_per_day
+
+  if @fives.is_empty() { [] } else { @fives[3 * quarter..3 * quarter + 3] }
 }

@@ -82,6 +82,7 @@ fn run(options: Options) {
 
   warn_of_disputes(archive)
   warn_of_serials(archive)
+  warn_of_lengths(archive)
   if billed is some(totals) { list_moves(archive, totals) }
 }
 
@@ -100,6 +101,13 @@ fn warn_of_serials(archive: Archive) {
       "{key}: delivered under the serials {serials.join(", ")}, "
         + "so one meter's readings may have replaced another's"
     )
+  }
+}
+
+fn warn_of_lengths(archive: Archive) {
+  for (key, count) in archive.doubts() {
+    half_hours = count.with_noun("half hour", "half hours")
+    warn("{key}: readings of different lengths leave {half_hours} in doubt")
   }
 }
 

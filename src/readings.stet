@@ -44,6 +44,11 @@ fn Reading.outranks(self, other: Reading) -> Bool {
   @rank() > other.rank() or (@rank() == other.rank() and @revised() > other.revised())
 }
 
+// Both are firm and of one quality, and this one was revised later.
+pub fn Reading.corrects(self, other: Reading) -> Bool {
+  @rank() > Quality.estimated.rank and @rank() == other.rank() and @revised() > other.revised()
+}
+
 // Orders sources of the same quality and revision. The order means nothing, but having one keeps
 // the output from depending on which delivery came first.
 fn Source.tie_key(self) -> (Str, Str, Str, Str, Str, Str, Str) {
