@@ -207,6 +207,16 @@ test "so does a half hour that's kept over a later quarter" with scenarios {
   })
 }
 
+test "a tie between lengths gets a warning, unless the amounts agree" with scenarios {
+  with_tool(() => {
+    write_file("a", in_quarters([100, 100], "A", "20270105020000"))
+    write_file("b", in_halves(2, "20270105020000"))
+    write_file("same", in_halves(200, "20270105020000"))
+    expect run_billed("a b", 2) == listed("2.000,200.000,198.000", lengths_warning("1 half hour"))
+    expect run_billed("a same", 2) == listed("2.000,200.000,198.000")
+  })
+}
+
 test "a correction lists the billed day that it moves" with scenarios {
   with_tool(() => {
     heading = "meter,suffix,date,billed,now,change,unit,quality\n"
