@@ -3,7 +3,7 @@ import server/scenarios {
   CommandResult, check_all_or_nothing, check_concurrent, read_file, read_file_bytes, run_command,
   write_file,
 }
-import ./model { History }
+import ./model { Cell, Flag, History, Sent }
 import ./run_model { Batch, Batches, Billings, Entry, expected_run }
 import ./samples { day_line, day_starting, file_of, meter_line }
 
@@ -104,7 +104,7 @@ test "a whole run matches the model" (batches: Batches, billings: Billings) with
 }
 
 // Lengths meet far more often when all the deliveries are for one day.
-test "a run on one day's versions matches the model" (history: History) with scenarios {
+fn compare_day_with_model(history: [Sent]) {
   batches = history.map(sent => Batch {
     hour: 1,
     recipient: :office,
@@ -112,6 +112,22 @@ test "a run on one day's versions matches the model" (history: History) with sce
   })
 
   compare_with_model(batches, [:unbilled; 6])
+}
+
+test "a run on one day's versions matches the model" (history: History) with scenarios {
+  compare_day_with_model(history)
+}
+
+test "a run on versions that mostly tie matches the model" (history: History, flag: Flag)
+    with scenarios {
+  var tied = copy history
+  for edit sent in tied {
+    sent.revision = min(sent.revision, 2)
+    sent.cells =
+      sent.cells.map(cell => if cell.reason == :outage { cell } else { Cell { ..cell, flag } })
+  }
+
+  compare_day_with_model(tied)
 }
 
 test "the header comes from the newest delivery" with scenarios {

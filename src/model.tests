@@ -184,7 +184,14 @@ pub fn disputed_half_hours(history: [Sent]) -> Int {
 pub fn doubtful_half_hours(history: [Sent]) -> Int {
   var count = 0
   for start in 0..1440 by 30 {
-    if chosen(history, start, 30).any(part => was_corrected(history, part)) { count += 1 }
+    used = chosen(history, start, 30)
+    longer = [(start, 30), (start, 15), (start + 15, 15)].filter_map(
+      ((at, minutes)) => best_version(history, at, minutes)
+    )
+    if used.any(part => was_corrected(history, part))
+        or longer.any(whole => ties_unevenly(whole, used)) {
+      count += 1
+    }
   }
 
   count
@@ -200,6 +207,15 @@ fn was_corrected(history: [Sent], used: Version) -> Bool {
   }
 
   false
+}
+
+fn ties_unevenly(whole: Version, used: [Version]) -> Bool {
+  inside = used.filter(
+    part => part.minutes < whole.minutes and 0 <= part.start - whole.start < whole.minutes
+  )
+  not inside.is_empty()
+    and inside.all(part => part.cell.flag == whole.cell.flag and part.revision == whole.revision)
+    and inside.sum(part => Int(part.cell.watt_hours)) != whole.cell.watt_hours
 }
 
 test "the output matches the model" (history: History) {
