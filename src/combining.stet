@@ -67,7 +67,10 @@ fn replaces(whole: Reading, parts: [Reading]) -> Bool {
 // Whether it was a guess to keep these shorter readings over the longer one for the same time.
 pub fn casts_doubt(longer: Reading?, kept: [Reading]) -> Bool {
   whole = longer else return false
-  kept.any(part => whole.corrects(part))
+  if kept.any(part => whole.corrects(part)) { return true }
+
+  is_tie = kept.all(part => part.rank() == whole.rank() and part.revised() == whole.revised())
+  is_tie and kept.sum(part => part.energy) != whole.energy
 }
 
 // Step 2 of "How a value is chosen" in README.md, written apart from the code that it checks.

@@ -59,6 +59,21 @@ test "a tie at any length is disputed, until a longer or shorter reading settles
   expect tie.merged(delivered(each(Length.all), 3, [:actual], 2)).disputed_count() == 0
 }
 
+test "an uneven tie is doubtful at any quality, until a later reading of any length settles it" {
+  quality = each(Quality.all)
+  longer = each(Length.quarter_hour, Length.half_hour)
+  tie = delivered(:five_minutes, 1, [quality], 1).merged(delivered(longer, 4, [quality], 1))
+  expect tie.doubtful_count() == 48
+  expect tie.merged(delivered(each(Length.all), 9, [quality], 2)).doubtful_count() == 0
+}
+
+test "a half hour's tie adds up the readings that are used, even at two lengths" {
+  fives = delivered(:five_minutes, 1, [:actual, :actual, :actual, :missing, :missing, :missing], 1)
+  shorter = fives.merged(delivered(:quarter_hour, 10, [:missing, :actual], 1))
+  expect shorter.merged(delivered(:half_hour, 13, [:actual], 1)).doubtful_count() == 0
+  expect shorter.merged(delivered(:half_hour, 13.000001, [:actual], 1)).doubtful_count() == 48
+}
+
 test "the largest readings don't overflow" {
   day = delivered(:five_minutes, 9_999_999_999.999999, [:actual], 1).consolidate()
   expect day.total() == 2_879_999_999_999.999712
