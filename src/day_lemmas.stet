@@ -69,10 +69,8 @@ proof fn used_is_kept(before: Versions, after: Versions, at: Int) {
 proof fn used_is_fair(versions: Versions, at: Int) {
   require 0 <= at < 48
 
-  spec is_whole =
-    versions.halves.size > 0 and is_preferred(versions.halves[at], versions.shorter(at))
-  spec first = if is_whole { Length.half_hour } else { versions.shorter_length(2 * at) }
-  spec second = if is_whole { Length.half_hour } else { versions.shorter_length(2 * at + 1) }
+  spec first = versions.used_length(2 * at)
+  spec second = versions.used_length(2 * at + 1)
   claim versions.can_cover(first, second) and versions.used(at) == versions.cover(at, first, second)
   claim versions.keeps_firm_readings(2 * at, first)
   claim versions.keeps_firm_readings(2 * at + 1, second)
@@ -114,6 +112,65 @@ proof fn quarter_is_weighed(versions: Versions, quarter: Int) {
             or not (parts.any(part => beats(whole, part))
               or versions.is_ever_better(quarter, other, :half_hour))))
     }
+  }
+}
+
+proof fn actual_is_only_beaten_in_doubt(versions: Versions, at: Int, other: Length) {
+  require 0 <= at < 48
+  claim if not versions.is_in_doubt(at)
+      and versions.used(at).all(part => part.quality() == :actual) {
+    not versions.is_ever_better(2 * at, other, versions.used_length(2 * at))
+      and not versions.is_ever_better(2 * at + 1, other, versions.used_length(2 * at + 1))
+  }
+
+  used_is_fair(versions, at)
+  actual_is_only_beaten_if_corrected(versions, 2 * at, versions.used_length(2 * at), other)
+  actual_is_only_beaten_if_corrected(versions, 2 * at + 1, versions.used_length(2 * at + 1), other)
+}
+
+proof fn actual_is_only_beaten_if_corrected(
+  versions: Versions,
+  quarter: Int,
+  used: Length,
+  other: Length,
+) {
+  require 0 <= quarter < 96
+  claim if versions.is_ever_better(quarter, other, used) {
+    versions.is_ever_corrected(quarter, used)
+      or versions.within_quarter(used, quarter).any(part => part.quality() != :actual)
+      or (used == :half_hour and versions.halves[quarter / 2].quality() != :actual)
+  }
+}
+
+proof fn tie_is_even_or_in_doubt(versions: Versions, at: Int, first: Length, second: Length) {
+  require 0 <= at < 48, versions.can_cover(first, second)
+  require versions.is_tie(2 * at, versions.used_length(2 * at), first)
+  require versions.is_tie(2 * at + 1, versions.used_length(2 * at + 1), second)
+  claim versions.is_in_doubt(at)
+    or units_of(versions.used(at)) == units_of(versions.cover(at, first, second))
+
+  quarter_is_weighed(versions, 2 * at)
+  quarter_is_weighed(versions, 2 * at + 1)
+  quarter_tie_is_weighed(versions, 2 * at, first)
+  quarter_tie_is_weighed(versions, 2 * at + 1, second)
+}
+
+spec fn units_of(parts: [Reading]) -> Int { parts.sum(part => part.energy.units) }
+
+// What follows if the readings of another length tie with those that a quarter might use.
+proof fn quarter_tie_is_weighed(versions: Versions, quarter: Int, other: Length) {
+  require 0 <= quarter < 96, versions.readings(other).size > 0
+
+  spec chosen = versions.shorter_length(quarter)
+  spec parts = versions.within_quarter(chosen, quarter)
+  claim if other != :half_hour and versions.is_tie(quarter, chosen, other) {
+    versions.is_quarter_in_doubt(quarter, chosen)
+      or units_of(parts) == units_of(versions.within_quarter(other, quarter))
+  }
+
+  claim if versions.halves.get(quarter / 2) is some(whole)
+      and versions.is_tie(quarter, chosen, :half_hour) {
+    parts.all(part => part.ties_with(whole))
   }
 }
 

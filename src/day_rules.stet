@@ -13,6 +13,17 @@ spec fn Versions.used(self, at: Int) -> [Reading] {
   }
 }
 
+// The length of those that cover a quarter.
+spec fn Versions.used_length(self, quarter: Int) -> Length {
+  require 0 <= quarter < 96
+
+  if @halves.size > 0 and is_preferred(@halves[quarter / 2], @shorter(quarter / 2)) {
+    :half_hour
+  } else {
+    @shorter_length(quarter)
+  }
+}
+
 // Of the readings that are used, it's the source of the first that has the latest revision.
 spec fn Versions.is_latest(self, source: Frozen<Source>) -> Bool {
   opaque

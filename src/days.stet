@@ -1,5 +1,5 @@
 // All that has been delivered for one channel on one day.
-part day_rules, day_lemmas
+part day_rules, day_doubts, day_lemmas
 
 import ./combining { HalfHour, casts_doubt, choose, combine, is_preferred }
 import ./energy { Energy }
@@ -168,6 +168,8 @@ pub fn Versions.disputed_count(self) -> Int {
 
 // Counts the half hours where the choice between lengths was a guess.
 pub fn Versions.doubtful_count(self) -> Int {
+  claim result == range_list(0, 48).count(at => @is_in_doubt(at))
+
   lengths = [@fives.size, @quarters.size, @halves.size].count(size => size > 0)
   if lengths == 1 { return 0 }  // Nearly every day ends here.
 
@@ -181,6 +183,7 @@ pub fn Versions.doubtful_count(self) -> Int {
 
 fn Versions.is_half_hour_doubtful(self, at: Int) -> Bool {
   require 0 <= at < half_hours_per_day
+  claim result == @is_in_doubt(at)
 
   parts = @parts_of_half_hour(at)
   if parts is [whole] {
@@ -192,8 +195,13 @@ fn Versions.is_half_hour_doubtful(self, at: Int) -> Bool {
     or @is_quarter_doubtful(2 * at + 1)
 }
 
+// This leaves the 30-minute reading to its caller.
 fn Versions.is_quarter_doubtful(self, at: Int) -> Bool {
   require 0 <= at < 2 * half_hours_per_day
+  claim @is_quarter_in_doubt(at, @shorter_length(at))
+    == (result
+      or (@halves.get(at / 2) is some(half)
+        and @parts_of_quarter(at).any(part => half.corrects(part))))
 
   parts = @parts_of_quarter(at)
   if parts is [whole] { return @is_corrected_within(at, whole) }

@@ -61,6 +61,8 @@ pub fn parse(text: Str) -> Delivery {
 }
 
 fn read_day(edit lines: Lines, meter: Frozen<MeterHeader>, created: Moment) -> DeliveredDay {
+  claim if succeeds { is_revised_in_time(result.versions, created) }
+
   record = lines.next()
   day = record.day(meter.value)
   runs = read_runs(edit lines, record, day)

@@ -108,7 +108,7 @@ pub spec fn Reading.is_as_good_as(self, other: Reading) -> Bool {
   @energy <= other.energy
 }
 
-spec fn Reading.ties_with(self, other: Reading) -> Bool {
+pub spec fn Reading.ties_with(self, other: Reading) -> Bool {
   @source.mark.quality == other.source.mark.quality and @source.revised == other.source.revised
 }
 
