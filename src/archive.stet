@@ -69,6 +69,10 @@ pub fn Archive.load(edit self, delivery: Delivery) {
 
   claim every channel, measure in old @measures { @measures.get(channel) == measure }
 
+  // A day's serials are exactly those that it was delivered under, whichever readings won.
+  claim if succeeds { gains_serials(@serials, old @serials, delivery.days) }
+  claim if fails { identical(@serials, old @serials) }
+
   add_measures(edit @measures, delivery.days)
   for at, day in delivery.days {
     invariant holds_only(@days, old @days, delivery.days[..at])
@@ -80,7 +84,11 @@ pub fn Archive.load(edit self, delivery: Delivery) {
 }
 
 fn add_serials(edit serials: Map<ChannelDay, Set<Text>>, days: [DeliveredDay]) {
-  for day in days {
+  claim gains_serials(serials, old serials, days)
+
+  for at, day in days {
+    invariant gains_serials(serials, old serials, days[..at])
+
     serial = day.meter.equipment.serial
     if serial != "" { serials.get_or_insert(key_of(day), Set()).add(serial) }
   }
@@ -189,11 +197,24 @@ pub fn Archive.disputes(self) -> List<(ChannelDay, Int)> {
 
 // Each day whose lengths leave it in doubt, with the number of its doubtful half hours.
 pub fn Archive.doubts(self) -> List<(ChannelDay, Int)> {
+  claim every key: ChannelDay, count: Int {
+    result.has((key, count))
+      == (count > 0 and @days.get(key) is some(versions) and versions.doubtful_count() == count)
+  }
+
   @count_by_day(versions => versions.doubtful_count())
 }
 
 // Sorted, and without the days whose count is 0.
 fn Archive.count_by_day(self, count_of: fn(Versions) -> Int) -> List<(ChannelDay, Int)> {
+  claim every key, versions in @days {
+    count_of(versions) <= 0 or result.has((key, count_of(versions)))
+  }
+
+  claim every day in result {
+    day.1 > 0 and @days.get(day.0) is some(versions) and day.1 == count_of(versions)
+  }
+
   var counts = List<(ChannelDay, Int)>()
   for key, versions in @days {
     count = count_of(versions)
@@ -205,6 +226,14 @@ fn Archive.count_by_day(self, count_of: fn(Versions) -> Int) -> List<(ChannelDay
 
 // Each day that was delivered under two or more serials, with those serials.
 pub fn Archive.mixed_serials(self) -> List<(ChannelDay, List<Text>)> {
+  claim every key, serials in @serials {
+    serials.size < 2 or result.has((key, serials.keys().sorted()))
+  }
+
+  claim every day in result {
+    @serials.get(day.0) is some(serials) and serials.size >= 2 and day.1 == serials.keys().sorted()
+  }
+
   var mixed = List<(ChannelDay, List<Text>)>()
   for key, serials in @serials {
     if serials.size > 1 { mixed.push((key, serials.keys().sorted())) }
@@ -248,6 +277,23 @@ spec fn holds_only(
       }
     }
   }
+}
+
+spec fn gains_serials(
+  serials: Map<ChannelDay, Set<Text>>,
+  before: Map<ChannelDay, Set<Text>>,
+  delivered: [DeliveredDay],
+) -> Bool {
+  every key: ChannelDay, serial: Text {
+    has_serial(serials, key, serial)
+      == (has_serial(before, key, serial)
+        or (serial != ""
+          and delivered.any(day => key_of(day) == key and day.meter.equipment.serial == serial)))
+  }
+}
+
+spec fn has_serial(serials: Map<ChannelDay, Set<Text>>, key: ChannelDay, serial: Text) -> Bool {
+  serials.get(key) is some(known) and known.has(serial)
 }
 
 spec fn measures_agree(known: Map<Channel, Measure>, days: [DeliveredDay]) -> Bool {

@@ -62,6 +62,7 @@ fn warn(message: Str) {
 fn run(options: Options) {
   claim before io.save_with(_, _, _) { load_delivery.calls.size == options.deliveries.size }
   claim if succeeds { io.save_with returned _ }
+  claim if succeeds { warn_of_serials returned _ and warn_of_lengths returned _ }
   claim if succeeds and options.billed is not none { list_moves returned _ }
 
   out = options.out.path()
