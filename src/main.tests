@@ -274,6 +274,15 @@ test "a bad delivery leaves the last output as it was" with scenarios {
   })
 }
 
+test "a carriage return inside a description is refused" with scenarios {
+  with_tool(() => {
+    day = day_starting([2], "S14", "20270106020000").replace("S14,,", "S14,0,Meter\rfault")
+    write_file("a", file_of([meter_line(), day]))
+    expect run_billed("a", 1) == refused(1, "a:3: a field has a carriage return inside it")
+    expect read_file("out") is none
+  })
+}
+
 test "only a consolidated or empty file is replaced" with scenarios {
   with_tool(() => {
     write_file("notes", "Call the meter reader\n")
