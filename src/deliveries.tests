@@ -84,6 +84,29 @@ test "a file is refused if any line has run into the next" {
   expect parse("{text.trim()}{joint}{lines.join(joint)}") fails InvalidLine { .. }
 }
 
+test "a carriage return is refused inside any field, and ignored at its edge" {
+  text = file_of([
+    "{meter_line()}20270401",
+    "{day_line(4, "10", "V")}20270202000000",
+    "400,1,48,S14,0, Meter fault ",
+    "500,S,ORDER1,20270105090000,1123.5",
+  ])
+  plain = parse(text)
+  for at in 0..=text.size {
+    (before, after) = (text[..at], text[at..])
+    is_inside = before.trim_chars(" ").bytes.last() is some(left)
+      and left is not ',' | '\n'
+      and after.trim_chars(" ").bytes.first() is some(right)
+      and right is not ',' | '\n'
+    if is_inside {
+      expect refusal("{before}\r{after}")
+        == "{before.count("\n") + 1}: a field has a carriage return inside it"
+    } else {
+      expect parse("{before}\r{after}") == plain
+    }
+  }
+}
+
 test "records must come in order" {
   expect refusal("") == "1: the file ends without a 900 record, so it may have been cut short"
   expect refusal(meter_line()) == "1: expected a header that begins 100,NEM12"
