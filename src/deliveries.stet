@@ -14,6 +14,11 @@ type Lines { all: List<Str>, position: Size = 0 }
 // A spreadsheet saves an empty row as a line of commas.
 fn is_empty_line(line: Str) -> Bool { line.bytes.all(byte => byte == ',' or byte.is_space()) }
 
+// Another system could take it for a line's end, if it were copied to the output.
+fn has_return_inside_field(line: Str) -> Bool {
+  line.has('\r') and line.split(',').any(field => field.trim().has('\r'))
+}
+
 // Skips empty lines. A file can only end at its 900 record, so running out is a fault.
 fn Lines.peek(edit self) -> Str {
   while @all.get(@position) is some(line) and is_empty_line(line) { @position += 1 }
@@ -38,6 +43,10 @@ pub fn parse(text: Str) -> Delivery {
   }
 
   var lines = Lines { all: text.trim_prefix("\u{feff}").lines() }
+  if lines.all.find_where(has_return_inside_field) is some(at) {
+    fail InvalidLine { line_number: at + 1, problem: "a field has a carriage return inside it" }
+  }
+
   header = lines.next().file_header()
   var days = List<DeliveredDay>()
   while lines.next_is("200") {

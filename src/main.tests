@@ -301,6 +301,14 @@ test "only a consolidated or empty file is replaced" with scenarios {
   })
 }
 
+test "an earlier output is replaced even if its header has a carriage return" with scenarios {
+  with_tool(() => {
+    write_file("out", consolidated().replace("RETAIL", "RE\rTAIL"))
+    expect run_command("a b -o out") == mixed_run()
+    expect read_file("out") == consolidated()
+  })
+}
+
 test "a list of billed days isn't replaced, and nor is a file that isn't text" with scenarios {
   with_tool(() => {
     write_file("billed", "meter,suffix,date,total\n")
