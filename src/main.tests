@@ -248,6 +248,14 @@ test "a correction lists the billed day that it moves" with scenarios {
   })
 }
 
+test "a billed file's empty rows are skipped" with scenarios {
+  with_tool(() => {
+    write_file("a", in_halves(2, "20270106020000"))
+    write_file("billed", ",,,\nmeter,suffix,date,total\nNMI1,E1,2027-01-04,1\n,,,\n  \n, ,\n")
+    expect run_command("a -b billed -o out") == listed("1.000,2.000,1.000")
+  })
+}
+
 test "a bad list of billed days stops the run before anything is written" with scenarios {
   with_tool(() => {
     expect run_command("a -o out -b b")
