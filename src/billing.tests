@@ -71,6 +71,26 @@ test "a byte-order mark and empty lines are ignored" {
   expect parse("\u{feff}{heading}\nN1,E1,2027-01-01,1\n\n") == parse("{heading}N1,E1,2027-01-01,1")
 }
 
+test "a line of only commas and spaces is skipped anywhere, but counted" (cells: List<Bool>) {
+  empty = cells.map(has_space => Text(if has_space { " " } else { "" })).join(",")
+  lines: List<Text> = [
+    "note,meter,suffix,date,total", "\"a\n,,\nb\",N1,E1,2027-01-01,1", ",N2,E1,2027-01-01,2",
+  ]
+  start = each("", "\u{feff}")
+  line_end = each("\n", "\r\n")
+  for at in 0..=lines.size {
+    text = start + (lines[..at] + [empty, empty] + lines[at..]).join(line_end)
+    expect parse(text) == parse("{heading}N1,E1,2027-01-01,1\nN2,E1,2027-01-01,2")
+    expect refusal("{text}{line_end},N3,E1,2027-01-01,x") == "8: 'x' isn't a valid amount"
+  }
+}
+
+test "a row with anything else isn't skipped" {
+  expect refusal("{heading}{each(",,,,1", `"",""`, `","`)}\n")
+    == "2: a row has a different number of cells than the header"
+  expect refusal(",,,\n, \n").ends_with("expected the columns meter, suffix, date, total")
+}
+
 test "a row of the wrong width is refused, so that 1,234.5 isn't read as 1" {
   row = each("N1,E1,2027-01-01,1,234.5,", "N1,E1,2027-01-01,1", " ")
   expect refusal("meter,suffix,date,total,note\n{row}\n")
