@@ -5,7 +5,7 @@ import ./archive { Archive, ChannelDay }
 import ./days { Day }
 import ./energy { Energy, Measure, format_energy, parse_energy }
 import ./readings { Quality }
-import ./records { Channel, InvalidLine }
+import ./records { Channel, InvalidLine, is_empty_line }
 
 // A billed day whose total has moved. `quality` is the worst of its half hours.
 pub data Move { key: ChannelDay, billed: Energy, now: Energy, measure: Measure, quality: Quality }
@@ -22,8 +22,14 @@ pub fn parse(text: Str) -> Map<ChannelDay, Energy> {
 
 // csv.named_reader would refuse any repeated name, even of a column that isn't read.
 fn read_rows(text: Str) -> Map<ChannelDay, Energy> {
+  lines = text.lines()
   var rows = csv.reader(text, ',')
-  names: List<Text> = if rows.next() { rows.row.map(name => name.trim().lower_ascii()) } else { [] }
+  names: List<Text> = if next_row(edit rows, lines) {
+    rows.row.map(name => name.trim().lower_ascii())
+  } else {
+    []
+  }
+
   if not columns.all(column => names.has(column)) {
     fail invalid(rows, "expected the columns {columns.join(", ")}")
   }
@@ -33,7 +39,7 @@ fn read_rows(text: Str) -> Map<ChannelDay, Energy> {
   }
 
   var billed = Map<ChannelDay, Energy>()
-  while rows.next() {
+  while next_row(edit rows, lines) {
     if rows.row.size != names.size {
       fail invalid(rows, "a row has a different number of cells than the header")
     }
@@ -51,6 +57,15 @@ fn read_rows(text: Str) -> Map<ChannelDay, Energy> {
   }
 
   billed
+}
+
+// Skips empty lines. It looks at the text, since a row's cells don't show if they were quoted.
+fn next_row(edit rows: csv.Reader, lines: [Str]) -> Bool {
+  while rows.next() {
+    if not is_empty_line(lines[rows.line - 1]) { return true }
+  }
+
+  false
 }
 
 fn cell(rows: csv.Reader, names: [Text], column: Str) -> Str {

@@ -92,7 +92,7 @@ test "a row with anything else isn't skipped" {
 }
 
 test "a row of the wrong width is refused, so that 1,234.5 isn't read as 1" {
-  row = each("N1,E1,2027-01-01,1,234.5,", "N1,E1,2027-01-01,1", " ")
+  row = each("N1,E1,2027-01-01,1,234.5,", "N1,E1,2027-01-01,1")
   expect refusal("meter,suffix,date,total,note\n{row}\n")
     == "2: a row has a different number of cells than the header"
 }

@@ -3,16 +3,13 @@
 import time { Date }
 import ./days { Length, Versions }
 import ./readings { Reading, Source }
-import ./records { DayRecord, FileHeader, InvalidLine, MeterHeader, Record, Run }
+import ./records { DayRecord, FileHeader, InvalidLine, MeterHeader, Record, Run, is_empty_line }
 
 pub data Delivery { header: FileHeader, days: List<DeliveredDay> }
 pub data DeliveredDay { meter: Frozen<MeterHeader>, date: Date, versions: Versions }
 
 // The lines that haven't been read yet.
 type Lines { all: List<Str>, position: Size = 0 }
-
-// A spreadsheet saves an empty row as a line of commas.
-fn is_empty_line(line: Str) -> Bool { line.bytes.all(byte => byte == ',' or byte.is_space()) }
 
 // Another system could take it for a line's end, if it were copied to the output.
 fn has_return_inside_field(line: Str) -> Bool {

@@ -35,6 +35,9 @@ fn is_name(text: Str) -> Bool {
   not text.is_empty() and text.bytes.all(byte => byte.is_letter() or byte.is_digit())
 }
 
+// A spreadsheet saves an empty row as a line of commas.
+pub fn is_empty_line(line: Str) -> Bool { line.bytes.all(byte => byte == ',' or byte.is_space()) }
+
 // Empty fields at the end are dropped, since senders both pad lines and cut them short.
 pub fn Record.new(line_number: Int, line: Str) -> Record {
   var fields = line.split(',').map(field => field.trim())
