@@ -122,24 +122,6 @@ proof fn actual_is_only_beaten_in_doubt(versions: Versions, at: Int, other: Leng
     not versions.is_ever_better(2 * at, other, versions.used_length(2 * at))
       and not versions.is_ever_better(2 * at + 1, other, versions.used_length(2 * at + 1))
   }
-
-  used_is_fair(versions, at)
-  actual_is_only_beaten_if_corrected(versions, 2 * at, versions.used_length(2 * at), other)
-  actual_is_only_beaten_if_corrected(versions, 2 * at + 1, versions.used_length(2 * at + 1), other)
-}
-
-proof fn actual_is_only_beaten_if_corrected(
-  versions: Versions,
-  quarter: Int,
-  used: Length,
-  other: Length,
-) {
-  require 0 <= quarter < 96
-  claim if versions.is_ever_better(quarter, other, used) {
-    versions.is_ever_corrected(quarter, used)
-      or versions.within_quarter(used, quarter).any(part => part.quality() != :actual)
-      or (used == :half_hour and versions.halves[quarter / 2].quality() != :actual)
-  }
 }
 
 proof fn tie_is_even_or_in_doubt(versions: Versions, at: Int, first: Length, second: Length) {
