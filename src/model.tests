@@ -94,13 +94,19 @@ pub fn Sent.lines(self, stream: Stream, date: When) -> List<Text> {
   lines + runs
 }
 
-// The lines for the day, from its meter header on.
-fn consolidated(history: [Sent]) -> List<Text> {
-  var archive = Archive(), text = ""
+fn loaded(history: [Sent]) -> Archive {
+  var archive = Archive()
   for sent in history {
     archive.load(deliveries.parse(file_of(sent.lines(:imports, :eve))))
   }
 
+  archive
+}
+
+// The lines for the day, from its meter header on.
+fn consolidated(history: [Sent]) -> List<Text> {
+  archive = loaded(history)
+  var text = ""
   output.write(archive, deliveries.parse(file_of([])).header, bytes => text.add(bytes.utf8_lossy()))
   lines = text.lines()
   lines[1..lines.size - 1].map(line => Text(line))
@@ -224,6 +230,16 @@ test "the output matches the model" (history: History) {
 
 test "loading everything again, backward, changes nothing" (history: History) {
   expect consolidated(history.reversed() + history) == consolidated(history)
+}
+
+// This is README.md's advice for a doubtful day.
+test "a later, wholly actual delivery settles any day" (history: History, last: Sent) {
+  cells = last.cells.map(cell => Cell { ..cell, flag: :actual })
+  newer = Sent { ..last, revision: 3, cells }
+  all = history.map(sent => Sent { ..sent, revision: min(sent.revision, 2) }) + [newer]
+  expect consolidated(all) == consolidated([newer])
+  archive = loaded(all)
+  expect archive.doubts().is_empty() and archive.disputes().is_empty()
 }
 
 // This doesn't use the model. Estimates get a watt-hour for each five minutes and all else gets
