@@ -13,7 +13,7 @@ That writes tmp/all.csv, and prints:
 
 **Name every delivery on each run,** old and new, in any order. The output is rebuilt from just
 those files. It's all held in memory: a month for 20,000 meters (560 MB of deliveries) took
-8 seconds and 1.6 GB.
+14 seconds and 1.8 GB.
 
 `--billed` is optional. It's a CSV file with the columns `meter`, `suffix`, `date` and `total`, in
 kWh (kVArh or kVAh for a channel that measures those). The list's `quality` is the day's worst.
@@ -32,12 +32,48 @@ argument or a file that can't be read, and 3 if the output or the list couldn't 
 3. What's left is added up into half hours, each with the worst quality of its parts, and the
    quality (400) records are rebuilt.
 
-NOTES.md has the open questions and the smaller rules.
+NOTES.md has the smaller rules.
+
+## Doubtful days
+
+Where the files can't say which total is right, the steps above still decide, and the day gets a
+warning that names its meter, suffix and date. Warnings go to standard error, with or without
+`--billed`, and leave the exit code at 0. Besides the one for a tie in step 1, there are two:
+
+- **`serials`:** the day was delivered under two or more serial numbers, which the warning lists.
+  Their readings are taken as versions of each other, and aren't added up. So if one meter replaced
+  another and each gave actual zeros for the other's hours, energy is missing. A serial counts even
+  if none of its readings was used. A blank one doesn't, and the others are compared as written.
+- **`lengths`:** readings of different lengths leave some half hours in doubt, and the warning
+  counts them. A *firm* reading is one that's actual, final or substituted. A half hour is doubtful
+  in either of these cases:
+  - For any of its minutes, the reading that's used is firm, and the best version at another length
+    has the same quality and a later revision.
+  - The shorter readings that it uses for the time of a longer one (the best version at its length)
+    all have that one's quality and revision, but add up to a different amount.
+
+**To settle a doubtful total,** have the sender deliver the whole day again, at any one length, with
+a later revision than any so far and a quality that's as good as the best so far. After a meter's
+replacement, that one line has to hold both meters' energy. Name it along with the old deliveries.
+The `lengths` warning then goes. The `serials` warning stays for as long as both serials are in the
+deliveries, even once the total is right.
+
+## Limits
+
+- A revision more than 24 hours after its own file's time is a fault, so that a slip such as 2072
+  can't block corrections. The clock isn't consulted, so **a file whose own time is wrong isn't
+  caught,** and nor is a wrong revision that's within the limit.
+- The billed file has no end mark, so **one that was cut short may be taken as whole.**
+- Nothing is remembered between runs. If a delivery is left out, an estimate can take the place of
+  its actual readings with no warning.
+- **Each consolidated file replaces the last one whole.** Don't load it by its revision times: when
+  an actual reading replaces a later estimate, the day changes, but its revision may go back.
 
 ## What's proved
 
 The proofs about readings start from deliveries that have been parsed, and stop where text is
-written. A *firm* reading is one that's actual, final or substituted.
+written. Of parsing, it's only proved that no reading that it accepts is revised more than 24 hours
+after the time that it read from the header.
 
 **Choosing a version**
 - Each interval's reading is one that was delivered for that very channel, date, length and
@@ -55,11 +91,19 @@ written. A *firm* reading is one that's actual, final or substituted.
 - A half hour is at least as good as any firm readings that cover it, so one that was measured in
   full comes out actual. Once it's firm, no estimate can change it.
 - No other way to cover a half hour is as good for every minute and better for some, by quality and
-  then revision. Where each is better for some minutes, step 2 decides, and may keep a shorter
-  reading that had been corrected (question 8 in NOTES.md).
+  then revision. Where each is better for some minutes, step 2 decides, and may keep a reading
+  that had been corrected.
 - A day's revision and meter details are those of the first of the latest readings that it uses.
 - A tie between different amounts at one length is marked as disputed, and a day's count of disputes
-  is the number of its half hours that use such a reading. A tie between lengths isn't marked.
+  is the number of its half hours that use such a reading.
+
+**Doubtful days**
+- A day's serials are exactly the non-blank ones that it was delivered under, so order and repeats
+  make no difference. The days found for `serials` are exactly those with two or more.
+- The days found for `lengths` are exactly those with doubtful half hours, each with their number.
+- On any other day, each minute of an actual half hour has the latest actual reading of any length.
+  And any readings that cover a half hour, are the best versions at their lengths, and tie with the
+  ones that are used for every minute, add up to the same amount.
 
 **The file and the list**
 - A day's line begins with its date and its 48 half hours' amounts, in order. Only zeros are dropped
@@ -78,7 +122,9 @@ written. A *firm* reading is one that's actual, final or substituted.
 
 - Parsing the deliveries and the billed file, and converting units.
 - The rest of the text: that every day is written under its own meter header, dates and times, the
-  header and quality lines, the list's rows and their order, and the warnings.
+  header and quality lines, the list's rows and their order, and the warnings, including that each
+  day that's found is printed once, and in order.
+- That a newer delivery settles a doubtful total.
 - Which of two versions is kept if they differ only in their method, reason or meter details.
 - That each delivery that's named is loaded, and that a consolidated file is refused as one.
 - That the check for replacing a file refuses every input, even by a link.
