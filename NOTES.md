@@ -2,7 +2,11 @@
 
 ## Open questions
 
-None.
+- Is a half hour that's only partly firm still marked estimated or missing? The ticket says that a
+  firm minute "never comes out estimated or missing", but rule 2 gives a half hour its worst
+  quality. Rule 2 is kept, and rule 9 is taken to be about the reading that's used for the minute.
+- Is an `add` on a line with no firm reading `unused`? It's taken to apply whenever its day's `add`
+  does, whatever its serial, so that the office can mark all of a day's rows.
 
 ## Rules that must always hold
 
@@ -13,9 +17,14 @@ None.
 4. The quality records give every half hour of a day its own quality, with no gap or overlap.
 5. A billed day is listed if its total has moved, by however little, and not otherwise.
 6. A bad delivery or a crash never leaves the output partly written, and no input is overwritten.
-7. Each day that README.md describes under `serials` or `lengths` gets that warning once, and no
-   other day does. A warning changes neither the file, the list nor the exit code.
+7. Each day that README.md describes under `serials`, `lengths` or `withdrawn` gets that warning
+   once, and no other day does. A warning changes neither the file, the list nor the exit code.
 8. Repeating or reordering deliveries changes no warning.
+9. Whatever the rulings, if a firm reading was delivered for a minute, no estimated or missing one
+   is used for it.
+10. A ruling changes only its own day. Repeating or reordering deliveries or rulings never changes
+    the file, the list or the queries.
+11. Any row that `--queries` prints names its line when it's handed back.
 
 ## Other rules
 
@@ -50,13 +59,28 @@ None.
   and its time and recipient are those of the newest delivery. If several are the newest, the
   recipient is the one that sorts last.
 - 500 records, next read dates and market load times aren't carried over.
-- `--out` and `--billed` may each be given only once.
+- `--out`, `--billed`, `--rulings` and `--queries` may each be given only once.
 - `--out` only replaces a file that's empty or that has the sender MERGED.
 - A run that's killed as it saves may leave a hidden temporary file beside the output.
-- Warnings come by kind: ties, serials, lengths, and then billed days that no delivery covers. The
-  first three are each sorted by meter, suffix and date. Serials are sorted by their bytes.
+- Warnings come by kind: ties, serials, lengths, withdrawn, unused rulings, and then billed days
+  that no delivery covers. The first four are each sorted by meter, suffix and date. Unused rulings
+  are in their file's order, and a repeated row gets a warning each time.
+- Meters, suffixes and serials are sorted by their bytes, even if they're all digits. In the
+  queries, minutes and totals are sorted by size, and qualities worst first.
 - Billed days that no delivery covers aren't listed. A warning counts them.
 - A billed day may appear twice only with the same total. Other columns are ignored, even a `unit`.
   The file has to be valid CSV throughout, so there can be no space outside a cell's quotes.
 - Each row of the billed file needs exactly the header's number of cells, even if the last are
   empty, so that an unquoted 1,234.5 isn't read as 1. A row of quoted empty cells isn't skipped.
+- The rulings file follows those rules for CSV too. A row with a blank ruling needs the right number
+  of cells, but they aren't read.
+- In a ruling, case is ignored in the meter, the suffix and the ruling, but not in the serial. The
+  date, revision, minutes and quality are malformed unless they're written as `--queries` would.
+- Both rulings for the same eight cells is a fault at the later row, even if they name no line.
+- A rejected line still can't change what its channel measures, and its file still counts for the
+  output's header. A day whose lines are all rejected counts as never delivered.
+- If rejections take the last firm reading from several days, the fault names the first by meter,
+  suffix and date.
+- Under `add`, a serial's lines include those with no firm reading, marked or not. Such a line with
+  a blank or third serial only counts in the half hours that aren't added, and causes no warning.
+- The queries' lines end in LF, as the list's do. They're printed after the file is saved.
