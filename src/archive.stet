@@ -7,6 +7,7 @@ import ./deliveries { DeliveredDay, Delivery }
 import ./energy { Measure }
 import ./readings { Reading }
 import ./records { Channel }
+import ./substitutes { Substitutes, withdrawn_count }
 
 pub data ChannelDay { channel: Channel, date: Date }
 
@@ -23,13 +24,14 @@ pub type Archive {
   days: Map<ChannelDay, Versions>,
   measures: Map<Channel, Measure>,
   serials: Map<ChannelDay, Set<Text>>,  // This includes those whose readings have all lost.
+  substitutes: Map<ChannelDay, List<Substitutes>>,  // So does this.
 }
   claim every key, _ in @days { @measures.has(key.channel) }
 
 pub fn Archive.new() -> Archive {
   claim result.days.size == 0 and result.measures.size == 0 and result.serials.size == 0
 
-  Archive { days: Map(), measures: Map(), serials: Map() }
+  Archive { days: Map(), measures: Map(), serials: Map(), substitutes: Map() }
 }
 
 pub fn Archive.load(edit self, delivery: Delivery) {
@@ -81,6 +83,15 @@ pub fn Archive.load(edit self, delivery: Delivery) {
   }
 
   add_serials(edit @serials, delivery.days)
+  add_substitutes(edit @substitutes, delivery.days)
+}
+
+fn add_substitutes(edit known: Map<ChannelDay, List<Substitutes>>, days: [DeliveredDay]) {
+  for day in days {
+    if Substitutes.of(day) is some(found) {
+      known.get_or_insert(key_of(day), []).push_unique(found)
+    }
+  }
 }
 
 fn add_serials(edit serials: Map<ChannelDay, Set<Text>>, days: [DeliveredDay]) {
@@ -192,7 +203,7 @@ pub fn Archive.day(self, key: ChannelDay) -> Day? {
 
 // Each day that rests on a disputed reading, with the number of its half hours that do.
 pub fn Archive.disputes(self) -> List<(ChannelDay, Int)> {
-  @count_by_day(versions => versions.disputed_count())
+  @count_by_day((_, versions) => versions.disputed_count())
 }
 
 // Each day whose lengths leave it in doubt, with the number of its doubtful half hours.
@@ -202,22 +213,34 @@ pub fn Archive.doubts(self) -> List<(ChannelDay, Int)> {
       == (count > 0 and @days.get(key) is some(versions) and versions.doubtful_count() == count)
   }
 
-  @count_by_day(versions => versions.doubtful_count())
+  @count_by_day((_, versions) => versions.doubtful_count())
+}
+
+// Each day that uses an actual reading in spite of a later substitute, with the number of its half
+// hours that do.
+pub fn Archive.withdrawals(self) -> List<(ChannelDay, Int)> {
+  @count_by_day((key, versions) => {
+    delivered = @substitutes.get(key) else return 0
+    withdrawn_count(versions, delivered)
+  })
 }
 
 // Sorted, and without the days whose count is 0.
-fn Archive.count_by_day(self, count_of: fn(Versions) -> Int) -> List<(ChannelDay, Int)> {
+fn Archive.count_by_day(
+  self,
+  count_of: fn(ChannelDay, Versions) -> Int,
+) -> List<(ChannelDay, Int)> {
   claim every key, versions in @days {
-    count_of(versions) <= 0 or result.has((key, count_of(versions)))
+    count_of(key, versions) <= 0 or result.has((key, count_of(key, versions)))
   }
 
   claim every day in result {
-    day.1 > 0 and @days.get(day.0) is some(versions) and day.1 == count_of(versions)
+    day.1 > 0 and @days.get(day.0) is some(versions) and day.1 == count_of(day.0, versions)
   }
 
   var counts = List<(ChannelDay, Int)>()
   for key, versions in @days {
-    count = count_of(versions)
+    count = count_of(key, versions)
     if count > 0 { counts.push((key, count)) }
   }
 

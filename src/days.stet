@@ -6,11 +6,13 @@ import ./energy { Energy }
 import ./readings { Quality, Reading, Source, better }
 
 pub const half_hours_per_day = 48
+pub const slots_per_day = 288
 
-pub table Length | minutes: Int | per_day: Size {
-  five_minutes   | 5            | 288
-  quarter_hour   | 15           | 96
-  half_hour      | 30           | 48
+// A slot is five minutes, so every reading covers a whole number of them.
+pub table Length | minutes: Int | per_day: Size | slots: Int {
+  five_minutes   | 5            | 288           | 1
+  quarter_hour   | 15           | 96            | 3
+  half_hour      | 30           | 48            | 6
 }
 
 // The best version of each interval, at each length that was delivered. Nothing is combined until
@@ -226,6 +228,31 @@ fn Versions.half_hour(self, at: Int) -> HalfHour {
   proof used_is_fair(self, at)
 
   combine(@parts_of_half_hour(at))
+}
+
+// Empty if the day was never delivered at this length.
+pub fn Versions.at_length(self, length: Length) -> [Reading] {
+  match length {
+    :five_minutes => @fives
+    :quarter_hour => @quarters
+    :half_hour => @halves
+  }
+}
+
+// The reading that's used for a slot.
+pub fn Versions.chosen(self, slot: Int) -> Reading {
+  require 0 <= slot < slots_per_day
+
+  length = @chosen_length(slot)
+  @at_length(length)[slot / length.slots]
+}
+
+pub fn Versions.chosen_length(self, slot: Int) -> Length {
+  require 0 <= slot < slots_per_day
+
+  if not @halves.is_empty() and @parts_of_half_hour(slot / 6).size == 1 { return :half_hour }
+  if not @quarters.is_empty() and @parts_of_quarter(slot / 3).size == 1 { return :quarter_hour }
+  :five_minutes
 }
 
 // Returns the chosen readings, which cover the half hour exactly once.

@@ -6,7 +6,16 @@ import ./readings { Reading, Source }
 import ./records { DayRecord, FileHeader, InvalidLine, MeterHeader, Record, Run, is_empty_line }
 
 pub data Delivery { header: FileHeader, days: List<DeliveredDay> }
-pub data DeliveredDay { meter: Frozen<MeterHeader>, date: Date, versions: Versions }
+
+// One line (300 record). Its readings all have the meter's length, and this revision.
+pub data DeliveredDay {
+  meter: Frozen<MeterHeader>,
+  date: Date,
+  revised: Moment,
+  versions: Versions,
+}
+
+pub fn DeliveredDay.readings(self) -> [Reading] { @versions.at_length(@meter.length) }
 
 // The lines that haven't been read yet.
 type Lines { all: List<Str>, position: Size = 0 }
@@ -91,7 +100,7 @@ fn read_day(edit lines: Lines, meter: Frozen<MeterHeader>, created: Moment) -> D
     }
   }
 
-  DeliveredDay { meter, date: day.date, versions: Versions.of(meter.length, readings) }
+  DeliveredDay { meter, date: day.date, revised, versions: Versions.of(meter.length, readings) }
 }
 
 // Returns runs that cover the day exactly, in order.

@@ -84,6 +84,7 @@ fn run(options: Options) {
   warn_of_disputes(archive)
   warn_of_serials(archive)
   warn_of_lengths(archive)
+  warn_of_withdrawals(archive)
   if billed is some(totals) { list_moves(archive, totals) }
 }
 
@@ -109,6 +110,13 @@ fn warn_of_lengths(archive: Archive) {
   for (key, count) in archive.doubts() {
     half_hours = count.with_noun("half hour", "half hours")
     warn("{key}: readings of different lengths leave {half_hours} in doubt")
+  }
+}
+
+fn warn_of_withdrawals(archive: Archive) {
+  for (key, count) in archive.withdrawals() {
+    half_hours = count.with_noun("half hour", "half hours")
+    warn("{key}: later substitutes may have withdrawn the actual readings used in {half_hours}")
   }
 }
 

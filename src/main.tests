@@ -67,6 +67,11 @@ fn lengths_warning(count: Str) -> Text {
   "consolidate: warning: NMI1 E1 2027-01-04: readings of different lengths leave {count} in doubt\n"
 }
 
+fn withdrawn_warning(count: Str) -> Text {
+  "consolidate: warning: NMI1 E1 2027-01-04: later substitutes may have withdrawn "
+    + "the actual readings used in {count}\n"
+}
+
 // A run with both of the deliveries above, which come from different meters.
 fn mixed_run(stdout: Str = "") -> CommandResult {
   CommandResult { stdout, stderr: serials_warning("M1, M2") }
@@ -230,6 +235,16 @@ test "a tie between lengths gets a warning, unless the amounts agree" with scena
     write_file("same", in_halves(200, "20270105020000"))
     expect run_billed("a b", 2) == listed("2.000,200.000,198.000", lengths_warning("1 half hour"))
     expect run_billed("a same", 2) == listed("2.000,200.000,198.000")
+  })
+}
+
+test "an actual reading outranks its later substitute, with a warning" with scenarios {
+  with_tool(() => {
+    write_file("a", in_halves(100, "20270105020000"))
+    write_file("b", file_of([meter_line(), day_starting([2], "F14", "20270110020000")]))
+    warning = withdrawn_warning("48 half hours")
+    expect run_billed("a b", 2) == listed("2.000,100.000,98.000", warning)
+    expect run_command("b a b -o out") == CommandResult { stderr: warning }
   })
 }
 

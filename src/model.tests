@@ -224,6 +224,25 @@ fn ties_unevenly(whole: Version, used: [Version]) -> Bool {
     and inside.sum(part => Int(part.cell.watt_hours)) != whole.cell.watt_hours
 }
 
+pub fn withdrawn_half_hours(history: [Sent]) -> Int {
+  var count = 0
+  for start in 0..1440 by 30 {
+    if chosen(history, start, 30).any(part => was_withdrawn(history, part)) { count += 1 }
+  }
+
+  count
+}
+
+fn was_withdrawn(history: [Sent], used: Version) -> Bool {
+  if used.cell.flag != :actual { return false }
+  later = history.filter(sent => sent.revision > used.revision)
+  for minute in used.start..used.start + used.minutes by 5 {
+    if later.any(sent => sent.cell_at(minute).flag is :stand_in | :final) { return true }
+  }
+
+  false
+}
+
 test "the output matches the model" (history: History) {
   expect consolidated(history) == modeled(history, :imports, :eve)
 }
@@ -240,6 +259,7 @@ test "a later, wholly actual delivery settles any day" (history: History, last: 
   expect consolidated(all) == consolidated([newer])
   archive = loaded(all)
   expect archive.doubts().is_empty() and archive.disputes().is_empty()
+  expect archive.withdrawals().is_empty()
 }
 
 // This doesn't use the model. Estimates get a watt-hour for each five minutes and all else gets

@@ -1,6 +1,8 @@
 // Extends the model of one day to a whole run: several files, channels and dates, and the bills.
 // main.tests compares the real command with it.
-import ./model { Sent, Stream, When, disputed_half_hours, doubtful_half_hours, modeled }
+import ./model {
+  Sent, Stream, When, disputed_half_hours, doubtful_half_hours, modeled, withdrawn_half_hours,
+}
 
 // In sorted order.
 pub type Recipient = accounts | office
@@ -62,7 +64,8 @@ pub fn expected_run(batches: [Batch], billings: Billings) -> Expected {
   var lines: List<Text> = [newest.first_line("MERGED")]
   var billed = "meter,suffix,date,total\n"
   var list = "meter,suffix,date,billed,now,change,unit,quality\n"
-  var ties = "", serials = "", lengths = "", undelivered = List<Text>(), meter_header = ""
+  var ties = "", serials = "", lengths = "", withdrawn = ""
+  var undelivered = List<Text>(), meter_header = ""
   for stream in Stream.all {
     for date in When.all {
       cells = "{stream.meter},{stream.suffix},{date.text}"
@@ -88,6 +91,7 @@ pub fn expected_run(batches: [Batch], billings: Billings) -> Expected {
       ties.add(dispute_warning(name, disputed_half_hours(history)))
       serials.add(serials_warning(name, history))
       lengths.add(lengths_warning(name, doubtful_half_hours(history)))
+      withdrawn.add(withdrawn_warning(name, withdrawn_half_hours(history)))
 
       now = shown_total(day[1])
       total = match billing {
@@ -105,7 +109,7 @@ pub fn expected_run(batches: [Batch], billings: Billings) -> Expected {
     }
   }
 
-  var warnings = ties + serials + lengths
+  var warnings = ties + serials + lengths + withdrawn
   if undelivered.first() is some(first) {
     count = undelivered.size.with_noun("billed day", "billed days")
     warnings.add("consolidate: warning: no delivery covers {count}, such as {first}\n")
@@ -133,4 +137,10 @@ fn lengths_warning(day: Str, count: Int) -> Text {
   if count == 0 { return "" }
   "consolidate: warning: {day}: readings of different lengths leave "
     + "{count.with_noun("half hour", "half hours")} in doubt\n"
+}
+
+fn withdrawn_warning(day: Str, count: Int) -> Text {
+  if count == 0 { return "" }
+  "consolidate: warning: {day}: later substitutes may have withdrawn the actual readings used in "
+    + "{count.with_noun("half hour", "half hours")}\n"
 }
