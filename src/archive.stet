@@ -20,6 +20,14 @@ pub ChannelDay is Shown {
 // A channel's readings can't be compared if some are in kWh and others in kVArh.
 pub data MeasureChanged { channel: Channel, earlier: Measure, now: Measure }
 
+// The doubtful days of each kind, in order. A number counts the day's half hours.
+pub data Warnings {
+  ties: List<(ChannelDay, Int)>,
+  serials: List<(ChannelDay, List<Text>)>,
+  lengths: List<(ChannelDay, Int)>,
+  withdrawn: List<(ChannelDay, Int)>,
+}
+
 pub type Archive {
   days: Map<ChannelDay, Versions>,
   measures: Map<Channel, Measure>,
@@ -174,7 +182,7 @@ fn add_versions(edit days: Map<ChannelDay, Versions>, key: ChannelDay, versions:
   }
 }
 
-fn key_of(day: DeliveredDay) -> ChannelDay {
+pub fn key_of(day: DeliveredDay) -> ChannelDay {
   // The claims on `load` call this too, so they wouldn't notice a slip here.
   claim result.channel == day.meter.channel and result.date == day.date
 
@@ -199,6 +207,15 @@ pub fn Archive.day(self, key: ChannelDay) -> Day? {
   }
 
   (try @days.get(key)).consolidate()
+}
+
+pub fn Archive.warnings(self) -> Warnings {
+  Warnings {
+    ties: @disputes(),
+    serials: @mixed_serials(),
+    lengths: @doubts(),
+    withdrawn: @withdrawals(),
+  }
 }
 
 // Each day that rests on a disputed reading, with the number of its half hours that do.

@@ -2,11 +2,12 @@
 import cli
 import io
 import system
-import ./archive { Archive, ChannelDay }
+import ./archive { Archive, ChannelDay, Warnings }
 import ./billing
-import ./deliveries
+import ./deliveries { Delivery }
 import ./energy { Energy }
 import ./output
+import ./queries { Ledger }
 import ./records { FileHeader, InvalidLine, Record }
 
 // Combines NEM12 deliveries into one half-hourly file. Name every delivery, old and new.
@@ -14,7 +15,8 @@ data Options {
   deliveries: Deliveries,
   out: cli.File,      // the consolidated file to write
   billed: cli.File?,  // a CSV of meter,suffix,date,total; the days that have moved are printed
-}
+  queries: Bool,      // print the delivered lines of each doubtful day
+} where not (queries and billed is not none), "--queries can't be used with --billed"
 
 type Deliveries = List<cli.File> where it.size > 0
 
@@ -35,8 +37,9 @@ claim before io.save_with(_, _, _) { load_delivery never failed and read_billed 
 claim before load_delivery(_, _) { io.save_with never called }
 claim before read_billed(_) { io.save_with never called }
 
-// A list of moved days always goes with a file that was saved.
+// A list of moved days or of queries always goes with a file that was saved.
 claim before list_moves(_, _) { io.save_with returned _ }
+claim before list_queries(_, _) { io.save_with returned _ }
 
 fn main() -> u8 {
   options = cli.read<Options>("consolidate", reject_repeats: true) catch e { return cli.report(e) }
@@ -73,23 +76,30 @@ fn run(options: Options) {
   }
 
   billed = options.billed.map(file => read_billed(file))
-  var archive = Archive(), headers = List<FileHeader>()
-  for file in options.deliveries { headers.push(load_delivery(edit archive, file)) }
+  var archive = Archive(), ledger = Ledger(), headers = List<FileHeader>()
+  for file in options.deliveries {
+    delivery = load_delivery(edit archive, file)
+    if options.queries { ledger.add(delivery.days) }
+    headers.push(delivery.header)
+  }
+
   newest = output.newest_of(headers)
 
   io.save_with(out, add => output.write(archive, newest, add)) catch e {
     fail Failure.write_failed(e.unquoted())
   }
 
-  warn_of_disputes(archive)
-  warn_of_serials(archive)
-  warn_of_lengths(archive)
-  warn_of_withdrawals(archive)
+  warnings = archive.warnings()
+  warn_of_disputes(warnings)
+  warn_of_serials(warnings)
+  warn_of_lengths(warnings)
+  warn_of_withdrawals(warnings)
+  if options.queries { list_queries(ledger, warnings) }
   if billed is some(totals) { list_moves(archive, totals) }
 }
 
-fn warn_of_disputes(archive: Archive) {
-  for (key, count) in archive.disputes() {
+fn warn_of_disputes(warnings: Warnings) {
+  for (key, count) in warnings.ties {
     warn(
       "{key}: versions of the same quality and revision disagree in "
         + "{count.with_noun("half hour", "half hours")}, so the smaller were kept"
@@ -97,8 +107,8 @@ fn warn_of_disputes(archive: Archive) {
   }
 }
 
-fn warn_of_serials(archive: Archive) {
-  for (key, serials) in archive.mixed_serials() {
+fn warn_of_serials(warnings: Warnings) {
+  for (key, serials) in warnings.serials {
     warn(
       "{key}: delivered under the serials {serials.join(", ")}, "
         + "so one meter's readings may have replaced another's"
@@ -106,15 +116,15 @@ fn warn_of_serials(archive: Archive) {
   }
 }
 
-fn warn_of_lengths(archive: Archive) {
-  for (key, count) in archive.doubts() {
+fn warn_of_lengths(warnings: Warnings) {
+  for (key, count) in warnings.lengths {
     half_hours = count.with_noun("half hour", "half hours")
     warn("{key}: readings of different lengths leave {half_hours} in doubt")
   }
 }
 
-fn warn_of_withdrawals(archive: Archive) {
-  for (key, count) in archive.withdrawals() {
+fn warn_of_withdrawals(warnings: Warnings) {
+  for (key, count) in warnings.withdrawn {
     half_hours = count.with_noun("half hour", "half hours")
     warn("{key}: later substitutes may have withdrawn the actual readings used in {half_hours}")
   }
@@ -129,6 +139,12 @@ fn list_moves(archive: Archive, billed: Map<ChannelDay, Energy>) {
 
   io.write_stdout(billing.report(billing.moves(archive, billed))) catch e {
     fail Failure.write_failed("the list of moved days is incomplete: {e.unquoted()}")
+  }
+}
+
+fn list_queries(ledger: Ledger, warnings: Warnings) {
+  io.write_stdout(ledger.report(warnings)) catch e {
+    fail Failure.write_failed("the queries are incomplete: {e.unquoted()}")
   }
 }
 
@@ -157,7 +173,7 @@ fn read_billed(file: cli.File) -> Map<ChannelDay, Energy> {
   billing.parse(text) catch e { fail bad_line(file, e) }
 }
 
-fn load_delivery(edit archive: Archive, file: cli.File) -> FileHeader {
+fn load_delivery(edit archive: Archive, file: cli.File) -> Delivery {
   claim if succeeds { deliveries.parse returned _ and Archive.load returned _ }
 
   text = read_text(file)
@@ -177,5 +193,5 @@ fn load_delivery(edit archive: Archive, file: cli.File) -> FileHeader {
     )
   }
 
-  delivery.header
+  delivery
 }

@@ -100,6 +100,8 @@ fn compare_with_model(batches: [Batch], billings: Billings) {
       expect run_command("{order.join(" ")} -o out -b billed")
         == CommandResult { stdout: expected.list, stderr: expected.warnings }
       expect read_file("out") == expected.file
+      expect run_command("{order.join(" ")} -o queried --queries").stdout == expected.queries
+      expect read_file("queried") == expected.file
     }
   })
 }
@@ -248,6 +250,48 @@ test "an actual reading outranks its later substitute, with a warning" with scen
   })
 }
 
+const query_heading = "meter,suffix,date,revision,serial,minutes,total,quality,why,ruling\n"
+
+// Queries or rulings for the usual day. Each row starts at the revision.
+fn day_rows(rows: [Text]) -> Text {
+  query_heading + rows.map(row => "NMI1,E1,2027-01-04,{row}\n").join("")
+}
+
+// a has a faulty actual reading beside a sound day, and b has its substitute.
+fn write_faulty_reading() {
+  faulty = day_starting([100], "A", "20270105020000")
+  write_file("a", file_of([meter_line(), day_line(3, "7", "A"), faulty]))
+  write_file("b", file_of([meter_line(unit: "Wh"), day_starting([2000], "F14", "20270110020000")]))
+}
+
+test "the queries have each line of a doubtful day once, and always have a header" with scenarios {
+  with_tool(() => {
+    write_faulty_reading()
+    expect run_command("a b a --queries -o out") == CommandResult {
+      stdout: day_rows([
+        "2027-01-05T02:00:00,M1,30,100.000,actual,withdrawn,",
+        "2027-01-10T02:00:00,M1,30,2.000,final,withdrawn,",
+      ]),
+      stderr: withdrawn_warning("48 half hours"),
+    }
+
+    expect run_command("a --queries -o out") == CommandResult { stdout: query_heading }
+  })
+}
+
+test "a serial is only quoted if CSV requires it" with scenarios {
+  with_tool(() => {
+    serials: List<Text> = [`"M1`, "=M 2", "M'3;\t#"]
+    write_file("a", file_of(serials.flat_map(serial => [
+      meter_line(serial: serial),
+      day_line(4, "0", "A"),
+    ])))
+    cells: List<Text> = [`"""M1"`, "=M 2", "M'3;\t#"]
+    expect run_command("a --queries -o out").stdout
+      == day_rows(cells.map(cell => "2027-02-01T00:00:00,{cell},30,0.000,actual,serials,"))
+  })
+}
+
 test "a correction lists the billed day that it moves" with scenarios {
   with_tool(() => {
     heading = "meter,suffix,date,billed,now,change,unit,quality\n"
@@ -354,6 +398,14 @@ test "an empty or consolidated file is never accepted as an input" with scenario
       expect run_command("a -b out -o out").exit_code == 1
       expect read_file("out") == contents
     }
+  })
+}
+
+test "the queries can't be asked for along with the billed list" with scenarios {
+  with_tool(() => {
+    expect run_billed("a --queries", 1)
+      == refused(2, "--queries can't be used with --billed (see --help)")
+    expect read_file("out") is none
   })
 }
 

@@ -6,12 +6,12 @@ import ./output
 import ./samples { file_of }
 
 // In order from worst to best.
-pub table Flag | text: Str {
-  null         | "N"
-  estimate     | "E52"
-  stand_in     | "S14"
-  final        | "F14"
-  actual       | "A"
+pub table Flag | text: Str | word: Str {
+  null         | "N"       | "missing"
+  estimate     | "E52"     | "estimated"
+  stand_in     | "S14"     | "substituted"
+  final        | "F14"     | "final"
+  actual       | "A"       | "actual"
 }
 
 pub table Span | minutes: Int {
@@ -72,7 +72,9 @@ data Version {
   is_disputed: Bool = false,
 }
 
-fn Sent.cell_at(self, minute: Int) -> Cell { @cells[minute / @span.minutes % @cells.size] }
+pub fn Sent.cell_at(self, minute: Int) -> Cell { @cells[minute / @span.minutes % @cells.size] }
+
+pub fn Sent.serial(self) -> Text { @fitting.after_suffix[3..] }
 
 fn Cell.mark(self) -> Text { "{@flag.text},{@reason.text}" }
 

@@ -1,7 +1,7 @@
 // Extends the model of one day to a whole run: several files, channels and dates, and the bills.
 // main.tests compares the real command with it.
 import ./model {
-  Sent, Stream, When, disputed_half_hours, doubtful_half_hours, modeled, withdrawn_half_hours,
+  Flag, Sent, Stream, When, disputed_half_hours, doubtful_half_hours, modeled, withdrawn_half_hours,
 }
 
 // In sorted order.
@@ -17,7 +17,7 @@ pub type Batches = List<Batch> where 1 <= it.size <= 4
 pub type Billing = under | exactly | over | unbilled
 pub type Billings = [Billing; 6]
 
-pub data Expected { file: Text, billed: Text, list: Text, warnings: Text }
+pub data Expected { file: Text, billed: Text, list: Text, queries: Text, warnings: Text }
 
 fn Batch.first_line(self, sender: Str) -> Text {
   "100,NEM12,202702040{@hour}00,{sender},{@recipient.name}"
@@ -59,12 +59,40 @@ fn shown_quality(lines: [Text]) -> Str {
   "actual"
 }
 
+fn watt_hours_of(sent: Sent) -> Int {
+  var total = 0
+  for minute in 0..1440 by sent.span.minutes { total += sent.cell_at(minute).watt_hours }
+  total
+}
+
+fn worst_of(sent: Sent) -> Flag { sent.cells.sorted_by(cell => Int(cell.flag))[0].flag }
+
+// A query's cells from the revision to the quality.
+fn row_of(sent: Sent) -> Text {
+  "2027-02-0{sent.revision}T00:00:00,{sent.serial()},{sent.span.minutes},"
+    + "{kilo(1000 * watt_hours_of(sent))},{worst_of(sent).word}"
+}
+
+fn rows_of(history: [Sent]) -> List<Text> {
+  sorted = history.sorted_by(
+    sent => (
+      sent.revision,
+      sent.serial(),
+      sent.span.minutes,
+      watt_hours_of(sent),
+      Int(worst_of(sent)),
+    )
+  )
+  Set.of(sorted.map(row_of)).keys()
+}
+
 pub fn expected_run(batches: [Batch], billings: Billings) -> Expected {
   newest = batches.sorted_by(batch => (-batch.hour, -Int(batch.recipient)))[0]
   var lines: List<Text> = [newest.first_line("MERGED")]
   var billed = "meter,suffix,date,total\n"
   var list = "meter,suffix,date,billed,now,change,unit,quality\n"
-  var ties = "", serials = "", lengths = "", withdrawn = ""
+  var queries = "meter,suffix,date,revision,serial,minutes,total,quality,why,ruling\n"
+  var by_kind = List.filled(4, Text(""))
   var undelivered = List<Text>(), meter_header = ""
   for stream in Stream.all {
     for date in When.all {
@@ -88,10 +116,15 @@ pub fn expected_run(batches: [Batch], billings: Billings) -> Expected {
       day = modeled(history, stream, date)
       lines.extend(day[if day[0] == meter_header { 1 } else { 0 }..])
       meter_header = day[0]
-      ties.add(dispute_warning(name, disputed_half_hours(history)))
-      serials.add(serials_warning(name, history))
-      lengths.add(lengths_warning(name, doubtful_half_hours(history)))
-      withdrawn.add(withdrawn_warning(name, withdrawn_half_hours(history)))
+      var why = List<Text>()
+      for kind, (word, warning) in day_warnings(name, history) {
+        by_kind[kind].add(warning)
+        if warning != "" { why.push(word) }
+      }
+
+      if not why.is_empty() {
+        for row in rows_of(history) { queries.add("{cells},{row},{why.join(" ")},\n") }
+      }
 
       now = shown_total(day[1])
       total = match billing {
@@ -109,13 +142,22 @@ pub fn expected_run(batches: [Batch], billings: Billings) -> Expected {
     }
   }
 
-  var warnings = ties + serials + lengths + withdrawn
+  var warnings = by_kind.join("")
   if undelivered.first() is some(first) {
     count = undelivered.size.with_noun("billed day", "billed days")
     warnings.add("consolidate: warning: no delivery covers {count}, such as {first}\n")
   }
 
-  Expected { file: "{lines.join("\r\n")}\r\n900\r\n", billed, list, warnings }
+  Expected { file: "{lines.join("\r\n")}\r\n900\r\n", billed, list, queries, warnings }
+}
+
+fn day_warnings(name: Str, history: [Sent]) -> List<(Text, Text)> {
+  [
+    ("tie", dispute_warning(name, disputed_half_hours(history))),
+    ("serials", serials_warning(name, history)),
+    ("lengths", lengths_warning(name, doubtful_half_hours(history))),
+    ("withdrawn", withdrawn_warning(name, withdrawn_half_hours(history))),
+  ]
 }
 
 fn dispute_warning(day: Str, count: Int) -> Text {

@@ -28,3 +28,10 @@ pub fn format_to_minute(moment: Moment) -> Text {
 pub fn format_to_second(moment: Moment) -> Text {
   "{format_to_minute(moment)}{time.time_of_day(moment).second.zero_pad(2)}"
 }
+
+// The queries are read by people, so they have the form 2027-01-05T02:00:00.
+pub fn format_revision(moment: Moment) -> Text {
+  clock = time.time_of_day(moment)
+  parts = [clock.hour, clock.minute, clock.second].map(part => part.zero_pad(2))
+  "{time.date(moment)}T{parts.join(":")}"
+}

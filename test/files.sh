@@ -32,4 +32,6 @@ if [ -c /dev/full ]; then
   exits_with 3 delivery --out out --billed billed > /dev/full
   grep -q 'the list of moved days is incomplete' error
   printf '100,NEM12,202702010000,MERGED,RETAIL\r\n900\r\n' | cmp - out
+  exits_with 3 delivery --out out --queries > /dev/full
+  grep -q 'the queries are incomplete' error
 fi

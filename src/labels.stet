@@ -1,0 +1,43 @@
+// How the office names a delivered line, in the queries and in its rulings.
+import ./archive { ChannelDay }
+import ./deliveries { DeliveredDay }
+import ./energy { Energy, format_energy }
+import ./readings { Quality }
+import ./stamps
+
+// What tells a day's lines apart. Several may have the same label. `quality` is the line's worst.
+pub data Label { revised: Moment, serial: Text, minutes: Int, total: Energy, quality: Quality }
+
+pub const columns: List<Text> = [
+  "meter", "suffix", "date", "revision", "serial", "minutes", "total", "quality",
+]
+
+pub fn Label.of(line: DeliveredDay) -> Label {
+  readings = line.readings()
+  worst = readings.min_by(reading => reading.rank()) else panic("a line has readings")
+  Label {
+    revised: line.revised,
+    serial: line.meter.equipment.serial,
+    minutes: line.meter.length.minutes,
+    total: readings.sum(reading => reading.energy),
+    quality: worst.quality(),
+  }
+}
+
+pub fn Label.sort_key(self) -> (Moment, Str, Int, Energy, Int) {
+  (@revised, @serial, @minutes, @total, @quality.rank)
+}
+
+// One for each of the columns.
+pub fn Label.cells(self, key: ChannelDay) -> List<Text> {
+  [
+    key.channel.meter,
+    key.channel.suffix,
+    "{key.date}",
+    stamps.format_revision(@revised),
+    @serial,
+    "{@minutes}",
+    format_energy(@total),
+    @quality.name,
+  ]
+}
