@@ -1,11 +1,9 @@
 // Compares the daily totals that were billed with what the deliveries now say.
-import csv
-import time { Date }
 import ./archive { Archive, ChannelDay }
 import ./days { Day }
-import ./energy { Energy, Measure, format_energy, parse_energy }
+import ./energy { Energy, Measure, format_energy }
 import ./readings { Quality }
-import ./records { Channel, InvalidLine, is_empty_line }
+import ./sheets { Sheet }
 
 // A billed day whose total has moved. `quality` is the worst of its half hours.
 pub data Move { key: ChannelDay, billed: Energy, now: Energy, measure: Measure, quality: Quality }
@@ -15,66 +13,16 @@ const columns: List<Text> = ["meter", "suffix", "date", "total"]
 // Reads a CSV file with those columns, in any order and among any others. A day may be repeated,
 // but only with the same total.
 pub fn parse(text: Str) -> Map<ChannelDay, Energy> {
-  read_rows(text) catch csv.ParseError(e) {
-    fail InvalidLine { line_number: e.line, problem: "{e.kind.message()}" }
-  }
-}
-
-// csv.named_reader would refuse any repeated name, even of a column that isn't read.
-fn read_rows(text: Str) -> Map<ChannelDay, Energy> {
-  lines = text.lines()
-  var rows = csv.reader(text, ',')
-  names: List<Text> = if next_row(edit rows, lines) {
-    rows.row.map(name => name.trim().lower_ascii())
-  } else {
-    []
-  }
-
-  if not columns.all(column => names.has(column)) {
-    fail invalid(rows, "expected the columns {columns.join(", ")}")
-  }
-
-  if columns.any(column => names.count(name => name == column) > 1) {
-    fail invalid(rows, "two columns have the same name")
-  }
-
-  var billed = Map<ChannelDay, Energy>()
-  while next_row(edit rows, lines) {
-    if rows.row.size != names.size {
-      fail invalid(rows, "a row has a different number of cells than the header")
-    }
-
-    channel = Channel.of(cell(rows, names, "meter"), cell(rows, names, "suffix"))
-      else fail invalid(rows, "the meter and its suffix must be letters and digits")
-    date = Date.parse(cell(rows, names, "date"))
-      else fail invalid(rows, "'{cell(rows, names, "date")}' isn't a date such as 2027-01-31")
-    total = parse_energy(cell(rows, names, "total"), :kilo)
-      else fail invalid(rows, "'{cell(rows, names, "total")}' isn't a valid amount")
-    key = ChannelDay { channel, date }
+  var sheet = Sheet(text, columns), billed = Map<ChannelDay, Energy>()
+  while sheet.next() {
+    key = sheet.day()
+    total = sheet.total()
     if billed.get_or_insert(key, total) != total {
-      fail invalid(rows, "{key} is listed again with another total")
+      fail sheet.invalid("{key} is listed again with another total")
     }
   }
 
   billed
-}
-
-// Skips empty lines. It looks at the text, since a row's cells don't show if they were quoted.
-fn next_row(edit rows: csv.Reader, lines: [Str]) -> Bool {
-  while rows.next() {
-    if not is_empty_line(lines[rows.line - 1]) { return true }
-  }
-
-  false
-}
-
-fn cell(rows: csv.Reader, names: [Text], column: Str) -> Str {
-  at = names.find_where(name => name == column) else panic("the columns were checked")
-  rows.row[at].trim()
-}
-
-fn invalid(rows: csv.Reader, problem: Str) -> InvalidLine {
-  InvalidLine { line_number: rows.line, problem }
 }
 
 // Sorted by meter, suffix and date.

@@ -1,3 +1,4 @@
+import csv
 import ./deliveries
 import ./samples { day_line, file_of, meter_line }
 
