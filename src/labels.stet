@@ -1,8 +1,10 @@
 // How the office names a delivered line, in the queries and in its rulings.
 import ./archive { ChannelDay }
+import ./days { Length }
 import ./deliveries { DeliveredDay }
 import ./energy { Energy, format_energy }
 import ./readings { Quality }
+import ./sheets { Sheet }
 import ./stamps
 
 // What tells a day's lines apart. Several may have the same label. `quality` is the line's worst.
@@ -40,4 +42,15 @@ pub fn Label.cells(self, key: ChannelDay) -> List<Text> {
     format_energy(@total),
     @quality.name,
   ]
+}
+
+pub fn Label.read(sheet: Sheet) -> Label {
+  revised = stamps.parse_revision(sheet.cell("revision"))
+    else fail sheet.malformed("revision", "a time such as 2027-01-31T02:00:00")
+  length = Length.all.first_where(each => sheet.cell("minutes") == "{each.minutes}")
+    else fail sheet.malformed("minutes", "5, 15 or 30")
+  total = sheet.total()
+  quality = Quality.from_name(sheet.cell("quality"))
+    else fail sheet.malformed("quality", "a quality such as actual")
+  Label { revised, serial: sheet.cell("serial"), minutes: length.minutes, total, quality }
 }

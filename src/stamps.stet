@@ -35,3 +35,9 @@ pub fn format_revision(moment: Moment) -> Text {
   parts = [clock.hour, clock.minute, clock.second].map(part => part.zero_pad(2))
   "{time.date(moment)}T{parts.join(":")}"
 }
+
+pub fn parse_revision(text: Str) -> Moment? {
+  (date, some(clock)) = text.cut('T') else return none
+  if clock.size != "02:00:00".size { return none }
+  (try Date.parse(date)).at(try TimeOfDay.parse(clock))
+}

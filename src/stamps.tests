@@ -10,4 +10,5 @@ test "a date or time that doesn't exist is refused" {
 test "a written time reads back" (date: Date, clock: TimeOfDay) {
   moment = date.at(TimeOfDay { ..clock, ms: 0 })
   expect parse_moment(format_to_second(moment)) == moment
+  expect parse_revision(format_revision(moment)) == moment
 }

@@ -1,0 +1,57 @@
+// Reads the queries that the office has marked and handed back.
+import ./archive { ChannelDay, key_of }
+import ./deliveries { DeliveredDay }
+import ./labels { Label }
+import ./sheets { Sheet }
+
+pub type Ruling = reject | add
+
+pub data Row { line_number: Int, key: ChannelDay, label: Label, ruling: Ruling }
+
+pub type Rulings {
+  pub readonly rows: List<Row>,  // These are in the file's order, with any repeats.
+  by_day: Map<ChannelDay, Map<Label, Ruling>>,
+}
+
+pub fn Rulings.new() -> Rulings { Rulings { rows: [], by_day: Map() } }
+
+pub fn parse(text: Str) -> Rulings {
+  var sheet = Sheet(text, labels.columns + ["ruling"]), rulings = Rulings()
+  while sheet.next() {
+    word = sheet.cell("ruling").lower_ascii()
+    if word == "" { continue }
+    ruling = Ruling.from_name(word) else fail sheet.malformed("ruling", "reject or add")
+    row = Row {
+      line_number: sheet.line_number(),
+      key: sheet.day(),
+      label: Label.read(sheet),
+      ruling,
+    }
+
+    if not rulings.add(row) {
+      fail sheet.invalid("a line of {row.key} is marked both reject and add")
+    }
+  }
+
+  rulings
+}
+
+// Returns false if an earlier row gave the same lines the other ruling.
+fn Rulings.add(edit self, row: Row) -> Bool {
+  if @find(row.key, row.label) is some(earlier) and earlier != row.ruling { return false }
+  @by_day.get_or_insert(row.key, Map()).put(row.label, row.ruling)
+  @rows.push(row)
+  true
+}
+
+fn Rulings.find(self, key: ChannelDay, label: Label) -> Ruling? {
+  (try @by_day.get(key)).get(label)
+}
+
+pub fn Rulings.has_day(self, key: ChannelDay) -> Bool { @by_day.has(key) }
+
+pub fn Rulings.on(self, line: DeliveredDay) -> Ruling? {
+  key = key_of(line)
+  if not @has_day(key) { return none }  // Nearly every line ends here, without being added up.
+  @find(key, Label.of(line))
+}
