@@ -94,6 +94,11 @@ pub fn Archive.load(edit self, delivery: Delivery) {
   add_substitutes(edit @substitutes, delivery.days)
 }
 
+// For lines that won't all be loaded, but still have to agree with their channels' other lines.
+pub fn Archive.load_measures(edit self, lines: [DeliveredDay]) {
+  add_measures(edit @measures, lines)
+}
+
 fn add_substitutes(edit known: Map<ChannelDay, List<Substitutes>>, days: [DeliveredDay]) {
   for day in days {
     if Substitutes.of(day) is some(found) {

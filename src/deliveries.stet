@@ -17,6 +17,10 @@ pub data DeliveredDay {
 
 pub fn DeliveredDay.readings(self) -> [Reading] { @versions.at_length(@meter.length) }
 
+pub fn DeliveredDay.is_firm_at(self, slot: Int) -> Bool {
+  @readings()[slot / @meter.length.slots].is_firm()
+}
+
 // The lines that haven't been read yet.
 type Lines { all: List<Str>, position: Size = 0 }
 

@@ -5,23 +5,29 @@ import system
 import ./archive { Archive, ChannelDay, Warnings }
 import ./billing
 import ./deliveries { Delivery }
+import ./docket { Docket }
 import ./energy { Energy }
 import ./output
 import ./queries { Ledger }
 import ./records { FileHeader, InvalidLine, Record }
+import ./rulings { Row, Rulings }
 
 // Combines NEM12 deliveries into one half-hourly file. Name every delivery, old and new.
 data Options {
   deliveries: Deliveries,
-  out: cli.File,      // the consolidated file to write
-  billed: cli.File?,  // a CSV of meter,suffix,date,total; the days that have moved are printed
-  queries: Bool,      // print the delivered lines of each doubtful day
+  out: cli.File,       // the consolidated file to write
+  billed: cli.File?,   // a CSV of meter,suffix,date,total; the days that have moved are printed
+  queries: Bool,       // print the delivered lines of each doubtful day
+  rulings: cli.File?,  // the queries, with reject or add in the column called ruling
 } where not (queries and billed is not none), "--queries can't be used with --billed"
 
 type Deliveries = List<cli.File> where it.size > 0
 
 Options is cli.Cli {
-  deliveries as "DELIVERY", out as "-o --out FILE", billed as "-b --billed FILE"
+  deliveries as "DELIVERY",
+  out as "-o --out FILE",
+  billed as "-b --billed FILE",
+  rulings as "--rulings FILE"
 }
 
 // Each case holds the message for the user.
@@ -34,8 +40,11 @@ claim before io.save_with(path, _, _) { may_replace(path) returned true }
 
 // One fault in any file stops the run before anything is written.
 claim before io.save_with(_, _, _) { load_delivery never failed and read_billed never failed }
-claim before load_delivery(_, _) { io.save_with never called }
+claim before io.save_with(_, _, _) { read_rulings never failed and settle never failed }
+claim before load_delivery(_, _, _) { io.save_with never called and settle never called }
 claim before read_billed(_) { io.save_with never called }
+claim before read_rulings(_) { io.save_with never called }
+claim before settle(_, _) { io.save_with never called }
 
 // A list of moved days or of queries always goes with a file that was saved.
 claim before list_moves(_, _) { io.save_with returned _ }
@@ -76,13 +85,15 @@ fn run(options: Options) {
   }
 
   billed = options.billed.map(file => read_billed(file))
+  var docket = Docket(options.rulings.map(file => read_rulings(file)) else Rulings())
   var archive = Archive(), ledger = Ledger(), headers = List<FileHeader>()
   for file in options.deliveries {
-    delivery = load_delivery(edit archive, file)
+    delivery = load_delivery(edit archive, edit docket, file)
     if options.queries { ledger.add(delivery.days) }
     headers.push(delivery.header)
   }
 
+  unused = options.rulings.map(file => settle(docket, file))
   newest = output.newest_of(headers)
 
   io.save_with(out, add => output.write(archive, newest, add)) catch e {
@@ -94,6 +105,7 @@ fn run(options: Options) {
   warn_of_serials(warnings)
   warn_of_lengths(warnings)
   warn_of_withdrawals(warnings)
+  if (options.rulings, unused) is (some(file), some(rows)) { warn_of_unused(file, rows) }
   if options.queries { list_queries(ledger, warnings) }
   if billed is some(totals) { list_moves(archive, totals) }
 }
@@ -127,6 +139,12 @@ fn warn_of_withdrawals(warnings: Warnings) {
   for (key, count) in warnings.withdrawn {
     half_hours = count.with_noun("half hour", "half hours")
     warn("{key}: later substitutes may have withdrawn the actual readings used in {half_hours}")
+  }
+}
+
+fn warn_of_unused(file: cli.File, rows: [Row]) {
+  for row in rows {
+    warn("{file.text()}:{row.line_number}: unused ruling: it names no delivered line")
   }
 }
 
@@ -173,11 +191,27 @@ fn read_billed(file: cli.File) -> Map<ChannelDay, Energy> {
   billing.parse(text) catch e { fail bad_line(file, e) }
 }
 
-fn load_delivery(edit archive: Archive, file: cli.File) -> Delivery {
+fn read_rulings(file: cli.File) -> Rulings {
+  text = read_text(file)
+  rulings.parse(text) catch e { fail bad_line(file, e) }
+}
+
+fn settle(docket: Docket, file: cli.File) -> List<Row> {
+  claim if succeeds { Docket.settle returned _ }
+
+  docket.settle() catch e {
+    fail Failure.bad_input(
+      "{file.text()}: {e.key}: the rejections would take away the last firm reading for some minutes"
+    )
+  }
+}
+
+// Returns the delivery without its rejected lines.
+fn load_delivery(edit archive: Archive, edit docket: Docket, file: cli.File) -> Delivery {
   claim if succeeds { deliveries.parse returned _ and Archive.load returned _ }
 
   text = read_text(file)
-  delivery = deliveries.parse(text) catch e { fail bad_line(file, e) }
+  var delivery = deliveries.parse(text) catch e { fail bad_line(file, e) }
 
   // Its revisions are only kept by the day, so an old reading could outrank its own correction.
   if output.is_consolidated(delivery.header) {
@@ -186,7 +220,7 @@ fn load_delivery(edit archive: Archive, file: cli.File) -> Delivery {
     )
   }
 
-  archive.load(delivery) catch e {
+  docket.load(edit archive, edit delivery) catch e {
     fail Failure.bad_input(
       "{file.text()}: {e.channel.meter} {e.channel.suffix} is in {e.now.symbol}, "
         + "but was delivered before in {e.earlier.symbol}"

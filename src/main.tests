@@ -52,10 +52,10 @@ fn run_billed(names: Str, total: Int) -> CommandResult {
   run_command("{names} --billed billed --out out")
 }
 
-// A run that lists that day as actual. `amounts` are its cells for billed, now and change.
-fn listed(amounts: Str, stderr: Str = "") -> CommandResult {
+// A run that lists that day. `amounts` are its cells for billed, now and change.
+fn listed(amounts: Str, stderr: Str = "", quality: Str = "actual") -> CommandResult {
   heading = "meter,suffix,date,billed,now,change,unit,quality"
-  CommandResult { stdout: "{heading}\nNMI1,E1,2027-01-04,{amounts},kWh,actual\n", stderr }
+  CommandResult { stdout: "{heading}\nNMI1,E1,2027-01-04,{amounts},kWh,{quality}\n", stderr }
 }
 
 fn serials_warning(serials: Str) -> Text {
@@ -292,6 +292,120 @@ test "a serial is only quoted if CSV requires it" with scenarios {
   })
 }
 
+const faulty_row = "2027-01-05T02:00:00,M1,30,100,actual,withdrawn"
+
+test "rejecting a faulty reading lets its substitute be billed" with scenarios {
+  with_tool(() => {
+    write_faulty_reading()
+    write_file("r", day_rows([
+      "{faulty_row},Reject",
+      "2027-01-10T02:00:00,M1,30,2,final,withdrawn,",
+    ]))
+    expect run_billed("a b a --rulings r", 100) == listed("100.000,2.000,-98.000", quality: "final")
+    expect run_command("b a --rulings r --queries -o out")
+      == CommandResult { stdout: query_heading }
+  })
+}
+
+test "a minute's last firm reading can't be rejected" with scenarios {
+  with_tool(() => {
+    write_faulty_reading()
+    write_file("r", day_rows(["{faulty_row},reject"]))
+    for (minutes, count) in [(30, 48), (5, 288)] {
+      write_file("b", file_of([
+        meter_line(minutes: minutes),
+        day_starting([2], "V", "20270110020000", count),
+        "400,1,{count - 1},S14,0,Faulty meter",
+        "400,{count},{count},E52,,",
+      ]))
+      problem = "the rejections would take away the last firm reading for some minutes"
+      expect run_billed("a b --rulings r", 100) == refused(1, "r: NMI1 E1 2027-01-04: {problem}")
+      expect read_file("out") is none
+    }
+  })
+}
+
+test "a day that's still in doubt is queried without its rejected lines" with scenarios {
+  with_tool(() => {
+    revised = "20270105020000"
+    (halves, fives) = (meter_line(), meter_line(minutes: 5))
+    earlier = [2, 20].map(amount => day_starting([amount], "A", revised).replace("0104,", "0103,"))
+    write_file("a", file_of([
+      halves,
+      earlier[0],
+      day_starting([10], "A", revised),
+      day_starting([1], "A", revised),
+    ]))
+    write_file("b", file_of([
+      halves,
+      earlier[1],
+      day_starting([9], "A", revised),
+      fives,
+      day_starting([11], "A", revised, 288).replace(",11,", ",11.0005,"),
+      day_starting([12], "A", revised, 288),
+    ]))
+    start = "2027-01-05T02:00:00,M1"
+    write_file(
+      "r",
+      [
+        "ruling,meter,suffix,date,revision,serial,minutes,total,quality,note",
+        "reject,NMI1,E1,2027-01-03,{start},30,2,actual,\"wrong, says the sender\"",
+        ",,,",
+        "reject,NMI1,E1,2027-01-04,{start},30,1,actual,",
+      ].join("\n"),
+    )
+    result = run_command("a b --rulings r --queries -o out")
+    left = ["5,11.0005", "5,12.000", "30,9.000", "30,10.000"]
+    expect result.stdout == day_rows(left.map(cells => "{start},{cells},actual,tie lengths,"))
+    expect result.exit_code == 0 and result.stderr.ends_with(lengths_warning("1 half hour"))
+  })
+}
+
+fn unused_warning(line_number: Int, reason: Str = "it names no delivered line") -> Text {
+  "consolidate: warning: r:{line_number}: unused ruling: {reason}\n"
+}
+
+test "a day whose lines are all rejected was never delivered, and a stray row is unused"
+    with scenarios {
+  with_tool(() => {
+    write_file("a", file_of([meter_line(), day_line(4, "1", "E52")]))
+    estimate = "2027-02-01T00:00:00,M1,30,48,estimated,,reject"
+    write_file("r", day_rows(["{faulty_row},reject", estimate, "{faulty_row},reject"]))
+    result = run_billed("a --rulings r", 1)
+    expect result.exit_code == 0 and result.stdout.lines().size == 1
+    expect result.stderr
+      == unused_warning(2)
+        + unused_warning(4)
+        + "consolidate: warning: no delivery covers 1 billed day, such as NMI1 E1 2027-01-04\n"
+    expect read_file("out") == "100,NEM12,202702280000,MERGED,RETAIL\r\n900\r\n"
+  })
+}
+
+test "a rejected line is still checked for faults" with scenarios {
+  with_tool(() => {
+    write_file("b", file_of([meter_line(unit: "kVArh"), day_line(4, "2", "E52")]))
+    write_file("r", day_rows(["2027-02-01T00:00:00,M1,30,96,estimated,,reject"]))
+    expect run_command("a b --rulings r -o out")
+      == refused(1, "b: NMI1 E1 is in VArh, but was delivered before in Wh")
+    expect run_command("b a --rulings r -o out")
+      == refused(1, "a: NMI1 E1 is in Wh, but was delivered before in VArh")
+  })
+}
+
+test "bad rulings stop the run before anything is written, and aren't replaced" with scenarios {
+  with_tool(() => {
+    write_file("r", day_rows(["{faulty_row},add", "{faulty_row},", "{faulty_row},reject"]))
+    expect run_billed("a --rulings r", 1)
+      == refused(1, "r:4: a line of NMI1 E1 2027-01-04 is marked both reject and add")
+    expect run_billed("a --rulings lost", 1) == refused(2, "lost: no such file or folder")
+    expect run_billed("a --rulings r --rulings r", 1)
+      == refused(2, "--rulings was given twice (see --help)")
+    expect read_file("out") is none
+    expect run_command("a --rulings r -o r")
+      == refused(2, "r: this isn't a consolidated file, so it won't be replaced")
+  })
+}
+
 test "a correction lists the billed day that it moves" with scenarios {
   with_tool(() => {
     heading = "meter,suffix,date,billed,now,change,unit,quality\n"
@@ -396,6 +510,7 @@ test "an empty or consolidated file is never accepted as an input" with scenario
       write_file("out", contents)
       expect run_command("a out -o out").exit_code == 1
       expect run_command("a -b out -o out").exit_code == 1
+      expect run_command("a --rulings out -o out").exit_code == 1
       expect read_file("out") == contents
     }
   })

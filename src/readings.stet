@@ -38,6 +38,7 @@ pub data Reading {
 pub fn Reading.quality(self) -> Quality { @source.mark.quality }
 pub fn Reading.rank(self) -> Int { @quality().rank }
 pub fn Reading.revised(self) -> Moment { @source.revised }
+pub fn Reading.is_firm(self) -> Bool { @rank() > Quality.estimated.rank }
 
 // Quality comes first, so a revision only decides between readings of the same quality.
 fn Reading.outranks(self, other: Reading) -> Bool {
@@ -46,7 +47,7 @@ fn Reading.outranks(self, other: Reading) -> Bool {
 
 // Both are firm and of one quality, and this one was revised later.
 pub fn Reading.corrects(self, other: Reading) -> Bool {
-  @rank() > Quality.estimated.rank and @rank() == other.rank() and @revised() > other.revised()
+  @is_firm() and @rank() == other.rank() and @revised() > other.revised()
 }
 
 // Orders sources of the same quality and revision. The order means nothing, but having one keeps
