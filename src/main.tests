@@ -4,7 +4,7 @@ import server/scenarios {
   write_file,
 }
 import ./model { Cell, Flag, History, Sent }
-import ./run_model { Batch, Batches, Billings, Entry, expected_run }
+import ./run_model { Batch, Batches, Billings, Entry, Verdict, expected_run }
 import ./samples { day_line, day_starting, file_of, meter_line }
 
 fn first_delivery() -> Text {
@@ -86,16 +86,22 @@ test "deliveries give the same file in any order, and however often they're load
   })
 }
 
+// Returns the files' names.
+fn write_batches(batches: [Batch]) -> List<Text> {
+  var names = List<Text>()
+  for at, batch in batches {
+    write_file("batch{at}", batch.text())
+    names.push("batch{at}")
+  }
+
+  names
+}
+
 fn compare_with_model(batches: [Batch], billings: Billings) {
   expected = expected_run(batches, billings)
   with_tool(() => {
     write_file("billed", expected.billed)
-    var names = List<Text>()
-    for at, batch in batches {
-      write_file("batch{at}", batch.text())
-      names.push("batch{at}")
-    }
-
+    names = write_batches(batches)
     for order in [names, names.reversed() + names] {
       expect run_command("{order.join(" ")} -o out -b billed")
         == CommandResult { stdout: expected.list, stderr: expected.warnings }
@@ -111,15 +117,15 @@ test "a whole run matches the model" (batches: Batches, billings: Billings) with
 }
 
 // Lengths meet far more often when all the deliveries are for one day.
-fn compare_day_with_model(history: [Sent]) {
-  batches = history.map(sent => Batch {
+fn one_day(history: [Sent]) -> List<Batch> {
+  history.map(sent => Batch {
     hour: 1,
     recipient: :office,
     entries: [Entry { stream: :imports, date: :eve, sent }],
   })
-
-  compare_with_model(batches, [:unbilled; 6])
 }
+
+fn compare_day_with_model(history: [Sent]) { compare_with_model(one_day(history), [:unbilled; 6]) }
 
 test "a run on one day's versions matches the model" (history: History) with scenarios {
   compare_day_with_model(history)
@@ -135,6 +141,42 @@ test "a run on versions that mostly tie matches the model" (history: History, fl
   }
 
   compare_day_with_model(tied)
+}
+
+fn compare_rulings_with_model(batches: [Batch], billings: Billings, verdicts: [Verdict]) {
+  expected = expected_run(batches, billings, verdicts)
+  with_tool(() => {
+    names = write_batches(batches)
+    write_file("billed", expected.billed)
+    write_file("r", query_heading + expected.rulings.join(""))
+    result = run_command("{names.join(" ")} -o out -b billed --rulings r")
+    if expected.fault is some(fault) {
+      expect result == refused(1, fault) and read_file("out") is none
+      return
+    }
+
+    expect result == CommandResult { stdout: expected.list, stderr: expected.warnings }
+    expect read_file("out") == expected.file
+
+    write_file("r", query_heading + (expected.rulings.reversed() + expected.rulings).join(""))
+    again = "{(names.reversed() + names).join(" ")} -o again --rulings r"
+    expect run_command("{again} -b billed").stdout == expected.list
+    expect run_command("{again} --queries").stdout == expected.queries
+    expect read_file("again") == expected.file
+  })
+}
+
+test "a run with rulings matches the model" (
+  batches: Batches,
+  billings: Billings,
+  verdicts: List<Verdict>,
+) with scenarios {
+  compare_rulings_with_model(batches, billings, verdicts)
+}
+
+test "rulings on one day match the model" (history: History, verdicts: [Verdict; 6])
+    with scenarios {
+  compare_rulings_with_model(one_day(history), [:over; 6], verdicts)
 }
 
 test "the header comes from the newest delivery" with scenarios {

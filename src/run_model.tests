@@ -17,7 +17,23 @@ pub type Batches = List<Batch> where 1 <= it.size <= 4
 pub type Billing = under | exactly | over | unbilled
 pub type Billings = [Billing; 6]
 
-pub data Expected { file: Text, billed: Text, list: Text, queries: Text, warnings: Text }
+// What the office does with a line's row. A stray row is rejected, but has the wrong revision.
+pub table Verdict | cell: Str {
+  blank           | ""
+  reject          | "reject"
+  stray           | "REJECT"
+}
+
+// `billed` and `rulings` are inputs. If there's a `fault`, it's all that the run gives.
+pub data Expected {
+  file: Text,
+  billed: Text,
+  rulings: List<Text>,
+  list: Text,
+  queries: Text,
+  warnings: Text,
+  fault: Text?,
+}
 
 fn Batch.first_line(self, sender: Str) -> Text {
   "100,NEM12,202702040{@hour}00,{sender},{@recipient.name}"
@@ -86,7 +102,46 @@ fn rows_of(history: [Sent]) -> List<Text> {
   Set.of(sorted.map(row_of)).keys()
 }
 
-pub fn expected_run(batches: [Batch], billings: Billings) -> Expected {
+fn Entry.row(self) -> Text {
+  "{@stream.meter},{@stream.suffix},{@date.text},{row_of(@sent)}"
+}
+
+// The verdicts are dealt out in turn. Lines with the same row share the first one's.
+fn verdicts_by_row(batches: [Batch], verdicts: [Verdict]) -> Map<Text, Verdict> {
+  var by_row = Map<Text, Verdict>()
+  for at, entry in batches.flat_map(batch => batch.entries) {
+    _ = by_row.get_or_insert(entry.row(), verdicts.get(at) else :blank)
+  }
+
+  by_row
+}
+
+fn ruling_row(row: Str, verdict: Verdict) -> Text {
+  "{row.replace("T00", if verdict == :stray { "T01" } else { "T00" })},,{verdict.cell}\n"
+}
+
+fn firm_minutes(history: [Sent]) -> Int {
+  var count = 0
+  for minute in 0..1440 by 5 {
+    if history.any(sent => sent.cell_at(minute).flag is not :null | :estimate) { count += 5 }
+  }
+
+  count
+}
+
+fn unused_warnings(by_row: Map<Text, Verdict>) -> Text {
+  var text = ""
+  for at, row in by_row.keys() {
+    start = "consolidate: warning: r:{at + 2}: unused ruling"
+    if by_row[row] == :stray { text.add("{start}: it names no delivered line\n") }
+  }
+
+  text
+}
+
+pub fn expected_run(batches: [Batch], billings: Billings, verdicts: [Verdict] = []) -> Expected {
+  by_row = verdicts_by_row(batches, verdicts)
+  var fault: Text? = none
   newest = batches.sorted_by(batch => (-batch.hour, -Int(batch.recipient)))[0]
   var lines: List<Text> = [newest.first_line("MERGED")]
   var billed = "meter,suffix,date,total\n"
@@ -99,11 +154,16 @@ pub fn expected_run(batches: [Batch], billings: Billings) -> Expected {
       cells = "{stream.meter},{stream.suffix},{date.text}"
       name = cells.replace(",", " ")
       billing = billings[2 * Int(stream) + Int(date)]
-      history = batches
+      delivered = batches
         .flat_map(
           batch => batch.entries.filter(entry => entry.stream == stream and entry.date == date)
         )
         .map(entry => entry.sent)
+      history = delivered.filter(sent => by_row["{cells},{row_of(sent)}"] != :reject)
+      if fault is none and firm_minutes(history) < firm_minutes(delivered) {
+        fault = "r: {name}: the rejections would take away the last firm reading for some minutes"
+      }
+
       if history.is_empty() {
         if billing != :unbilled {
           billed.add("{cells},1\n")
@@ -142,13 +202,22 @@ pub fn expected_run(batches: [Batch], billings: Billings) -> Expected {
     }
   }
 
-  var warnings = by_kind.join("")
+  var warnings = by_kind.join("") + unused_warnings(by_row)
   if undelivered.first() is some(first) {
     count = undelivered.size.with_noun("billed day", "billed days")
     warnings.add("consolidate: warning: no delivery covers {count}, such as {first}\n")
   }
 
-  Expected { file: "{lines.join("\r\n")}\r\n900\r\n", billed, list, queries, warnings }
+  rulings = by_row.map(ruling_row)
+  Expected {
+    file: "{lines.join("\r\n")}\r\n900\r\n",
+    billed,
+    rulings,
+    list,
+    queries,
+    warnings,
+    fault,
+  }
 }
 
 fn day_warnings(name: Str, history: [Sent]) -> List<(Text, Text)> {
