@@ -29,8 +29,20 @@ pub type Versions {
 pub type Day { pub readonly half_hours: List<HalfHour>, pub readonly latest: Frozen<Source> }
   claim @half_hours.size == 48
 
-  // A half hour has at most six readings.
-  claim every half_hour in @half_hours { 0 <= half_hour.energy < 60_000_000_000 }
+  // A half hour has at most six readings from each of two meters.
+  claim every half_hour in @half_hours { 0 <= half_hour.energy < 120_000_000_000 }
+
+// `used` has the readings that make each half hour, in order.
+pub fn Day.of(used: [List<Reading>]) -> Day {
+  require used.size == half_hours_per_day, used.all(parts => 1 <= parts.size <= 12)
+
+  latest = first_latest(used.map(parts => first_latest(parts)))
+  Day { half_hours: used.map(parts => combine(parts)), latest: latest.source }
+}
+
+fn first_latest(readings: [Reading]) -> Reading {
+  readings.max_by(reading => reading.revised()) else panic("there's at least one reading")
+}
 
 pub fn Day.total(self) -> Energy {
   claim never panics
@@ -174,16 +186,19 @@ pub fn Versions.doubtful_count(self) -> Int {
 
   lengths = [@fives.size, @quarters.size, @halves.size].count(size => size > 0)
   if lengths == 1 { return 0 }  // Nearly every day ends here.
+  count_half_hours(at => @is_half_hour_doubtful(at))
+}
 
+pub fn count_half_hours(is_counted: fn(Int) -> Bool) -> Int {
   var count = 0
   for at in 0..half_hours_per_day {
-    if @is_half_hour_doubtful(at) { count += 1 }
+    if is_counted(at) { count += 1 }
   }
 
   count
 }
 
-fn Versions.is_half_hour_doubtful(self, at: Int) -> Bool {
+pub fn Versions.is_half_hour_doubtful(self, at: Int) -> Bool {
   require 0 <= at < half_hours_per_day
   claim result == @is_in_doubt(at)
 
@@ -218,7 +233,7 @@ fn Versions.is_corrected_within(self, quarter: Int, used: Reading) -> Bool {
     or @fives_within(quarter).any(five => five.corrects(used))
 }
 
-fn Versions.half_hour(self, at: Int) -> HalfHour {
+pub fn Versions.half_hour(self, at: Int) -> HalfHour {
   require 0 <= at < half_hours_per_day
   claim result.is_combined_from(@used(at))
   claim @is_true_to_readings(at, result)
@@ -256,7 +271,7 @@ pub fn Versions.chosen_length(self, slot: Int) -> Length {
 }
 
 // Returns the chosen readings, which cover the half hour exactly once.
-fn Versions.parts_of_half_hour(self, at: Int) -> List<Reading> {
+pub fn Versions.parts_of_half_hour(self, at: Int) -> List<Reading> {
   require 0 <= at < half_hours_per_day
   claim result == @used(at)
 

@@ -15,6 +15,7 @@ pub data DeliveredDay {
   versions: Versions,
 }
 
+pub fn DeliveredDay.serial(self) -> Str { @meter.equipment.serial }
 pub fn DeliveredDay.readings(self) -> [Reading] { @versions.at_length(@meter.length) }
 
 pub fn DeliveredDay.is_firm_at(self, slot: Int) -> Bool {

@@ -19,7 +19,7 @@ pub fn Label.of(line: DeliveredDay) -> Label {
   worst = readings.min_by(reading => reading.rank()) else panic("a line has readings")
   Label {
     revised: line.revised,
-    serial: line.meter.equipment.serial,
+    serial: line.serial(),
     minutes: line.meter.length.minutes,
     total: readings.sum(reading => reading.energy),
     quality: worst.quality(),

@@ -1,6 +1,6 @@
 // Remembers the substitutes that were delivered, even those that lose. One that's later than an
 // actual reading suggests that the sender has withdrawn that reading.
-import ./days { Length, Versions, half_hours_per_day }
+import ./days { Length, Versions, count_half_hours, half_hours_per_day }
 import ./deliveries { DeliveredDay }
 import ./readings { Reading }
 
@@ -21,15 +21,10 @@ fn Substitutes.covers(self, slot: Int) -> Bool { @intervals[slot / @length.slots
 
 // Counts the half hours that use an actual reading for which a later substitute was delivered.
 pub fn withdrawn_count(versions: Versions, delivered: [Substitutes]) -> Int {
-  var count = 0
-  for at in 0..half_hours_per_day {
-    if is_withdrawn(versions, delivered, at) { count += 1 }
-  }
-
-  count
+  count_half_hours(at => is_withdrawn(versions, delivered, at))
 }
 
-fn is_withdrawn(versions: Versions, delivered: [Substitutes], at: Int) -> Bool {
+pub fn is_withdrawn(versions: Versions, delivered: [Substitutes], at: Int) -> Bool {
   require 0 <= at < half_hours_per_day
 
   for slot in 6 * at..6 * at + 6 {
