@@ -7,6 +7,7 @@ import ./deliveries { DeliveredDay, Delivery }
 import ./energy { Measure }
 import ./readings { Reading }
 import ./records { Channel }
+import ./replacements { Replacement }
 import ./substitutes { Substitutes, withdrawn_count }
 
 pub data ChannelDay { channel: Channel, date: Date }
@@ -33,13 +34,14 @@ pub type Archive {
   measures: Map<Channel, Measure>,
   serials: Map<ChannelDay, Set<Text>>,  // This includes those whose readings have all lost.
   substitutes: Map<ChannelDay, List<Substitutes>>,  // So does this.
+  replacements: Map<ChannelDay, Replacement>,  // These days have two meters, which are added up.
 }
   claim every key, _ in @days { @measures.has(key.channel) }
 
 pub fn Archive.new() -> Archive {
   claim result.days.size == 0 and result.measures.size == 0 and result.serials.size == 0
 
-  Archive { days: Map(), measures: Map(), serials: Map(), substitutes: Map() }
+  Archive { days: Map(), measures: Map(), serials: Map(), substitutes: Map(), replacements: Map() }
 }
 
 pub fn Archive.load(edit self, delivery: Delivery) {
@@ -99,6 +101,13 @@ pub fn Archive.load_measures(edit self, lines: [DeliveredDay]) {
   add_measures(edit @measures, lines)
 }
 
+// Call this after the last delivery, since loading doesn't bring a replacement up to date.
+pub fn Archive.replace_meter(edit self, key: ChannelDay, take replacement: Replacement) {
+  @replacements[key] = replacement
+}
+
+pub fn Archive.has_replacement(self, key: ChannelDay) -> Bool { @replacements.has(key) }
+
 fn add_substitutes(edit known: Map<ChannelDay, List<Substitutes>>, days: [DeliveredDay]) {
   for day in days {
     if Substitutes.of(day) is some(found) {
@@ -113,7 +122,7 @@ fn add_serials(edit serials: Map<ChannelDay, Set<Text>>, days: [DeliveredDay]) {
   for at, day in days {
     invariant gains_serials(serials, old serials, days[..at])
 
-    serial = day.meter.equipment.serial
+    serial = day.serial()
     if serial != "" { serials.get_or_insert(key_of(day), Set()).add(serial) }
   }
 }
@@ -206,12 +215,19 @@ pub fn Archive.has(self, key: ChannelDay) -> Bool { @days.has(key) }
 // Returns none if the day was never delivered.
 pub fn Archive.day(self, key: ChannelDay) -> Day? {
   claim if @days.get(key) is some(versions) {
-    result == versions.consolidate()
+    result
+      == if @replacements.get(key) is some(both) {
+        both.consolidate(versions)
+      } else {
+        versions.consolidate()
+      }
   } else {
     result is none
   }
 
-  (try @days.get(key)).consolidate()
+  versions = try @days.get(key)
+  if @replacements.get(key) is some(both) { return both.consolidate(versions) }
+  versions.consolidate()
 }
 
 pub fn Archive.warnings(self) -> Warnings {
@@ -225,26 +241,43 @@ pub fn Archive.warnings(self) -> Warnings {
 
 // Each day that rests on a disputed reading, with the number of its half hours that do.
 pub fn Archive.disputes(self) -> List<(ChannelDay, Int)> {
-  @count_by_day((_, versions) => versions.disputed_count())
+  @count_by_day((key, versions) => @disputed_count(key, versions))
+}
+
+fn Archive.disputed_count(self, key: ChannelDay, versions: Versions) -> Int {
+  if @replacements.get(key) is some(both) { return both.disputed_count() }
+  versions.disputed_count()
 }
 
 // Each day whose lengths leave it in doubt, with the number of its doubtful half hours.
 pub fn Archive.doubts(self) -> List<(ChannelDay, Int)> {
   claim every key: ChannelDay, count: Int {
     result.has((key, count))
-      == (count > 0 and @days.get(key) is some(versions) and versions.doubtful_count() == count)
+      == (count > 0
+        and @days.get(key) is some(versions)
+        and @doubtful_count(key, versions) == count)
   }
 
-  @count_by_day((_, versions) => versions.doubtful_count())
+  @count_by_day((key, versions) => @doubtful_count(key, versions))
+}
+
+fn Archive.doubtful_count(self, key: ChannelDay, versions: Versions) -> Int {
+  claim result == (@replacements.get(key)?.doubtful_count() else versions.doubtful_count())
+
+  if @replacements.get(key) is some(both) { return both.doubtful_count() }
+  versions.doubtful_count()
 }
 
 // Each day that uses an actual reading in spite of a later substitute, with the number of its half
 // hours that do.
 pub fn Archive.withdrawals(self) -> List<(ChannelDay, Int)> {
-  @count_by_day((key, versions) => {
-    delivered = @substitutes.get(key) else return 0
-    withdrawn_count(versions, delivered)
-  })
+  @count_by_day((key, versions) => @withdrawn_count(key, versions))
+}
+
+fn Archive.withdrawn_count(self, key: ChannelDay, versions: Versions) -> Int {
+  if @replacements.get(key) is some(both) { return both.withdrawn_count() }
+  delivered = @substitutes.get(key) else return 0
+  withdrawn_count(versions, delivered)
 }
 
 // Sorted, and without the days whose count is 0.
@@ -269,19 +302,22 @@ fn Archive.count_by_day(
   counts.sorted()
 }
 
-// Each day that was delivered under two or more serials, with those serials.
+// Each day that was delivered under two or more serials and isn't added up, with those serials.
 pub fn Archive.mixed_serials(self) -> List<(ChannelDay, List<Text>)> {
   claim every key, serials in @serials {
-    serials.size < 2 or result.has((key, serials.keys().sorted()))
+    serials.size < 2 or @replacements.has(key) or result.has((key, serials.keys().sorted()))
   }
 
   claim every day in result {
-    @serials.get(day.0) is some(serials) and serials.size >= 2 and day.1 == serials.keys().sorted()
+    @serials.get(day.0) is some(serials)
+      and serials.size >= 2
+      and not @replacements.has(day.0)
+      and day.1 == serials.keys().sorted()
   }
 
   var mixed = List<(ChannelDay, List<Text>)>()
   for key, serials in @serials {
-    if serials.size > 1 { mixed.push((key, serials.keys().sorted())) }
+    if serials.size > 1 and not @has_replacement(key) { mixed.push((key, serials.keys().sorted())) }
   }
 
   mixed.sorted()

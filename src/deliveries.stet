@@ -18,6 +18,8 @@ pub data DeliveredDay {
 pub fn DeliveredDay.serial(self) -> Str { @meter.equipment.serial }
 pub fn DeliveredDay.readings(self) -> [Reading] { @versions.at_length(@meter.length) }
 
+pub fn DeliveredDay.has_firm_reading(self) -> Bool { @readings().any(each => each.is_firm()) }
+
 pub fn DeliveredDay.is_firm_at(self, slot: Int) -> Bool {
   @readings()[slot / @meter.length.slots].is_firm()
 }

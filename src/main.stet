@@ -5,12 +5,12 @@ import system
 import ./archive { Archive, ChannelDay, Warnings }
 import ./billing
 import ./deliveries { Delivery }
-import ./docket { Docket }
+import ./docket { Docket, Unused }
 import ./energy { Energy }
 import ./output
 import ./queries { Ledger }
 import ./records { FileHeader, InvalidLine, Record }
-import ./rulings { Row, Rulings }
+import ./rulings { Rulings }
 
 // Combines NEM12 deliveries into one half-hourly file. Name every delivery, old and new.
 data Options {
@@ -44,7 +44,7 @@ claim before io.save_with(_, _, _) { read_rulings never failed and settle never 
 claim before load_delivery(_, _, _) { io.save_with never called and settle never called }
 claim before read_billed(_) { io.save_with never called }
 claim before read_rulings(_) { io.save_with never called }
-claim before settle(_, _) { io.save_with never called }
+claim before settle(_, _, _) { io.save_with never called }
 
 // A list of moved days or of queries always goes with a file that was saved.
 claim before list_moves(_, _) { io.save_with returned _ }
@@ -93,7 +93,7 @@ fn run(options: Options) {
     headers.push(delivery.header)
   }
 
-  unused = options.rulings.map(file => settle(docket, file))
+  unused = options.rulings.map(file => settle(edit archive, docket, file))
   newest = output.newest_of(headers)
 
   io.save_with(out, add => output.write(archive, newest, add)) catch e {
@@ -142,9 +142,9 @@ fn warn_of_withdrawals(warnings: Warnings) {
   }
 }
 
-fn warn_of_unused(file: cli.File, rows: [Row]) {
+fn warn_of_unused(file: cli.File, rows: [Unused]) {
   for row in rows {
-    warn("{file.text()}:{row.line_number}: unused ruling: it names no delivered line")
+    warn("{file.text()}:{row.line_number}: unused ruling: {row.reason.message}")
   }
 }
 
@@ -196,10 +196,10 @@ fn read_rulings(file: cli.File) -> Rulings {
   rulings.parse(text) catch e { fail bad_line(file, e) }
 }
 
-fn settle(docket: Docket, file: cli.File) -> List<Row> {
+fn settle(edit archive: Archive, docket: Docket, file: cli.File) -> List<Unused> {
   claim if succeeds { Docket.settle returned _ }
 
-  docket.settle() catch e {
+  docket.settle(edit archive) catch e {
     fail Failure.bad_input(
       "{file.text()}: {e.key}: the rejections would take away the last firm reading for some minutes"
     )

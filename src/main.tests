@@ -47,7 +47,7 @@ fn refused(exit_code: u8, message: Str) -> CommandResult {
 }
 
 // Runs the command on deliveries for a day that was billed at this total.
-fn run_billed(names: Str, total: Int) -> CommandResult {
+fn run_billed(names: Str, total: Energy) -> CommandResult {
   write_file("billed", "meter,suffix,date,total\nNMI1,E1,2027-01-04,{total}\n")
   run_command("{names} --billed billed --out out")
 }
@@ -445,6 +445,74 @@ test "bad rulings stop the run before anything is written, and aren't replaced" 
     expect read_file("out") is none
     expect run_command("a --rulings r -o r")
       == refused(2, "r: this isn't a consolidated file, so it won't be replaced")
+  })
+}
+
+// In a, a meter is replaced at noon. b corrects the new meter's line, and c has a third serial.
+fn write_replaced_meter() {
+  morning = day_starting(List.filled(24, 1), "A", "20270105020000")
+  evening = day_starting(List.filled(24, 0) + List.filled(24, 2), "A", "20270105020000")
+  corrected = day_starting(List.filled(24, 0) + List.filled(24, 3), "A", "20270108020000")
+  write_file("a", file_of([meter_line(), morning, meter_line(serial: "M2"), evening]))
+  write_file("b", file_of([meter_line(serial: "M2"), corrected]))
+  write_file("c", file_of([meter_line(serial: "M3"), day_starting([5], "A", "20270109020000")]))
+}
+
+fn mark_all_add(names: Str) {
+  write_file("r", run_command("{names} --queries -o out").stdout.replace(",\n", ",add\n"))
+}
+
+const not_added = "add doesn't apply to its day's lines"
+
+test "a replaced meter's energy is added up, until a new firm line comes" with scenarios {
+  with_tool(() => {
+    write_replaced_meter()
+    mark_all_add("a")
+    expect run_billed("a a --rulings r", 0) == listed("0.000,72.000,72.000")
+    expect run_command("a b --rulings r --queries -o out") == CommandResult {
+      stdout: day_rows([
+        "2027-01-05T02:00:00,M1,30,24.000,actual,serials,",
+        "2027-01-05T02:00:00,M2,30,48.000,actual,serials,",
+        "2027-01-08T02:00:00,M2,30,72.000,actual,serials,",
+      ]),
+      stderr: serials_warning("M1, M2")
+        + unused_warning(2, not_added)
+        + unused_warning(3, not_added),
+    }
+  })
+}
+
+test "add applies once a third serial is rejected" with scenarios {
+  with_tool(() => {
+    write_replaced_meter()
+    mark_all_add("a b c")
+    unused = [2, 3, 4, 5].map(at => unused_warning(at, not_added)).join("")
+    expect run_billed("a b c --rulings r", 72)
+      == listed("72.000,5.000,-67.000", serials_warning("M1, M2, M3") + unused)
+
+    marked = read_file("r") else panic("it was just written")
+    write_file("r", marked.replace("5.000,actual,serials,add", "5.000,actual,serials,reject"))
+    expect run_billed("a b c --rulings r", 72) == listed("72.000,96.000,24.000")
+  })
+}
+
+test "a new meter's estimates for the time before it was fitted aren't added" with scenarios {
+  with_tool(() => {
+    morning = day_starting(List.filled(24, 1) + [5], "A", "20270105020000").replace(",5,", ",0.5,")
+    write_file("a", file_of([meter_line(), morning]))
+    write_file("b", file_of([
+      meter_line(minutes: 15, serial: "M2"),
+      day_starting(List.filled(49, 9) + List.filled(47, 1), "V", "20270106020000", 96),
+      "400,1,49,E52,,",
+      "400,50,50,S14,0,New meter",
+      "400,51,96,A,,",
+    ]))
+    write_file("r", day_rows([
+      "2027-01-05T02:00:00,M1,30,24.500,actual,,add",
+      "2027-01-06T02:00:00,M2,15,488.000,estimated,,add",
+    ]))
+    expect run_billed("a b --rulings r", 24.5)
+      == listed("24.500,71.500,47.000", quality: "substituted")
   })
 }
 
