@@ -3,7 +3,7 @@ import server/scenarios {
   CommandResult, check_all_or_nothing, check_concurrent, read_file, read_file_bytes, run_command,
   write_file,
 }
-import ./model { Cell, Flag, History, Sent }
+import ./model { Cell, Fitting, Flag, History, Sent }
 import ./run_model { Batch, Batches, Billings, Entry, Verdict, expected_run }
 import ./samples { day_line, day_starting, file_of, meter_line }
 
@@ -177,6 +177,29 @@ test "a run with rulings matches the model" (
 test "rulings on one day match the model" (history: History, verdicts: [Verdict; 6])
     with scenarios {
   compare_rulings_with_model(one_day(history), [:over; 6], verdicts)
+}
+
+// Most lines get one of two serials and are marked add, so that it usually applies.
+test "a replaced meter matches the model" (
+  history: History,
+  other: Sent,
+  verdict: Verdict,
+  flag: Flag?,
+) with scenarios {
+  var lines = history + history.first_items(1)
+  for at, edit sent in lines {
+    sent.fitting = if at % 2 == 0 { Fitting.original } else { Fitting.replaced }
+    if flag is some(usual) {
+      sent.cells = sent.cells.map(cell => if cell.reason == :outage {
+        cell
+      } else {
+        Cell { ..cell, flag: usual }
+      })
+    }
+  }
+
+  verdicts = List.filled(lines.size, Verdict.add) + [verdict]
+  compare_rulings_with_model(one_day(lines + [other]), [:over; 6], verdicts)
 }
 
 test "the header comes from the newest delivery" with scenarios {

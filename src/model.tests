@@ -155,11 +155,28 @@ fn chosen(history: [Sent], start: Int, minutes: Int) -> List<Version> {
   if own > worst or (own == best and is_later) { [whole] } else { shorter }
 }
 
-// The lines for the day, from its meter header on.
-pub fn modeled(history: [Sent], stream: Stream, date: When) -> List<Text> {
+// Returns none unless the meters' firm readings cover the half hour.
+fn added(meters: [List<Sent>], start: Int) -> List<Version>? {
+  firm = meters
+    .flat_map(own => chosen(own, start, 30))
+    .filter(part => part.cell.flag is not :null | :estimate)
+  for minute in start..start + 30 {
+    if not firm.any(part => 0 <= minute - part.start < part.minutes) { return none }
+  }
+
+  firm.sorted_by(part => (part.start, part.fitting.after_suffix[3..]))
+}
+
+// The lines for the day, from its meter header on. Under `add`, `meters` has each serial's history.
+pub fn modeled(
+  history: [Sent],
+  stream: Stream,
+  date: When,
+  meters: [List<Sent>] = [],
+) -> List<Text> {
   var day = "300,{date.digits},", marks = List<Text>(), used = List<Version>()
   for start in 0..1440 by 30 {
-    parts = chosen(history, start, 30)
+    parts = added(meters, start) else chosen(history, start, 30)
     day.add("0.{parts.sum(part => Int(part.cell.watt_hours)).zero_pad(3)},")
     marks.push(parts.sorted_by(part => Int(part.cell.flag))[0].cell.mark())
     used.append(parts)
@@ -180,29 +197,32 @@ pub fn modeled(history: [Sent], stream: Stream, date: When) -> List<Text> {
   lines
 }
 
-pub fn disputed_half_hours(history: [Sent]) -> Int {
+// Each history is judged alone, and a half hour counts if any of them has it.
+fn count_in_any(histories: [List<Sent>], has: fn([Sent], Int) -> Bool) -> Int {
   var count = 0
   for start in 0..1440 by 30 {
-    if chosen(history, start, 30).any(part => part.is_disputed) { count += 1 }
+    if histories.any(history => has(history, start)) { count += 1 }
   }
 
   count
 }
 
-pub fn doubtful_half_hours(history: [Sent]) -> Int {
-  var count = 0
-  for start in 0..1440 by 30 {
+pub fn disputed_half_hours(histories: [List<Sent>]) -> Int {
+  count_in_any(
+    histories,
+    (history, start) => chosen(history, start, 30).any(part => part.is_disputed),
+  )
+}
+
+pub fn doubtful_half_hours(histories: [List<Sent>]) -> Int {
+  count_in_any(histories, (history, start) => {
     used = chosen(history, start, 30)
     longer = [(start, 30), (start, 15), (start + 15, 15)].filter_map(
       ((at, minutes)) => best_version(history, at, minutes)
     )
-    if used.any(part => was_corrected(history, part))
-        or longer.any(whole => ties_unevenly(whole, used)) {
-      count += 1
-    }
-  }
-
-  count
+    used.any(part => was_corrected(history, part))
+      or longer.any(whole => ties_unevenly(whole, used))
+  })
 }
 
 fn was_corrected(history: [Sent], used: Version) -> Bool {
@@ -226,13 +246,11 @@ fn ties_unevenly(whole: Version, used: [Version]) -> Bool {
     and inside.sum(part => Int(part.cell.watt_hours)) != whole.cell.watt_hours
 }
 
-pub fn withdrawn_half_hours(history: [Sent]) -> Int {
-  var count = 0
-  for start in 0..1440 by 30 {
-    if chosen(history, start, 30).any(part => was_withdrawn(history, part)) { count += 1 }
-  }
-
-  count
+pub fn withdrawn_half_hours(histories: [List<Sent>]) -> Int {
+  count_in_any(
+    histories,
+    (history, start) => chosen(history, start, 30).any(part => was_withdrawn(history, part)),
+  )
 }
 
 fn was_withdrawn(history: [Sent], used: Version) -> Bool {

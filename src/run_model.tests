@@ -22,6 +22,7 @@ pub table Verdict | cell: Str {
   blank           | ""
   reject          | "reject"
   stray           | "REJECT"
+  add             | "Add"
 }
 
 // `billed` and `rulings` are inputs. If there's a `fault`, it's all that the run gives.
@@ -129,11 +130,22 @@ fn firm_minutes(history: [Sent]) -> Int {
   count
 }
 
-fn unused_warnings(by_row: Map<Text, Verdict>) -> Text {
+// Each serial's history if `add` applies, or else nothing.
+fn meters_of(history: [Sent], is_marked: fn(Sent) -> Bool) -> List<List<Sent>> {
+  firm = history.filter(sent => firm_minutes([sent]) > 0)
+  serials = Set.of(firm.map(sent => sent.serial())).keys()
+  if serials.size != 2 or serials.has("") or not firm.all(is_marked) { return [] }
+  serials.map(serial => history.filter(sent => sent.serial() == serial))
+}
+
+fn unused_warnings(by_row: Map<Text, Verdict>, added_days: [Text]) -> Text {
   var text = ""
   for at, row in by_row.keys() {
     start = "consolidate: warning: r:{at + 2}: unused ruling"
     if by_row[row] == :stray { text.add("{start}: it names no delivered line\n") }
+    if by_row[row] == :add and not added_days.any(day => row.starts_with(day)) {
+      text.add("{start}: add doesn't apply to its day's lines\n")
+    }
   }
 
   text
@@ -141,7 +153,7 @@ fn unused_warnings(by_row: Map<Text, Verdict>) -> Text {
 
 pub fn expected_run(batches: [Batch], billings: Billings, verdicts: [Verdict] = []) -> Expected {
   by_row = verdicts_by_row(batches, verdicts)
-  var fault: Text? = none
+  var fault: Text? = none, added_days = List<Text>()
   newest = batches.sorted_by(batch => (-batch.hour, -Int(batch.recipient)))[0]
   var lines: List<Text> = [newest.first_line("MERGED")]
   var billed = "meter,suffix,date,total\n"
@@ -173,11 +185,13 @@ pub fn expected_run(batches: [Batch], billings: Billings, verdicts: [Verdict] = 
         continue
       }
 
-      day = modeled(history, stream, date)
+      meters = meters_of(history, sent => by_row["{cells},{row_of(sent)}"] == :add)
+      if not meters.is_empty() { added_days.push(cells) }
+      day = modeled(history, stream, date, meters)
       lines.extend(day[if day[0] == meter_header { 1 } else { 0 }..])
       meter_header = day[0]
       var why = List<Text>()
-      for kind, (word, warning) in day_warnings(name, history) {
+      for kind, (word, warning) in day_warnings(name, history, meters) {
         by_kind[kind].add(warning)
         if warning != "" { why.push(word) }
       }
@@ -202,7 +216,7 @@ pub fn expected_run(batches: [Batch], billings: Billings, verdicts: [Verdict] = 
     }
   }
 
-  var warnings = by_kind.join("") + unused_warnings(by_row)
+  var warnings = by_kind.join("") + unused_warnings(by_row, added_days)
   if undelivered.first() is some(first) {
     count = undelivered.size.with_noun("billed day", "billed days")
     warnings.add("consolidate: warning: no delivery covers {count}, such as {first}\n")
@@ -220,12 +234,13 @@ pub fn expected_run(batches: [Batch], billings: Billings, verdicts: [Verdict] = 
   }
 }
 
-fn day_warnings(name: Str, history: [Sent]) -> List<(Text, Text)> {
+fn day_warnings(name: Str, history: List<Sent>, meters: [List<Sent>]) -> List<(Text, Text)> {
+  apart: List<List<Sent>> = if meters.is_empty() { [history] } else { meters }
   [
-    ("tie", dispute_warning(name, disputed_half_hours(history))),
-    ("serials", serials_warning(name, history)),
-    ("lengths", lengths_warning(name, doubtful_half_hours(history))),
-    ("withdrawn", withdrawn_warning(name, withdrawn_half_hours(history))),
+    ("tie", dispute_warning(name, disputed_half_hours(apart))),
+    ("serials", if meters.is_empty() { serials_warning(name, history) } else { "" }),
+    ("lengths", lengths_warning(name, doubtful_half_hours(apart))),
+    ("withdrawn", withdrawn_warning(name, withdrawn_half_hours(apart))),
   ]
 }
 
