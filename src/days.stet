@@ -265,7 +265,10 @@ pub fn Versions.chosen(self, slot: Int) -> Reading {
 pub fn Versions.chosen_length(self, slot: Int) -> Length {
   require 0 <= slot < slots_per_day
 
+  // Most days have nothing shorter to choose from, and needn't build their parts.
+  if @fives.is_empty() and @quarters.is_empty() { return :half_hour }
   if not @halves.is_empty() and @parts_of_half_hour(slot / 6).size == 1 { return :half_hour }
+  if @fives.is_empty() { return :quarter_hour }
   if not @quarters.is_empty() and @parts_of_quarter(slot / 3).size == 1 { return :quarter_hour }
   :five_minutes
 }

@@ -161,7 +161,7 @@ fn list_moves(archive: Archive, billed: Map<ChannelDay, Energy>) {
 }
 
 fn list_queries(ledger: Ledger, warnings: Warnings) {
-  io.write_stdout(ledger.report(warnings)) catch e {
+  ledger.write(warnings, piece => io.write_stdout(piece)) catch e {
     fail Failure.write_failed("the queries are incomplete: {e.unquoted()}")
   }
 }

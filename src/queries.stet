@@ -1,8 +1,12 @@
 // Lists the delivered lines of the doubtful days, for the office to rule on.
 import csv
+import io
 import ./archive { ChannelDay, Warnings, key_of }
 import ./deliveries { DeliveredDay }
 import ./labels { Label }
+
+// If most days are doubtful, the whole text would take a tenth as much memory again.
+const piece_bytes = 65_536
 
 // The label of every line that has been loaded, since a later delivery can put any day in doubt.
 pub type Ledger { labels: Map<ChannelDay, List<Label>> }
@@ -15,7 +19,7 @@ pub fn Ledger.add(edit self, lines: [DeliveredDay]) {
   }
 }
 
-pub fn Ledger.report(self, warnings: Warnings) -> Text {
+pub fn Ledger.write(self, warnings: Warnings, add: fn([u8]) fails io.Error) {
   var rows = csv.Writer.for_programs(',', line_ending: :lf)
   rows.write_row(labels.columns + ["why", "ruling"])
   reasons = reasons_by_day(warnings)
@@ -24,9 +28,11 @@ pub fn Ledger.report(self, warnings: Warnings) -> Text {
     for label in @labels[key].sorted_by(each => each.sort_key()) {
       rows.write_row(label.cells(key) + [why, ""])
     }
+
+    if rows.pending_bytes() >= piece_bytes { add(rows.take_text()) }
   }
 
-  rows.take_text()
+  add(rows.take_text())
 }
 
 fn reasons_by_day(warnings: Warnings) -> Map<ChannelDay, List<Text>> {

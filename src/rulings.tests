@@ -80,10 +80,11 @@ test "both rulings for one line are refused, however its total is written" {
 fn check_round_trip(lines: List<Text>) {
   day = day_line(4, "1", "A")
   delivery = deliveries.parse(file_of(lines + [meter_line(), day, meter_line(serial: "M2"), day]))
-  var archive = Archive(), ledger = Ledger()
+  var archive = Archive(), ledger = Ledger(), printed = ""
   archive.load(delivery)
   ledger.add(delivery.days)
-  rulings = parse(ledger.report(archive.warnings()).replace(",\n", ",add\n"))
+  ledger.write(archive.warnings(), piece => printed.add(piece.utf8_lossy()))
+  rulings = parse(printed.replace(",\n", ",add\n"))
   expect delivery.days.all(line => rulings.on(line) == :add)
   expect rulings.rows.all(row => delivery.days.any(line => Label.of(line) == row.label))
 }

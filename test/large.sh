@@ -40,3 +40,22 @@ END
 
 "$PROGRAM" $(ls -r delivery*) delivery15 --out again
 cmp out again
+
+# Every meter is replaced on the 9th, and the new one measures 48 Wh. Each has four lines that day.
+awk 'BEGIN {
+  for (at = 0; at < 48; at++) readings = readings "1,"
+  print "100,NEM12,202702010000,MDP,RETAIL"
+  for (meter = 0; meter < 2000; meter++) {
+    printf "200,NMI%07d,E1,1,E1,N1,M2,Wh,30,\n", meter
+    print "300,20270109," readings "A,,,20270112040000,"
+  }
+  print "900"
+}' > replaced
+
+"$PROGRAM" delivery* replaced --out out --queries > queries 2> warnings
+test "$(wc -l < queries)" -eq 8001
+sed 's/,$/,add/' queries > rulings
+"$PROGRAM" replaced delivery* --out out --rulings rulings --billed billed > moved 2> warnings
+test ! -s warnings
+test "$(grep -c ',2027-01-09,.*,0.048,kWh,actual$' moved)" = 2000
+test "$(wc -l < moved)" -eq 2002
