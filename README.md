@@ -38,7 +38,7 @@ NOTES.md has the smaller rules.
 
 Where the files can't say which total is right, the steps above still decide, and the day gets a
 warning that names its meter, suffix and date. Warnings go to standard error, with or without
-`--billed`, and leave the exit code at 0. Besides the one for a tie in step 1, there are two:
+`--billed`, and leave the exit code at 0. Besides the one for a tie in step 1, there are three:
 
 - **`serials`:** the day was delivered under two or more serial numbers, which the warning lists.
   Their readings are taken as versions of each other, and aren't added up. So if one meter replaced
@@ -51,12 +51,69 @@ warning that names its meter, suffix and date. Warnings go to standard error, wi
     has the same quality and a later revision.
   - The shorter readings that it uses for the time of a longer one (the best version at its length)
     all have that one's quality and revision, but add up to a different amount.
+- **`withdrawn`:** some half hours use an actual reading, though a substitute (S or F) with a later
+  revision was delivered for some of that reading's minutes, at any length. The warning counts them.
 
-**To settle a doubtful total,** have the sender deliver the whole day again, at any one length, with
-a later revision than any so far and a quality that's as good as the best so far. After a meter's
-replacement, that one line has to hold both meters' energy. Name it along with the old deliveries.
-The `lengths` warning then goes. The `serials` warning stays for as long as both serials are in the
-deliveries, even once the total is right.
+**The sender can settle a doubtful total** by delivering the whole day again, at any one length,
+with a later revision than any so far and a quality that's as good as the best so far. After a
+meter's replacement, that one line has to hold both meters' energy. Name it along with the old
+deliveries. The `lengths` and `withdrawn` warnings then go, but `serials` stays until a ruling
+clears it.
+
+## Settling days by rulings
+
+The office can settle them too, without editing any delivery. Here meter 6001 was replaced at noon,
+so its 72 kWh come out as 0, and 6002 has a faulty reading that outranks its substitute.
+
+**1. Ask for the queries.** They can't be had in the same run as `--billed`.
+
+    tmp/main example/doubtful/*day.csv --queries --out tmp/all.csv > tmp/queries.csv
+
+There's a row for each delivered line (300 record) of every day with one of the four warnings.
+`total` and `quality` (the worst) are the line's own, and `why` names the day's warnings.
+
+    meter,suffix,date,revision,serial,minutes,total,quality,why,ruling
+    6001,E1,2027-01-04,2027-01-05T02:00:00,M1,30,24.000,actual,tie serials,
+    6001,E1,2027-01-04,2027-01-05T02:00:00,M2,30,48.000,actual,tie serials,
+    6002,E1,2027-01-04,2027-01-05T02:00:00,M7,30,123.500,actual,withdrawn,
+    6002,E1,2027-01-04,2027-01-07T02:00:00,M7,30,24.000,final,withdrawn,
+
+**2. Write `reject` or `add` in the last column,** or leave it blank. Keep the marked rows in a file
+of their own, like example/doubtful/rulings.csv, since a settled day isn't queried again. The
+columns may be in any order, among others, and `why` may be left out.
+
+    meter,suffix,date,revision,serial,minutes,total,quality,why,ruling
+    6001,E1,2027-01-04,2027-01-05T02:00:00,M1,30,24.000,actual,tie serials,add
+    6001,E1,2027-01-04,2027-01-05T02:00:00,M2,30,48.000,actual,tie serials,add
+    6002,E1,2027-01-04,2027-01-05T02:00:00,M7,30,123.500,actual,withdrawn,reject
+    6002,E1,2027-01-04,2027-01-07T02:00:00,M7,30,24.000,final,withdrawn,
+
+**3. Hand that file back on every run,** with `--billed`, `--queries` or neither.
+
+    tmp/main example/doubtful/*day.csv --rulings example/doubtful/rulings.csv \
+      --billed example/doubtful/billed.csv --out tmp/all.csv
+
+That gives no warning, and prints:
+
+    meter,suffix,date,billed,now,change,unit,quality
+    6001,E1,2027-01-04,24.000,72.000,48.000,kWh,actual
+    6002,E1,2027-01-04,123.500,24.000,-99.500,kWh,final
+
+A row names every line that would give its first eight cells, with totals compared as amounts.
+
+- **`reject`** sets those lines aside, as if they had never come, but they're still checked for
+  faults. It's a fault to take away the last firm reading for any minute.
+- **`add`** says that a meter was replaced that day. It applies, after rejections, only if all the
+  day's lines that have a firm reading are marked `add`, and they have exactly two serials, with no
+  blank. So a new firm line makes it lapse, and the day is queried again. When it applies:
+  - Each serial's readings are chosen separately. If the firm ones together cover a half hour, it's
+    their exact sum, with the worst quality among them. Other half hours are as without `add`.
+  - Where a rule takes the first of several readings, it goes by start time, and then serial.
+  - The day gets no `serials` warning. Each other warning counts the half hours that it would count
+    for either serial's lines alone.
+
+A row that names no delivered line, or whose `add` doesn't apply, gets an `unused` warning. Another
+word, a malformed cell, or both rulings for the same eight cells is a fault.
 
 ## Limits
 
@@ -64,6 +121,12 @@ deliveries, even once the total is right.
   can't block corrections. The clock isn't consulted, so **a file whose own time is wrong isn't
   caught,** and nor is a wrong revision that's within the limit.
 - The billed file has no end mark, so **one that was cut short may be taken as whole.**
+- So may a rulings file. The days whose rulings were lost get their warnings again.
+- Lines with the same eight cells can't be ruled on apart, even if their readings differ.
+- `add` can't tell that a line already holds both meters' energy. **Marking such a line `add` counts
+  the old meter twice,** so reject the other lines instead.
+- A spreadsheet may rewrite the queries' dates, drop a serial's leading zeros or run a serial as a
+  formula, so import the columns as text.
 - Nothing is remembered between runs. If a delivery is left out, an estimate can take the place of
   its actual readings with no warning.
 - **Each consolidated file replaces the last one whole.** Don't load it by its revision times: when
