@@ -9,6 +9,7 @@ pub data HalfHour { energy: Energy, mark: Mark, is_disputed: Bool }
 pub fn combine(parts: [Reading]) -> HalfHour {
   require not parts.is_empty()
   claim result.is_combined_from(parts)
+  claim 0 <= result.energy.units < parts.size * Energy(10_000_000_000).units
 
   worst = parts.min_by(part => part.rank()) else panic("there's at least one part")
   HalfHour {

@@ -3,7 +3,7 @@
 part of days
 
 // The readings that a half hour is made from.
-spec fn Versions.used(self, at: Int) -> [Reading] {
+pub spec fn Versions.used(self, at: Int) -> [Reading] {
   require 0 <= at < 48
 
   if @halves.size > 0 and is_preferred(@halves[at], @shorter(at)) {
@@ -21,6 +21,28 @@ spec fn Versions.used_length(self, quarter: Int) -> Length {
     :half_hour
   } else {
     @shorter_length(quarter)
+  }
+}
+
+// The one that covers a slot.
+pub spec fn Versions.used_at(self, slot: Int) -> Reading {
+  require 0 <= slot < 288
+
+  match @used_length(slot / 3) {
+    :five_minutes => @fives[slot]
+    :quarter_hour => @quarters[slot / 3]
+    :half_hour => @halves[slot / 6]
+  }
+}
+
+// Whether that one starts at the slot.
+pub spec fn Versions.starts_at(self, slot: Int) -> Bool {
+  require 0 <= slot < 288
+
+  match @used_length(slot / 3) {
+    :five_minutes => true
+    :quarter_hour => slot % 3 == 0
+    :half_hour => slot % 6 == 0
   }
 }
 

@@ -35,6 +35,7 @@ pub type Day { pub readonly half_hours: List<HalfHour>, pub readonly latest: Fro
 // `used` has the readings that make each half hour, in order.
 pub fn Day.of(used: [List<Reading>]) -> Day {
   require used.size == half_hours_per_day, used.all(parts => 1 <= parts.size <= 12)
+  claim every at, half_hour in result.half_hours { half_hour.is_combined_from(used[at]) }
 
   latest = first_latest(used.map(parts => first_latest(parts)))
   Day { half_hours: used.map(parts => combine(parts)), latest: latest.source }
@@ -48,7 +49,14 @@ pub fn Day.total(self) -> Energy {
   claim never panics
   claim result.units == @half_hours.sum(half_hour => half_hour.energy.units)
 
-  @half_hours.sum(half_hour => half_hour.energy)
+  var total: Energy = 0
+  for at, half_hour in @half_hours {
+    invariant 0 <= total.units <= at * Energy(120_000_000_000).units
+
+    total += half_hour.energy
+  }
+
+  total
 }
 
 pub fn Day.worst_quality(self) -> Quality {
@@ -247,6 +255,8 @@ pub fn Versions.half_hour(self, at: Int) -> HalfHour {
 
 // Empty if the day was never delivered at this length.
 pub fn Versions.at_length(self, length: Length) -> [Reading] {
+  claim result == @readings(length)
+
   match length {
     :five_minutes => @fives
     :quarter_hour => @quarters
@@ -257,13 +267,22 @@ pub fn Versions.at_length(self, length: Length) -> [Reading] {
 // The reading that's used for a slot.
 pub fn Versions.chosen(self, slot: Int) -> Reading {
   require 0 <= slot < slots_per_day
+  claim result == @used_at(slot)
 
   length = @chosen_length(slot)
   @at_length(length)[slot / length.slots]
 }
 
-pub fn Versions.chosen_length(self, slot: Int) -> Length {
+pub fn Versions.chosen_starts_at(self, slot: Int) -> Bool {
   require 0 <= slot < slots_per_day
+  claim result == @starts_at(slot)
+
+  slot % @chosen_length(slot).slots == 0
+}
+
+fn Versions.chosen_length(self, slot: Int) -> Length {
+  require 0 <= slot < slots_per_day
+  claim result == @used_length(slot / 3)
 
   // Most days have nothing shorter to choose from, and needn't build their parts.
   if @fives.is_empty() and @quarters.is_empty() { return :half_hour }

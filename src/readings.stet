@@ -38,7 +38,12 @@ pub data Reading {
 pub fn Reading.quality(self) -> Quality { @source.mark.quality }
 pub fn Reading.rank(self) -> Int { @quality().rank }
 pub fn Reading.revised(self) -> Moment { @source.revised }
-pub fn Reading.is_firm(self) -> Bool { @rank() > Quality.estimated.rank }
+
+pub fn Reading.is_firm(self) -> Bool {
+  claim result == @quality().is_firm()
+
+  @rank() > Quality.estimated.rank
+}
 
 // Quality comes first, so a revision only decides between readings of the same quality.
 fn Reading.outranks(self, other: Reading) -> Bool {

@@ -1,5 +1,7 @@
 // Adds up a day on which one meter replaced another.
-import ./days { Day, Versions, count_half_hours, half_hours_per_day }
+part replacement_rules
+
+import ./days { Day, Length, Versions, count_half_hours, half_hours_per_day, slots_per_day }
 import ./deliveries { DeliveredDay }
 import ./readings { Reading }
 import ./substitutes { Substitutes, is_withdrawn }
@@ -13,6 +15,7 @@ type Meter { versions: Versions, substitutes: List<Substitutes> }
 // Each of the serials has to have a line. Those of any other serial are left out.
 pub fn Replacement.of(lines: [DeliveredDay], first: Str, second: Str) -> Replacement {
   require first < second
+  claim result.is_made_from(lines, first, second)
 
   Replacement {
     first: Meter.of(lines.filter(line => line.serial() == first)),
@@ -22,22 +25,35 @@ pub fn Replacement.of(lines: [DeliveredDay], first: Str, second: Str) -> Replace
 
 fn Meter.of(lines: [DeliveredDay]) -> Meter {
   require not lines.is_empty()
+  claim is_best_of(result.versions, lines)
 
   var versions = lines[0].versions
-  for line in lines[1..] { versions = versions.merged(line.versions) }
+  for at in 1..lines.size {
+    invariant is_best_of(versions, lines[..at])
+
+    versions = versions.merged(lines[at].versions)
+  }
+
   Meter { versions, substitutes: lines.filter_map(Substitutes.of) }
 }
 
 // `all` has the versions of every serial, for the half hours that can't be added.
 pub fn Replacement.consolidate(self, all: Versions) -> Day {
+  claim every at, half_hour in result.half_hours { half_hour.is_combined_from(@used(all, at)) }
+
   Day.of(List.filled_by(half_hours_per_day, at => @parts_of_half_hour(all, at)))
 }
 
 fn Replacement.parts_of_half_hour(self, all: Versions, at: Int) -> List<Reading> {
   require 0 <= at < half_hours_per_day
+  claim result == @used(all, at) and 1 <= result.size <= 12
 
   var parts = List<Reading>()
   for slot in 6 * at..6 * at + 6 {
+    invariant parts == @firm_between(6 * at, slot) and parts.size <= 2 * (slot - 6 * at)
+    invariant slot == 6 * at or parts.size > 0
+    invariant every done in 6 * at..slot { @is_firm(done) }
+
     if not (@first.is_firm_at(slot) or @second.is_firm_at(slot)) {
       return all.parts_of_half_hour(at)
     }
@@ -48,12 +64,18 @@ fn Replacement.parts_of_half_hour(self, all: Versions, at: Int) -> List<Reading>
   parts
 }
 
-fn Meter.is_firm_at(self, slot: Int) -> Bool { @versions.chosen(slot).is_firm() }
+fn Meter.is_firm_at(self, slot: Int) -> Bool {
+  require 0 <= slot < slots_per_day
+
+  @versions.chosen(slot).is_firm()
+}
 
 // The chosen reading that starts at this slot, if there is one and it's firm.
 fn Meter.firm_reading_from(self, slot: Int) -> List<Reading> {
-  starts_here = slot % @versions.chosen_length(slot).slots == 0
-  if starts_here and @is_firm_at(slot) { [@versions.chosen(slot)] } else { [] }
+  require 0 <= slot < slots_per_day
+  claim result == @firm_from(slot)
+
+  if @versions.chosen_starts_at(slot) and @is_firm_at(slot) { [@versions.chosen(slot)] } else { [] }
 }
 
 pub fn Replacement.disputed_count(self) -> Int {
