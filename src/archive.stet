@@ -8,7 +8,9 @@ import ./energy { Measure }
 import ./readings { Reading }
 import ./records { Channel }
 import ./replacements { Replacement }
-import ./substitutes { Substitutes, withdrawn_count }
+import ./substitutes {
+  Substitutes, has_later, has_later_substitute, uses_withdrawn, withdrawn_count,
+}
 
 pub data ChannelDay { channel: Channel, date: Date }
 
@@ -40,6 +42,7 @@ pub type Archive {
 
 pub fn Archive.new() -> Archive {
   claim result.days.size == 0 and result.measures.size == 0 and result.serials.size == 0
+  claim result.substitutes.size == 0 and result.replacements.size == 0
 
   Archive { days: Map(), measures: Map(), serials: Map(), substitutes: Map(), replacements: Map() }
 }
@@ -85,6 +88,11 @@ pub fn Archive.load(edit self, delivery: Delivery) {
   claim if succeeds { gains_serials(@serials, old @serials, delivery.days) }
   claim if fails { identical(@serials, old @serials) }
 
+  // So are its substitutes.
+  claim if succeeds {
+    gains_substitutes(@substitutes, old @substitutes, delivery.days)
+  }
+
   add_measures(edit @measures, delivery.days)
   for at, day in delivery.days {
     invariant holds_only(@days, old @days, delivery.days[..at])
@@ -109,7 +117,11 @@ pub fn Archive.replace_meter(edit self, key: ChannelDay, take replacement: Repla
 pub fn Archive.has_replacement(self, key: ChannelDay) -> Bool { @replacements.has(key) }
 
 fn add_substitutes(edit known: Map<ChannelDay, List<Substitutes>>, days: [DeliveredDay]) {
-  for day in days {
+  claim gains_substitutes(known, old known, days)
+
+  for at, day in days {
+    invariant gains_substitutes(known, old known, days[..at])
+
     if Substitutes.of(day) is some(found) {
       known.get_or_insert(key_of(day), []).push_unique(found)
     }
@@ -271,10 +283,25 @@ fn Archive.doubtful_count(self, key: ChannelDay, versions: Versions) -> Int {
 // Each day that uses an actual reading in spite of a later substitute, with the number of its half
 // hours that do.
 pub fn Archive.withdrawals(self) -> List<(ChannelDay, Int)> {
+  claim every key: ChannelDay, count: Int {
+    result.has((key, count))
+      == (count > 0
+        and @days.get(key) is some(versions)
+        and @withdrawn_count(key, versions) == count)
+  }
+
   @count_by_day((key, versions) => @withdrawn_count(key, versions))
 }
 
 fn Archive.withdrawn_count(self, key: ChannelDay, versions: Versions) -> Int {
+  claim result
+    == if @replacements.get(key) is some(both) {
+      both.withdrawn_count()
+    } else {
+      range_list(0, 48)
+        .count(at => uses_withdrawn(versions, substitutes_for(@substitutes, key), at))
+    }
+
   if @replacements.get(key) is some(both) { return both.withdrawn_count() }
   delivered = @substitutes.get(key) else return 0
   withdrawn_count(versions, delivered)
@@ -375,6 +402,27 @@ spec fn gains_serials(
 
 spec fn has_serial(serials: Map<ChannelDay, Set<Text>>, key: ChannelDay, serial: Text) -> Bool {
   serials.get(key) is some(known) and known.has(serial)
+}
+
+spec fn gains_substitutes(
+  known: Map<ChannelDay, List<Substitutes>>,
+  before: Map<ChannelDay, List<Substitutes>>,
+  delivered: [DeliveredDay],
+) -> Bool {
+  every key: ChannelDay, since: Moment {
+    every slot in 0..288 {
+      has_later(substitutes_for(known, key), slot, since)
+        == (has_later(substitutes_for(before, key), slot, since)
+          or delivered.any(day => key_of(day) == key and has_later_substitute(day, slot, since)))
+    }
+  }
+}
+
+spec fn substitutes_for(
+  known: Map<ChannelDay, List<Substitutes>>,
+  key: ChannelDay,
+) -> [Substitutes] {
+  if known.get(key) is some(found) { found } else { [] }
 }
 
 spec fn measures_agree(known: Map<Channel, Measure>, days: [DeliveredDay]) -> Bool {

@@ -200,8 +200,8 @@ spec fn Versions.is_firm(self, slot: Int, length: Length) -> Bool {
   @reading_at(slot, length) is some(found) and found.quality().is_firm()
 }
 
-// A slot is five minutes. This is the reading of one length that includes it.
-spec fn Versions.reading_at(self, slot: Int, length: Length) -> Reading? {
+// The reading of one length that includes a slot.
+pub spec fn Versions.reading_at(self, slot: Int, length: Length) -> Reading? {
   match length {
     :five_minutes => @fives.get(slot)
     :quarter_hour => @quarters.get(slot / 3)

@@ -7,13 +7,18 @@ import ./records { DayRecord, FileHeader, InvalidLine, MeterHeader, Record, Run,
 
 pub data Delivery { header: FileHeader, days: List<DeliveredDay> }
 
-// One line (300 record). Its readings all have the meter's length, and this revision.
-pub data DeliveredDay {
-  meter: Frozen<MeterHeader>,
-  date: Date,
-  revised: Moment,
-  versions: Versions,
+// One line (300 record).
+pub type DeliveredDay {
+  pub readonly meter: Frozen<MeterHeader>,
+  pub readonly date: Date,
+  pub readonly revised: Moment,
+  pub readonly versions: Versions,
 }
+  claim every length: Length {
+    @versions.readings(length).size == if length == @meter.length { length.per_day } else { 0 }
+  }
+
+  claim every reading in @versions.readings(@meter.length) { reading.revised() == @revised }
 
 pub fn DeliveredDay.serial(self) -> Str { @meter.equipment.serial }
 pub fn DeliveredDay.readings(self) -> [Reading] { @versions.at_length(@meter.length) }
@@ -142,6 +147,10 @@ fn read_runs(edit lines: Lines, day_record: Record, day: DayRecord) -> List<Run>
   }
 
   runs
+}
+
+pub spec fn DeliveredDay.reading_at(self, slot: Int) -> Reading? {
+  @versions.reading_at(slot, @meter.length)
 }
 
 spec fn is_revised_in_time(versions: Versions, created: Moment) -> Bool {
