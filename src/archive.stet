@@ -111,6 +111,12 @@ pub fn Archive.load_measures(edit self, lines: [DeliveredDay]) {
 
 // Call this after the last delivery, since loading doesn't bring a replacement up to date.
 pub fn Archive.replace_meter(edit self, key: ChannelDay, take replacement: Replacement) {
+  claim identical(self, Archive { ..old self, replacements: @replacements })
+  claim @replacements.get(key) == old replacement
+  claim every other: ChannelDay {
+    other == key or @replacements.get(other) == (old @replacements).get(other)
+  }
+
   @replacements[key] = replacement
 }
 

@@ -1,7 +1,7 @@
 // Reads a whole NEM12 file. Any fault refuses the file, since a part of one could be billed as if
 // it were complete.
 import time { Date }
-import ./days { Length, Versions }
+import ./days { Length, Versions, slots_per_day }
 import ./readings { Reading, Source }
 import ./records { DayRecord, FileHeader, InvalidLine, MeterHeader, Record, Run, is_empty_line }
 
@@ -23,9 +23,16 @@ pub type DeliveredDay {
 pub fn DeliveredDay.serial(self) -> Str { @meter.equipment.serial }
 pub fn DeliveredDay.readings(self) -> [Reading] { @versions.at_length(@meter.length) }
 
-pub fn DeliveredDay.has_firm_reading(self) -> Bool { @readings().any(each => each.is_firm()) }
+pub fn DeliveredDay.has_firm_reading(self) -> Bool {
+  claim result == @versions.readings(@meter.length).any(each => each.quality().is_firm())
+
+  @readings().any(each => each.is_firm())
+}
 
 pub fn DeliveredDay.is_firm_at(self, slot: Int) -> Bool {
+  require 0 <= slot < slots_per_day
+  claim result == (@reading_at(slot) is some(reading) and reading.quality().is_firm())
+
   @readings()[slot / @meter.length.slots].is_firm()
 }
 

@@ -25,7 +25,14 @@ pub fn Docket.new(take rulings: Rulings) -> Docket { Docket { rulings, lines: Ma
 
 // Takes the rejected lines out of the delivery, and loads the rest.
 pub fn Docket.load(edit self, edit archive: Archive, edit delivery: Delivery) {
-  if not @rulings.rows.is_empty() {
+  claim if succeeds {
+    delivery.days == (old delivery.days).filter(line => @rulings.on(line) != :reject)
+  }
+
+  claim if succeeds { Archive.load returned _ }
+  claim if succeeds { @gains(old @lines, old delivery.days) }
+
+  if not @rulings.is_empty() {
     archive.load_measures(delivery.days)
     @hold(delivery.days)
     delivery.days.retain(line => @rulings.on(line) != :reject)
@@ -35,7 +42,11 @@ pub fn Docket.load(edit self, edit archive: Archive, edit delivery: Delivery) {
 }
 
 fn Docket.hold(edit self, lines: [DeliveredDay]) {
-  for line in lines {
+  claim @gains(old @lines, lines)
+
+  for at, line in lines {
+    invariant @gains(old @lines, lines[..at])
+
     key = key_of(line)
     if @rulings.has_day(key) { @lines.get_or_insert(key, []).push_unique(line) }
   }
@@ -43,13 +54,25 @@ fn Docket.hold(edit self, lines: [DeliveredDay]) {
 
 // Call this after the last delivery. It returns the unused rows, in their file's order.
 pub fn Docket.settle(self, edit archive: Archive) -> List<Unused> {
-  for key in @lines.keys().sorted() {
-    lines = @lines[key]
-    kept = lines.filter(line => @rulings.on(line) != :reject)
-    if loses_firm_reading(lines, kept) { fail FirmReadingLost { key } }
-    if @serials_to_add(kept) is some((first, second)) {
-      archive.replace_meter(key, Replacement.of(kept, first, second))
+  claim succeeds == every _, lines in @lines { @keeps_firm_readings(lines) }
+  claim if succeeds {
+    every key: ChannelDay {
+      archive.has_replacement(key)
+        == ((old archive).has_replacement(key)
+          or (@lines.get(key) is some(lines) and @is_added(lines)))
     }
+  }
+
+  keys = @lines.keys().sorted()
+  for at, key in keys {
+    invariant every done in keys[..at] { @keeps_firm_readings(@lines[done]) }
+    invariant every other: ChannelDay {
+      archive.has_replacement(other)
+        == ((old archive).has_replacement(other)
+          or (keys[..at].has(other) and @is_added(@lines[other])))
+    }
+
+    @settle_day(edit archive, key, @lines[key])
   }
 
   @rulings.rows.filter_map(row => Unused {
@@ -58,8 +81,29 @@ pub fn Docket.settle(self, edit archive: Archive) -> List<Unused> {
   })
 }
 
+fn Docket.settle_day(self, edit archive: Archive, key: ChannelDay, lines: [DeliveredDay]) {
+  claim succeeds == @keeps_firm_readings(lines)
+  claim if succeeds {
+    every other: ChannelDay {
+      archive.has_replacement(other)
+        == ((old archive).has_replacement(other) or (other == key and @is_added(lines)))
+    }
+  }
+
+  kept = lines.filter(line => @rulings.on(line) != :reject)
+  if loses_firm_reading(lines, kept) { fail FirmReadingLost { key } }
+  if @serials_to_add(kept) is some((first, second)) {
+    archive.replace_meter(key, Replacement.of(kept, first, second))
+  }
+}
+
 // Returns the two serials in order, or none if `add` doesn't apply to a day with these lines.
 fn Docket.serials_to_add(self, kept: [DeliveredDay]) -> (Text, Text)? {
+  claim if result is some((one, other)) { @adds(kept, one, other) }
+  claim every one: Text, other: Text {
+    if @adds(kept, one, other) { result is not none }
+  }
+
   firm = kept.filter(line => line.has_firm_reading())
   if not firm.all(line => @rulings.on(line) == :add) { return none }
 
@@ -73,6 +117,10 @@ fn Docket.serials_to_add(self, kept: [DeliveredDay]) -> (Text, Text)? {
 }
 
 fn loses_firm_reading(delivered: [DeliveredDay], kept: [DeliveredDay]) -> Bool {
+  claim result == any slot in 0..288 {
+    delivered.any(line => line.is_firm_at(slot)) and not kept.any(line => line.is_firm_at(slot))
+  }
+
   for slot in 0..slots_per_day {
     if delivered.any(line => line.is_firm_at(slot))
         and not kept.any(line => line.is_firm_at(slot)) {
@@ -91,4 +139,56 @@ fn Docket.why_unused(self, row: Row, archive: Archive) -> Reason? {
 
 fn Docket.names_a_line(self, row: Row) -> Bool {
   @lines.get(row.key) is some(lines) and lines.any(line => Label.of(line) == row.label)
+}
+
+// It holds exactly the lines that it did before, and those of these whose days have a ruling.
+spec fn Docket.gains(
+  self,
+  before: Map<ChannelDay, List<DeliveredDay>>,
+  delivered: [DeliveredDay],
+) -> Bool {
+  every key: ChannelDay, line: DeliveredDay {
+    holds(@lines, key, line)
+      == (holds(before, key, line)
+        or (delivered.has(line) and key_of(line) == key and @rulings.has_day(key)))
+  }
+}
+
+spec fn holds(
+  lines: Map<ChannelDay, List<DeliveredDay>>,
+  key: ChannelDay,
+  line: DeliveredDay,
+) -> Bool {
+  lines.get(key) is some(held) and held.has(line)
+}
+
+// Any minute with a firm reading in one of a day's lines has one in a line that isn't rejected.
+spec fn Docket.keeps_firm_readings(self, lines: [DeliveredDay]) -> Bool {
+  opaque
+
+  every slot in 0..288 {
+    if lines.any(line => line.is_firm_at(slot)) {
+      lines.any(line => line.is_firm_at(slot) and @rulings.on(line) != :reject)
+    }
+  }
+}
+
+spec fn Docket.is_added(self, lines: [DeliveredDay]) -> Bool {
+  opaque
+
+  any first: Text, second: Text {
+    @adds(lines.filter(line => @rulings.on(line) != :reject), first, second)
+  }
+}
+
+// The firm lines are all marked, and have exactly these two serials.
+spec fn Docket.adds(self, kept: [DeliveredDay], first: Str, second: Str) -> Bool {
+  "" < first < second
+    and kept.any(line => line.has_firm_reading() and line.serial() == first)
+    and kept.any(line => line.has_firm_reading() and line.serial() == second)
+    and every line in kept {
+      if line.has_firm_reading() {
+        @rulings.on(line) == :add and (line.serial() == first or line.serial() == second)
+      }
+    }
 }

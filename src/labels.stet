@@ -15,6 +15,11 @@ pub const columns: List<Text> = [
 ]
 
 pub fn Label.of(line: DeliveredDay) -> Label {
+  spec own = line.versions.readings(line.meter.length)
+  claim result.total.units == own.sum(reading => reading.energy.units)
+  claim own.all(reading => result.quality.rank <= reading.rank())
+  claim own.any(reading => result.quality == reading.quality())
+
   readings = line.readings()
   worst = readings.min_by(reading => reading.rank()) else panic("a line has readings")
   Label {

@@ -73,8 +73,11 @@ fn warn(message: Str) {
 
 fn run(options: Options) {
   claim before io.save_with(_, _, _) { load_delivery.calls.size == options.deliveries.size }
+  claim before io.save_with(_, _, _) { options.rulings is none or settle returned _ }
   claim if succeeds { io.save_with returned _ }
   claim if succeeds { warn_of_serials returned _ and warn_of_lengths returned _ }
+  claim if succeeds { warn_of_withdrawals returned _ }
+  claim if succeeds and options.queries { list_queries returned _ }
   claim if succeeds and options.billed is not none { list_moves returned _ }
 
   out = options.out.path()

@@ -12,6 +12,10 @@ pub type Rulings {
   pub readonly rows: List<Row>,  // These are in the file's order, with any repeats.
   by_day: Map<ChannelDay, Map<Label, Ruling>>,
 }
+  claim every key: ChannelDay, label: Label, ruling: Ruling {
+    (@by_day.get(key) is some(by_label) and by_label.get(label) == ruling)
+      == @rows.any(row => row.key == key and row.label == label and row.ruling == ruling)
+  }
 
 pub fn Rulings.new() -> Rulings { Rulings { rows: [], by_day: Map() } }
 
@@ -48,9 +52,17 @@ fn Rulings.find(self, key: ChannelDay, label: Label) -> Ruling? {
   (try @by_day.get(key)).get(label)
 }
 
+pub fn Rulings.is_empty(self) -> Bool { @by_day.is_empty() }
 pub fn Rulings.has_day(self, key: ChannelDay) -> Bool { @by_day.has(key) }
 
 pub fn Rulings.on(self, line: DeliveredDay) -> Ruling? {
+  // Only the rows for the line's own day count, and neither their order nor their repeats do.
+  spec label = Label.of(line)
+  claim every ruling: Ruling {
+    (result == ruling)
+      == @rows.any(row => row.key == key_of(line) and row.label == label and row.ruling == ruling)
+  }
+
   key = key_of(line)
   if not @has_day(key) { return none }  // Nearly every line ends here, without being added up.
   @find(key, Label.of(line))
