@@ -13,7 +13,8 @@ That writes tmp/all.csv, and prints:
 
 **Name every delivery on each run,** old and new, in any order. The output is rebuilt from just
 those files. It's all held in memory: a month for 20,000 meters (560 MB of deliveries) took
-14 seconds and 1.8 GB.
+10 seconds and 1.8 GB. With 2,000 rulings or with queries it took up to a fifth more of each, or
+about a third more when nearly every day was doubtful.
 
 `--billed` is optional. It's a CSV file with the columns `meter`, `suffix`, `date` and `total`, in
 kWh (kVArh or kVAh for a channel that measures those). The list's `quality` is the day's worst.
@@ -121,7 +122,7 @@ word, a malformed cell, or both rulings for the same eight cells is a fault.
   can't block corrections. The clock isn't consulted, so **a file whose own time is wrong isn't
   caught,** and nor is a wrong revision that's within the limit.
 - The billed file has no end mark, so **one that was cut short may be taken as whole.**
-- So may a rulings file. The days whose rulings were lost get their warnings again.
+- Nor has the rulings file, but the days whose rulings were lost get their warnings again.
 - Lines with the same eight cells can't be ruled on apart, even if their readings differ.
 - `add` can't tell that a line already holds both meters' energy. **Marking such a line `add` counts
   the old meter twice,** so reject the other lines instead.
@@ -136,7 +137,7 @@ word, a malformed cell, or both rulings for the same eight cells is a fault.
 
 The proofs about readings start from deliveries that have been parsed, and stop where text is
 written. Of parsing, it's only proved that no reading that it accepts is revised more than 24 hours
-after the time that it read from the header.
+after the time that it read from the header, and that a line has one length and one revision.
 
 **Choosing a version**
 - Each interval's reading is one that was delivered for that very channel, date, length and
@@ -146,7 +147,7 @@ after the time that it read from the header.
   they were, even after other deliveries. Two deliveries leave the same readings in either order.
 - Loading refuses a delivery exactly if it would give a channel two of Wh, VArh and VAh.
 
-**Making half hours, at any mix of lengths**
+**Making half hours, at any mix of lengths, where `add` doesn't apply**
 - A half hour is made from the readings that step 2 chooses, which cover each of its minutes once.
   It has exactly their energy, and the quality, method and reason of the first of the worst.
 - If any five minutes have a firm reading at any length, the reading that's used for them is never
@@ -160,15 +161,27 @@ after the time that it read from the header.
 - A tie between different amounts at one length is marked as disputed, and a day's count of disputes
   is the number of its half hours that use such a reading.
 
-**Doubtful days**
+**Doubtful days, where `add` doesn't apply**
 - A day's serials are exactly the non-blank ones that it was delivered under, so order and repeats
   make no difference. The days found for `serials` are exactly those with two or more.
 - The days found for `lengths` are exactly those with doubtful half hours, each with their number.
 - On any other day, each minute of an actual half hour has the latest actual reading of any length.
   And any readings that cover a half hour, are the best versions at their lengths, and tie with the
   ones that are used for every minute, add up to the same amount.
+- Every delivered substitute's minutes and revision are remembered, even if it lost. The days found
+  for `withdrawn` are exactly those with half hours that it describes, each with their number.
 
-**The file and the list**
+**Rulings**
+- A line's total is the exact sum of its readings, and its quality is their worst.
+- A line has a ruling exactly if a row for its own day names it with that ruling, so the rows' order
+  and repeats don't affect that. Exactly the rejected lines are taken out of a delivery.
+- Rejections are refused exactly if a minute with a firm reading would be left with none.
+- `add` applies to a day exactly if its remaining firm lines are all marked, and have two serials
+  with no blank.
+- Under `add`, each serial's readings are the best of its own lines'. If their firm ones cover a
+  half hour, it has exactly their energy, each counted once, and the quality, method and reason of
+  the first of the worst. So it's never estimated or missing. Any other is as without `add`.
+ and the list**
 - A day's line begins with its date and its 48 half hours' amounts, in order. Only zeros are dropped
   from the end of an amount.
 - The rebuilt runs cover the day with no gap or overlap, give each half hour its own quality, method
@@ -178,24 +191,28 @@ after the time that it read from the header.
   exactly those that count as undelivered.
 - The header that's chosen is the newest, and of those, the one whose recipient sorts last.
 - The program changes files only by one whole save, of a path that passed the check for replacing
-  it. Nothing is saved after a fault in a delivery or the billed file, and neither is read after
-  the save. The moves are only listed once the save has succeeded.
+  it. Nothing is saved after a fault in a delivery, the billed file or the rulings, and none of them
+  is read after the save. The moves and the queries are only listed once the save has succeeded.
 
 ## What's only tested
 
-- Parsing the deliveries and the billed file, and converting units.
+- Parsing the deliveries, the billed file and the rulings, and converting units.
 - The rest of the text: that every day is written under its own meter header, dates and times, the
   header and quality lines, the list's rows and their order, and the warnings, including that each
   day that's found is printed once, and in order.
+- The queries: their rows, order and quoting, and that each names its line when it's handed back.
+- That the proved steps of a ruling fit together, so that it changes only its own day and loses no
+  firm minute, and so that order and repeats change neither the file, the list nor the queries.
+- An added day's revision, meter details and warnings, and which rulings are `unused`.
 - That a newer delivery settles a doubtful total.
 - Which of two versions is kept if they differ only in their method, reason or meter details.
 - That each delivery that's named is loaded, and that a consolidated file is refused as one.
 - That the check for replacing a file refuses every input, even by a link.
 - That a crash, a failing disk or a second run never leaves the output partly written.
 
-Generated runs of the command, with several files, channels, dates, units and meters, are compared
-with a separate model, on the whole file, the list and the warnings. The model shares this program's
-reading of NEM12, and no real delivery has been tried.
+Generated runs of the command, with several files, channels, dates, units, meters and rulings, are
+compared with a separate model, on the whole file, the list, the queries and the warnings. The model
+shares this program's reading of NEM12, and no real delivery has been tried.
 
 Indexes, arithmetic and `require` lines that the compiler couldn't prove safe are checked at run
 time. Apart from the day's total, it isn't proved that the program never panics.

@@ -10,7 +10,7 @@ pub proof fn firm_energy_is_added_exactly(both: Replacement, all: Versions, at: 
 
   units_are_split(both, 6 * at, 6 * at + 6)
   slots_give_firm_units(both.first, at)
-  slots_give_firm_units(both.second, at)
+  slots_give_firm_units(both.second, at)  // The same argument holds for each meter.
 }
 
 // A half hour is wholly firm, or else as it would be without `add`, where no firm minute is lost.
