@@ -13,8 +13,8 @@ That writes tmp/all.csv, and prints:
 
 **Name every delivery on each run,** old and new, in any order. The output is rebuilt from just
 those files. It's all held in memory: a month for 20,000 meters (560 MB of deliveries) took
-10 seconds and 1.8 GB. With 2,000 rulings or with queries it took up to a fifth more of each, or
-about a third more when nearly every day was doubtful.
+10 seconds and 1.8 GB. With 2,000 rulings or with queries it took up to a fifth more of each. When
+nearly every day was queried, it took about 45% more time and a third more memory.
 
 `--billed` is optional. It's a CSV file with the columns `meter`, `suffix`, `date` and `total`, in
 kWh (kVArh or kVAh for a channel that measures those). The list's `quality` is the day's worst.

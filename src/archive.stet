@@ -96,12 +96,14 @@ pub fn Archive.load(edit self, delivery: Delivery) {
   add_measures(edit @measures, delivery.days)
   for at, day in delivery.days {
     invariant holds_only(@days, old @days, delivery.days[..at])
+    invariant gains_substitutes(@substitutes, old @substitutes, delivery.days[..at])
 
+    // These share a loop so that a line's readings are only fetched from memory once.
     add_versions(edit @days, key_of(day), day.versions)
+    add_substitutes(edit @substitutes, day)
   }
 
   add_serials(edit @serials, delivery.days)
-  add_substitutes(edit @substitutes, delivery.days)
 }
 
 // For lines that won't all be loaded, but still have to agree with their channels' other lines.
@@ -122,16 +124,10 @@ pub fn Archive.replace_meter(edit self, key: ChannelDay, take replacement: Repla
 
 pub fn Archive.has_replacement(self, key: ChannelDay) -> Bool { @replacements.has(key) }
 
-fn add_substitutes(edit known: Map<ChannelDay, List<Substitutes>>, days: [DeliveredDay]) {
-  claim gains_substitutes(known, old known, days)
+fn add_substitutes(edit known: Map<ChannelDay, List<Substitutes>>, day: DeliveredDay) {
+  claim gains_substitutes(known, old known, [day])
 
-  for at, day in days {
-    invariant gains_substitutes(known, old known, days[..at])
-
-    if Substitutes.of(day) is some(found) {
-      known.get_or_insert(key_of(day), []).push_unique(found)
-    }
-  }
+  if Substitutes.of(day) is some(found) { known.get_or_insert(key_of(day), []).push_unique(found) }
 }
 
 fn add_serials(edit serials: Map<ChannelDay, Set<Text>>, days: [DeliveredDay]) {

@@ -11,6 +11,8 @@ const piece_bytes = 65_536
 // The label of every line that has been loaded, since a later delivery can put any day in doubt.
 pub type Ledger { labels: Map<ChannelDay, List<Label>> }
 
+data Reason { key: read ChannelDay, word: Str }
+
 pub fn Ledger.new() -> Ledger { Ledger { labels: Map() } }
 
 pub fn Ledger.add(edit self, lines: [DeliveredDay]) {
@@ -22,9 +24,10 @@ pub fn Ledger.add(edit self, lines: [DeliveredDay]) {
 pub fn Ledger.write(self, warnings: Warnings, add: fn([u8]) fails io.Error) {
   var rows = csv.Writer.for_programs(',', line_ending: :lf)
   rows.write_row(labels.columns + ["why", "ruling"])
-  reasons = reasons_by_day(warnings)
-  for key in reasons.keys().sorted() {
-    why = reasons[key].join(" ")
+  all = reasons(warnings)
+  for day in all.chunks_by(reason => reason.key) {
+    key = day[0].key
+    why = day.map(reason => reason.word).join(" ")
     for label in @labels[key].sorted_by(each => each.sort_key()) {
       rows.write_row(label.cells(key) + [why, ""])
     }
@@ -35,11 +38,13 @@ pub fn Ledger.write(self, warnings: Warnings, add: fn([u8]) fails io.Error) {
   add(rows.take_text())
 }
 
-fn reasons_by_day(warnings: Warnings) -> Map<ChannelDay, List<Text>> {
-  var reasons = Map<ChannelDay, List<Text>>()
-  for (key, _) in warnings.ties { reasons.get_or_insert(key, []).push("tie") }
-  for (key, _) in warnings.serials { reasons.get_or_insert(key, []).push("serials") }
-  for (key, _) in warnings.lengths { reasons.get_or_insert(key, []).push("lengths") }
-  for (key, _) in warnings.withdrawn { reasons.get_or_insert(key, []).push("withdrawn") }
-  reasons
+// Sorted by day. The sort is stable, so each day's words stay in this order.
+fn reasons(warnings: Warnings) -> List<Reason> {
+  var all = List<Reason>()
+  for (key, _) in warnings.ties { all.push(Reason { key, word: "tie" }) }
+  for (key, _) in warnings.serials { all.push(Reason { key, word: "serials" }) }
+  for (key, _) in warnings.lengths { all.push(Reason { key, word: "lengths" }) }
+  for (key, _) in warnings.withdrawn { all.push(Reason { key, word: "withdrawn" }) }
+  all.sort_with((a, b) => a.key < b.key)
+  all
 }
