@@ -59,7 +59,7 @@
   and its time and recipient are those of the newest delivery. If several are the newest, the
   recipient is the one that sorts last.
 - 500 records, next read dates and market load times aren't carried over.
-- `--out`, `--billed`, `--rulings` and `--queries` may each be given only once.
+- `--out`, `--billed` and `--rulings` may each be given only once.
 - `--out` only replaces a file that's empty or that has the sender MERGED.
 - A run that's killed as it saves may leave a hidden temporary file beside the output.
 - Warnings come by kind: ties, serials, lengths, withdrawn, unused rulings, and then billed days
