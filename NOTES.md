@@ -2,11 +2,10 @@
 
 ## Open questions
 
-- Is a half hour that's only partly firm still marked estimated or missing? The ticket says that a
-  firm minute "never comes out estimated or missing", but rule 2 gives a half hour its worst
-  quality. Rule 2 is kept, and rule 9 is taken to be about the reading that's used for the minute.
-- Is an `add` on a line with no firm reading `unused`? It's taken to apply whenever its day's `add`
-  does, whatever its serial, so that the office can mark all of a day's rows.
+- May `--queries-out` name the run's own rulings or billed file, if that has the queries' header?
+  The ticket would replace it, but the office's marks would be lost. Rule 6 is kept, so it's refused.
+- May it replace queries that a spreadsheet has saved with a byte-order mark? Their first line isn't
+  exactly the header, so they're refused.
 
 ## Rules that must always hold
 
@@ -16,15 +15,19 @@
 3. Loading a delivery twice changes nothing, and neither does the order of the deliveries.
 4. The quality records give every half hour of a day its own quality, with no gap or overlap.
 5. A billed day is listed if its total has moved, by however little, and not otherwise.
-6. A bad delivery or a crash never leaves the output partly written, and no input is overwritten.
+6. A bad delivery or a crash never leaves an output partly written, and no input is overwritten.
 7. Each day that README.md describes under `serials`, `lengths` or `withdrawn` gets that warning
    once, and no other day does. A warning changes neither the file, the list nor the exit code.
 8. Repeating or reordering deliveries changes no warning.
 9. Whatever the rulings, if a firm reading was delivered for a minute, no estimated or missing one
-   is used for it.
+   is used for it. A half hour that's only partly firm still has its worst quality.
 10. A ruling changes only its own day. Repeating or reordering deliveries or rulings never changes
     the file, the list or the queries.
 11. Any row that `--queries` prints names its line when it's handed back.
+12. The saved queries are byte for byte what `--queries` would print for the same deliveries and
+    rulings.
+13. A run that succeeds with `--queries-out` gives the same consolidated file, standard output and
+    warnings as it would without it.
 
 ## Other rules
 
@@ -59,9 +62,13 @@
   and its time and recipient are those of the newest delivery. If several are the newest, the
   recipient is the one that sorts last.
 - 500 records, next read dates and market load times aren't carried over.
-- `--out`, `--billed` and `--rulings` may each be given only once.
+- `--out`, `--queries-out`, `--billed` and `--rulings` may each be given only once.
 - `--out` only replaces a file that's empty or that has the sender MERGED.
-- A run that's killed as it saves may leave a hidden temporary file beside the output.
+- Naming one file for `--out` and `--queries-out` is a wrong argument. If that only shows once the
+  consolidated file exists, as with a link that led nowhere, that file is kept and the exit code is 3.
+- A folder or a pipe in place of either output is a failed save (exit 3). Both may be /dev/null.
+- If the queries can't be saved, the days and the rulings still get their warnings.
+- A run that's killed as it saves may leave a hidden temporary file beside either output.
 - Warnings come by kind: ties, serials, lengths, withdrawn, unused rulings, and then billed days
   that no delivery covers. The first four are each sorted by meter, suffix and date. Unused rulings
   are in their file's order, and a repeated row gets a warning each time.
@@ -83,4 +90,5 @@
   suffix and date.
 - Under `add`, a serial's lines include those with no firm reading, marked or not. Such a line with
   a blank or third serial only counts in the half hours that aren't added, and causes no warning.
+  If it's marked `add`, that isn't `unused`, whatever its serial.
 - The queries' lines end in LF, as the list's do. They're printed after the file is saved.
