@@ -15,10 +15,11 @@ import ./rulings { Rulings }
 // Combines NEM12 deliveries into one half-hourly file. Name every delivery, old and new.
 data Options {
   deliveries: Deliveries,
-  out: cli.File,       // the consolidated file to write
-  billed: cli.File?,   // a CSV of meter,suffix,date,total; the days that have moved are printed
-  queries: Bool,       // print the delivered lines of each doubtful day
-  rulings: cli.File?,  // the queries, with reject or add in the column called ruling
+  out: cli.File,           // the consolidated file to write
+  billed: cli.File?,       // a CSV of meter,suffix,date,total; the days that have moved are printed
+  queries: Bool,           // print the delivered lines of each doubtful day
+  queries_out: cli.File?,  // save those lines in this file, in place of the last queries
+  rulings: cli.File?,      // the queries, with reject or add in the column called ruling
 } where not (queries and billed is not none), "--queries can't be used with --billed"
 
 type Deliveries = List<cli.File> where it.size > 0
@@ -27,6 +28,7 @@ Options is cli.Cli {
   deliveries as "DELIVERY",
   out as "-o --out FILE",
   billed as "-b --billed FILE",
+  queries_out as "--queries-out FILE",
   rulings as "--rulings FILE"
 }
 
@@ -87,12 +89,14 @@ fn run(options: Options) {
     )
   }
 
+  if options.queries_out is some(file) { check_queries_out(file) }
+
   billed = options.billed.map(file => read_billed(file))
   var docket = Docket(options.rulings.map(file => read_rulings(file)) else Rulings())
   var archive = Archive(), ledger = Ledger(), headers = List<FileHeader>()
   for file in options.deliveries {
     delivery = load_delivery(edit archive, edit docket, file)
-    if options.queries { ledger.add(delivery.days) }
+    if options.queries or options.queries_out is not none { ledger.add(delivery.days) }
     headers.push(delivery.header)
   }
 
@@ -109,6 +113,7 @@ fn run(options: Options) {
   warn_of_lengths(warnings)
   warn_of_withdrawals(warnings)
   if (options.rulings, unused) is (some(file), some(rows)) { warn_of_unused(file, rows) }
+  if options.queries_out is some(file) { save_queries(file, ledger, warnings) }
   if options.queries { list_queries(ledger, warnings) }
   if billed is some(totals) { list_moves(archive, totals) }
 }
@@ -169,6 +174,12 @@ fn list_queries(ledger: Ledger, warnings: Warnings) {
   }
 }
 
+fn save_queries(file: cli.File, ledger: Ledger, warnings: Warnings) {
+  io.save_with(file.path(), add => ledger.write(warnings, add)) catch e {
+    fail Failure.write_failed(e.unquoted())
+  }
+}
+
 // No input can be empty or consolidated, so this protects them all. It also protects a delivery
 // that was given as the output by a slip such as `--out *.csv`.
 fn may_replace(path: Path) -> Bool {
@@ -178,6 +189,23 @@ fn may_replace(path: Path) -> Bool {
   first_line = reader.read_line() else return true
   header = Record(1, first_line.utf8() else return false).file_header() catch _ { return false }
   output.is_consolidated(header)
+}
+
+fn check_queries_out(file: cli.File) {
+  if not (may_hold_queries(file.path()) catch e { fail Failure.bad_argument(e.unquoted()) }) {
+    fail Failure.bad_argument("{file.text()}: this isn't a queries file, so it won't be replaced")
+  }
+}
+
+fn may_hold_queries(path: Path) -> Bool {
+  stat = io.stat(path) else return true
+  if stat.kind != :file or stat.size == 0 { return true }
+
+  // `read_line` would pass over a byte-order mark, and accept a line with no end.
+  header = queries.columns.join(",")
+  var reader = io.reader(path)
+  _ = reader.fill(header.size + "\r\n".size)
+  ["\n", "\r\n"].any(ending => reader.buffered().starts_with("{header}{ending}"))
 }
 
 fn read_text(file: cli.File) -> Text {

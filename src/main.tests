@@ -539,6 +539,152 @@ test "a new meter's estimates for the time before it was fitted aren't added" wi
   })
 }
 
+// In a, meter 6001 is replaced, and 6002 has a faulty reading. b has its substitute.
+fn write_morning() {
+  revised = "20270105020000"
+  write_file("a", file_of([
+    meter_line("6001"),
+    day_starting([3], "A", revised),
+    meter_line("6001", serial: "M2"),
+    day_starting(List.filled(47, 0) + [5], "A", revised),
+    meter_line("6002", serial: "M7"),
+    day_starting([90], "A", revised),
+  ]))
+  substitute = day_starting([2], "F14", "20270107020000")
+  write_file("b", file_of([meter_line("6002", serial: "M7"), substitute]))
+  write_file("billed", "meter,suffix,date,total\n6001,E1,2027-01-04,3\n6002,E1,2027-01-04,90\n")
+}
+
+fn morning_queries() -> Text {
+  query_heading
+    + "6001,E1,2027-01-04,2027-01-05T02:00:00,M1,30,3.000,actual,tie serials,\n"
+    + "6001,E1,2027-01-04,2027-01-05T02:00:00,M2,30,5.000,actual,tie serials,\n"
+    + "6002,E1,2027-01-04,2027-01-05T02:00:00,M7,30,90.000,actual,withdrawn,\n"
+    + "6002,E1,2027-01-04,2027-01-07T02:00:00,M7,30,2.000,final,withdrawn,\n"
+}
+
+fn morning_rulings() -> Text {
+  morning_queries()
+    .replace("serials,", "serials,add")
+    .replace("actual,withdrawn,", "actual,withdrawn,reject")
+}
+
+test "one run gives the list and the queries, and the next replaces them" with scenarios {
+  with_tool(() => {
+    write_morning()
+    heading = "meter,suffix,date,billed,now,change,unit,quality\n"
+    morning = "a b --billed billed --queries-out q --out out"
+    expect run_command(morning) == CommandResult {
+      stdout: heading + "6001,E1,2027-01-04,3.000,0.000,-3.000,kWh,actual\n",
+      stderr: run_command("a b -o plain").stderr,
+    }
+
+    expect read_file("q") == morning_queries()
+    expect run_command("a b --rulings q --queries -o out").stdout == morning_queries()
+
+    write_file("r", morning_rulings())
+    expect run_command("{morning} --rulings r") == CommandResult {
+      stdout: heading
+        + "6001,E1,2027-01-04,3.000,8.000,5.000,kWh,actual\n"
+        + "6002,E1,2027-01-04,90.000,2.000,-88.000,kWh,final\n",
+    }
+
+    expect read_file("q") == query_heading
+  })
+}
+
+test "saved queries are only printed if that's asked for too" with scenarios {
+  with_tool(() => {
+    write_morning()
+    printed = run_command("a b --queries --queries-out q -o out")
+    expect printed == run_command("a b --queries -o out")
+    expect printed.stdout == morning_queries() and read_file("q") == morning_queries()
+    expect run_command("b --queries-out q -o out") == CommandResult {}
+    expect read_file("q") == query_heading
+  })
+}
+
+test "the queries replace an empty file, or one that starts with their header" with scenarios {
+  with_tool(() => {
+    for contents in [Text(""), query_heading, morning_rulings().replace("\n", "\r\n")] {
+      write_file("q", contents)
+      expect run_command("a --queries-out q -o out") == CommandResult {}
+      expect read_file("q") == query_heading
+    }
+  })
+}
+
+test "the queries replace no other file" with scenarios {
+  with_tool(() => {
+    header = query_heading.trim()
+    others: List<Text> = [
+      "Ask the sender about meter 6001.\n",
+      first_delivery(),
+      consolidated(),
+      "\n",
+      "\u{feff}",
+      header,
+      "{header}\r",
+      "{header}\r\r\n",
+      "{header},note\n",
+      "{header} \n",
+      "\n{header}\n",
+      "\u{feff}{header}\n",
+      query_heading.upper_ascii(),
+    ]
+    for contents in others {
+      write_file("q", contents)
+      expect run_command("a --queries-out q -o out")
+        == refused(2, "q: this isn't a queries file, so it won't be replaced")
+      expect read_file("q") == contents and read_file("out") is none
+    }
+  })
+}
+
+test "after a wrong argument or a fault, neither file is written" with scenarios {
+  with_tool(() => {
+    write_morning()
+    write_file("q", morning_queries())
+    write_file("r", morning_rulings())
+    mistakes: List<(Text, Int)> = [
+      ("billed", 1),
+      ("--billed b", 1),
+      ("--rulings b", 1),
+      ("--rulings r", 1),
+      ("lost", 2),
+      ("--queries --billed billed", 2),
+    ]
+    for (mistake, exit_code) in mistakes {
+      expect run_command("a {mistake} --queries-out q -o out").exit_code == exit_code
+    }
+
+    expect run_command("a --queries-out q --queries-out other -o out")
+      == refused(2, "--queries-out was given twice (see --help)")
+    expect read_file("q") == morning_queries()
+    expect read_file("out") is none and read_file("other") is none
+  })
+}
+
+test "the queries are saved after the consolidated file, and before anything is printed"
+    with scenarios {
+  with_tool(() => {
+    unsaved = CommandResult {
+      exit_code: 3,
+      stderr: serials_warning("M1, M2") + "consolidate: nowhere/q: no such file or folder\n",
+    }
+
+    expect run_billed("a b --queries-out nowhere/q", 1) == unsaved
+    expect read_file("out") == consolidated()
+    expect run_command("a b --queries --queries-out nowhere/q -o out") == unsaved
+
+    write_file("folder/file", "")
+    expect run_billed("a --queries-out folder", 1) == refused(3, "folder: it's a folder")
+    expect run_billed("a --queries-out b/q", 1) == refused(3, "b/q: it isn't a folder")
+    expect run_command("a --queries-out q -o folder") == refused(3, "folder: it's a folder")
+    expect read_file("q") is none
+  })
+}
+
 test "a correction lists the billed day that it moves" with scenarios {
   with_tool(() => {
     heading = "meter,suffix,date,billed,now,change,unit,quality\n"

@@ -5,6 +5,8 @@ import ./archive { ChannelDay, Warnings, key_of }
 import ./deliveries { DeliveredDay }
 import ./labels { Label }
 
+pub const columns: List<Text> = labels.columns + ["why", "ruling"]
+
 // If most days are doubtful, the whole text would take a tenth as much memory again.
 const piece_bytes = 65_536
 
@@ -23,7 +25,7 @@ pub fn Ledger.add(edit self, lines: [DeliveredDay]) {
 
 pub fn Ledger.write(self, warnings: Warnings, add: fn([u8]) fails io.Error) {
   var rows = csv.Writer.for_programs(',', line_ending: :lf)
-  rows.write_row(labels.columns + ["why", "ruling"])
+  rows.write_row(columns)
   all = reasons(warnings)
   for day in all.chunks_by(reason => reason.key) {
     key = day[0].key
