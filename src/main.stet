@@ -89,7 +89,7 @@ fn run(options: Options) {
     )
   }
 
-  if options.queries_out is some(file) { check_queries_out(file) }
+  if options.queries_out is some(file) { check_queries_out(file, options) }
 
   billed = options.billed.map(file => read_billed(file))
   var docket = Docket(options.rulings.map(file => read_rulings(file)) else Rulings())
@@ -113,7 +113,7 @@ fn run(options: Options) {
   warn_of_lengths(warnings)
   warn_of_withdrawals(warnings)
   if (options.rulings, unused) is (some(file), some(rows)) { warn_of_unused(file, rows) }
-  if options.queries_out is some(file) { save_queries(file, ledger, warnings) }
+  if options.queries_out is some(file) { save_queries(file, out, ledger, warnings) }
   if options.queries { list_queries(ledger, warnings) }
   if billed is some(totals) { list_moves(archive, totals) }
 }
@@ -174,8 +174,14 @@ fn list_queries(ledger: Ledger, warnings: Warnings) {
   }
 }
 
-fn save_queries(file: cli.File, ledger: Ledger, warnings: Warnings) {
-  io.save_with(file.path(), add => ledger.write(warnings, add)) catch e {
+fn save_queries(file: cli.File, out: Path, ledger: Ledger, warnings: Warnings) {
+  // A link that led nowhere, or a disk that ignores case, hides this until `out` exists.
+  path = file.path()
+  if (is_same_output(path, out) catch e { fail Failure.write_failed(e.unquoted()) }) {
+    fail Failure.write_failed("{file.text()}: this is also the --out file, so it won't be replaced")
+  }
+
+  io.save_with(path, add => ledger.write(warnings, add)) catch e {
     fail Failure.write_failed(e.unquoted())
   }
 }
@@ -191,9 +197,38 @@ fn may_replace(path: Path) -> Bool {
   output.is_consolidated(header)
 }
 
-fn check_queries_out(file: cli.File) {
-  if not (may_hold_queries(file.path()) catch e { fail Failure.bad_argument(e.unquoted()) }) {
-    fail Failure.bad_argument("{file.text()}: this isn't a queries file, so it won't be replaced")
+fn check_queries_out(file: cli.File, options: Options) {
+  found = reason_to_keep(file.path(), options) catch e { fail Failure.bad_argument(e.unquoted()) }
+  if found is some(reason) {
+    fail Failure.bad_argument("{file.text()}: {reason}, so it won't be replaced")
+  }
+}
+
+// The file's kind isn't enough here, since queries are valid as rulings, and even as billed days.
+fn reason_to_keep(path: Path, options: Options) -> Text? {
+  if options.rulings is some(file) and io.is_same_file(path, file.path()) {
+    return "this is also the --rulings file"
+  }
+
+  if options.billed is some(file) and io.is_same_file(path, file.path()) {
+    return "this is also the --billed file"
+  }
+
+  if is_same_output(path, options.out.path()) { return "this is also the --out file" }
+  if not may_hold_queries(path) { return "this isn't a queries file" }
+  none
+}
+
+// Neither has to exist yet. /dev/null can take both.
+fn is_same_output(first: Path, second: Path) -> Bool {
+  if io.stat(first) is some(stat) { return stat.kind == :file and io.is_same_file(first, second) }
+
+  // No file can be made at a path that fails in these ways, and its save reports that.
+  (io.is_within(first, second) and io.is_within(second, first)) catch io.Error {
+    reason: :not_folder | :invalid,
+    ..,
+  } {
+    false
   }
 }
 

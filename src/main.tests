@@ -641,6 +641,45 @@ test "the queries replace no other file" with scenarios {
   })
 }
 
+test "the queries never replace the run's own rulings or billed days" with scenarios {
+  with_tool(() => {
+    write_faulty_reading()
+    marked = day_rows(["{faulty_row},reject"])
+    write_file("r", marked)
+    (option, name) = (each("--rulings", "--billed"), each("r", "./r"))
+    expect run_command("a b {option} r --queries-out {name} -o out")
+      == refused(2, "{name}: this is also the {option} file, so it won't be replaced")
+    expect read_file("r") == marked and read_file("out") is none
+    expect run_command("a b {option} r --queries-out q -o out").exit_code == 0
+  })
+}
+
+test "a file that the queries may replace is never accepted as a delivery" with scenarios {
+  with_tool(() => {
+    for contents in [Text(""), query_heading + first_delivery()] {
+      write_file("q", contents)
+      expect run_command("a q --queries-out q -o out").exit_code == 1
+      expect read_file("q") == contents and read_file("out") is none
+    }
+  })
+}
+
+test "the two outputs can't be one file, even if it's new" with scenarios {
+  with_tool(() => {
+    write_file("folder/file", "")
+    name = each("out", "./out", "folder/../out")
+    earlier: List<Text?> = [none, "", consolidated()]
+    for contents in earlier {
+      if contents is some(text) { write_file("out", text) }
+      expect run_command("a --queries-out {name} -o out")
+        == refused(2, "{name}: this is also the --out file, so it won't be replaced")
+      expect read_file("out") == contents
+    }
+
+    expect run_command("a --queries-out folder/new -o new") == CommandResult {}
+  })
+}
+
 test "after a wrong argument or a fault, neither file is written" with scenarios {
   with_tool(() => {
     write_morning()

@@ -23,6 +23,36 @@ for name in soft hard ./delivery; do
   cmp "$name" original
 done
 
+# Nor are the rulings, though they have the queries' header.
+echo meter,suffix,date,revision,serial,minutes,total,quality,why,ruling > header
+{ cat header; echo 6002,E1,2027-01-04,2027-01-05T02:00:00,M7,30,1,actual,,reject; } > rulings
+cp rulings marked
+ln -s rulings soft-rulings
+ln rulings hard-rulings
+for name in soft-rulings hard-rulings "$PWD/rulings"; do
+  exits_with 2 delivery --rulings rulings --queries-out "$name" --out new
+  grep -q "won't be replaced" error
+  exits_with 2 delivery --rulings "$name" --queries-out rulings --out new
+  cmp "$name" marked
+done
+
+# The queries don't replace the consolidated file, even by a link that leads nowhere at first.
+ln -s . here
+exits_with 2 delivery --queries-out here/new --out new
+test ! -e new
+ln -s new ahead
+for outputs in '--queries-out ahead --out new' '--queries-out new --out ahead'; do
+  exits_with 3 delivery $outputs
+  grep -q "won't be replaced" error
+  grep -q MERGED new
+  rm new
+done
+
+# Those checks don't get in the way of a pipe, or of /dev/null.
+cat rulings | exits_with 0 delivery --rulings /dev/stdin --queries-out queries --out /dev/null
+cmp queries header
+exits_with 0 delivery --queries-out /dev/null --out /dev/null
+
 # The list can be had without the file.
 exits_with 0 delivery --out /dev/null --billed billed > list
 test "$(cat list)" = meter,suffix,date,billed,now,change,unit,quality
