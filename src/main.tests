@@ -108,6 +108,9 @@ fn compare_with_model(batches: [Batch], billings: Billings) {
       expect read_file("out") == expected.file
       expect run_command("{order.join(" ")} -o queried --queries").stdout == expected.queries
       expect read_file("queried") == expected.file
+      expect run_command("{order.join(" ")} -o both -b billed --queries-out q")
+        == CommandResult { stdout: expected.list, stderr: expected.warnings }
+      expect read_file("both") == expected.file and read_file("q") == expected.queries
     }
   })
 }
@@ -150,13 +153,16 @@ fn compare_rulings_with_model(batches: [Batch], billings: Billings, verdicts: [V
     write_file("billed", expected.billed)
     write_file("r", query_heading + expected.rulings.join(""))
     result = run_command("{names.join(" ")} -o out -b billed --rulings r")
+    expect run_command("{names.join(" ")} -o both -b billed --rulings r --queries-out q") == result
     if expected.fault is some(fault) {
       expect result == refused(1, fault) and read_file("out") is none
+      expect read_file("both") is none and read_file("q") is none
       return
     }
 
     expect result == CommandResult { stdout: expected.list, stderr: expected.warnings }
     expect read_file("out") == expected.file
+    expect read_file("both") == expected.file and read_file("q") == expected.queries
 
     write_file("r", query_heading + (expected.rulings.reversed() + expected.rulings).join(""))
     again = "{(names.reversed() + names).join(" ")} -o again --rulings r"
@@ -874,4 +880,33 @@ test "whatever fails, the output is the old one or the new one" with scenarios {
 
 test "two runs at once act as if one ran after the other" with scenarios {
   with_tool(() => check_concurrent("a -o out", "a b -o out"))
+}
+
+test "whatever fails, each file is whole, and the queries are never ahead of the output"
+    with scenarios {
+  with_tool(() => {
+    command = "a b --queries --queries-out q -o out"
+    printed = run_command(command).stdout
+    expect run_command("a --queries-out q -o out") == CommandResult {}
+    earlier = read_file("out")
+
+    result = simulate(() => run_command(command))
+    if result.exit_code == 0 or result.stdout != "" or read_file("q") != query_heading {
+      expect read_file("q") == printed and read_file("out") == consolidated()
+    } else {
+      expect read_file("out") == earlier or read_file("out") == consolidated()
+    }
+
+    expect run_command(command) == mixed_run(printed)
+    expect read_file("q") == printed and read_file("out") == consolidated()
+  })
+}
+
+test "a run that saves the queries can be started twice at once" with scenarios {
+  command = "a b --queries-out q -o out"
+  with_tool(() => check_concurrent(command, command))
+}
+
+test "two runs that share a queries file leave one's queries whole" with scenarios {
+  with_tool(() => check_concurrent("a --queries-out q -o one", "a b --queries-out q -o other"))
 }

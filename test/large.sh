@@ -54,6 +54,10 @@ awk 'BEGIN {
 
 "$PROGRAM" delivery* replaced --out out --queries > queries 2> warnings
 test "$(wc -l < queries)" -eq 8001
+"$PROGRAM" delivery* replaced --out again --billed billed --queries-out saved > moved 2> repeated
+cmp queries saved
+cmp out again
+cmp warnings repeated
 sed 's/,$/,add/' queries > rulings
 "$PROGRAM" replaced delivery* --out out --rulings rulings --billed billed > moved 2> warnings
 test ! -s warnings
