@@ -35,10 +35,15 @@ Options is cli.Cli {
 // Each case holds the message for the user.
 type Failure = bad_input(Text) | bad_argument(Text) | write_failed(Text)
 
-// The only change to any file is one whole save, of a path that was found safe to replace.
+// The only changes to any file are a whole save of the output, and then one of the queries.
 claim never uses files except [files.read, io.save_with]
-claim before io.save_with(_, _, _) { io.save_with never called }
-claim before io.save_with(path, _, _) { may_replace(path) returned true }
+claim never uses io.save_with except [save_output, save_queries]
+claim before save_output(_, _, _) { io.save_with never called }
+claim before save_queries(_, _, _, _) { save_output returned _ and save_queries never called }
+
+// Each is of a path that was found safe to replace.
+claim before save_output(path, _, _) { may_replace(path) returned true }
+claim before save_queries(file, _, _, _) { reason_to_keep(file.path()) returned none }
 
 // One fault in any file stops the run before anything is written.
 claim before io.save_with(_, _, _) { load_delivery never failed and read_billed never failed }
@@ -76,7 +81,11 @@ fn warn(message: Str) {
 fn run(options: Options) {
   claim before io.save_with(_, _, _) { load_delivery.calls.size == options.deliveries.size }
   claim before io.save_with(_, _, _) { options.rulings is none or settle returned _ }
+  claim before io.save_with(_, _, _) { options.queries_out is none or reason_to_keep returned none }
+  claim before io.write_stdout(_) { options.queries_out is none or save_queries returned _ }
+  claim if options.queries_out is none { save_queries never called }
   claim if succeeds { io.save_with returned _ }
+  claim if succeeds and options.queries_out is not none { save_queries returned _ }
   claim if succeeds { warn_of_serials returned _ and warn_of_lengths returned _ }
   claim if succeeds { warn_of_withdrawals returned _ }
   claim if succeeds and options.queries { list_queries returned _ }
@@ -101,11 +110,7 @@ fn run(options: Options) {
   }
 
   unused = options.rulings.map(file => settle(edit archive, docket, file))
-  newest = output.newest_of(headers)
-
-  io.save_with(out, add => output.write(archive, newest, add)) catch e {
-    fail Failure.write_failed(e.unquoted())
-  }
+  save_output(out, archive, output.newest_of(headers))
 
   warnings = archive.warnings()
   warn_of_disputes(warnings)
@@ -174,7 +179,20 @@ fn list_queries(ledger: Ledger, warnings: Warnings) {
   }
 }
 
+fn save_output(out: Path, archive: Archive, newest: FileHeader) {
+  claim before io.save_with(saved, _, _) { saved == out and io.save_with never called }
+  claim if succeeds { io.save_with returned _ }
+
+  io.save_with(out, add => output.write(archive, newest, add)) catch e {
+    fail Failure.write_failed(e.unquoted())
+  }
+}
+
 fn save_queries(file: cli.File, out: Path, ledger: Ledger, warnings: Warnings) {
+  claim before io.save_with(saved, _, _) { saved == file.path() and io.save_with never called }
+  claim before io.save_with(saved, _, _) { is_same_output(saved, out) returned false }
+  claim if succeeds { io.save_with returned _ }
+
   // A link that led nowhere, or a disk that ignores case, hides this until `out` exists.
   path = file.path()
   if (is_same_output(path, out) catch e { fail Failure.write_failed(e.unquoted()) }) {
