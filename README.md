@@ -20,7 +20,8 @@ nearly every day was queried, it took about 45% more time and a third more memor
 kWh (kVArh or kVAh for a channel that measures those). The list's `quality` is the day's worst.
 
 The exit code is 0 whether or not days have moved, 1 for a fault in a file's contents, 2 for a wrong
-argument or a file that can't be read, and 3 if the output or the list couldn't be written.
+argument or a file that can't be read, and 3 if the output, the list or the queries couldn't be
+written.
 
 ## How a value is chosen
 
@@ -66,7 +67,8 @@ clears it.
 The office can settle them too, without editing any delivery. Here meter 6001 was replaced at noon,
 so its 72 kWh come out as 0, and 6002 has a faulty reading that outranks its substitute.
 
-**1. Ask for the queries.** They can't be had in the same run as `--billed`.
+**1. Ask for the queries.** `--queries` prints them, so it can't be used with `--billed`. To have
+both, see [the morning's run](#the-mornings-run).
 
     tmp/main example/doubtful/*day.csv --queries --out tmp/all.csv > tmp/queries.csv
 
@@ -116,6 +118,30 @@ A row names every line that would give its first eight cells, with totals compar
 A row that names no delivered line, or whose `add` doesn't apply, gets an `unused` warning. Another
 word, a malformed cell, or both rulings for the same eight cells is a fault.
 
+## The morning's run
+
+`--queries-out FILE` saves the queries, so one run gives both them and the moved days. It can also
+be used alone, or with `--queries`, which still prints them.
+
+    tmp/main example/doubtful/*day.csv --billed example/doubtful/billed.csv \
+      --queries-out tmp/queries.csv --out tmp/all.csv
+
+That warns of the two doubtful days, saves the queries that are shown above, and prints:
+
+    meter,suffix,date,billed,now,change,unit,quality
+    6001,E1,2027-01-04,24.000,0.000,-24.000,kWh,actual
+
+The next morning, add `--rulings example/doubtful/rulings.csv`. The list then has both settled days,
+and tmp/queries.csv has just its header.
+
+**The new queries replace the old, even if they've been marked,** so copy marked rows to the rulings
+file first. FILE is only replaced if it's empty, or its first line is exactly the queries' header,
+ending in LF or CR LF, with no byte-order mark. Any other file is a wrong argument, and so is the
+run's own `--rulings`, `--billed` or `--out` file. Then nothing is written.
+
+The consolidated file is saved first, then the queries, and then the list is printed. If the queries
+can't be saved, the exit code is 3 and there's no list.
+
 ## Limits
 
 - A revision more than 24 hours after its own file's time is a fault, so that a slip such as 2072
@@ -128,6 +154,10 @@ word, a malformed cell, or both rulings for the same eight cells is a fault.
   the old meter twice,** so reject the other lines instead.
 - A spreadsheet may rewrite the queries' dates, drop a serial's leading zeros or run a serial as a
   formula, so import the columns as text.
+- The two files are saved one after the other, so a failed run, or two different runs at once, can
+  leave one run's consolidated file beside another's queries. Running it again mends that.
+- Don't redirect standard output to a file that the run saves. The save replaces it, and the list
+  is lost.
 - Nothing is remembered between runs. If a delivery is left out, an estimate can take the place of
   its actual readings with no warning.
 - **Each consolidated file replaces the last one whole.** Don't load it by its revision times: when
@@ -181,7 +211,8 @@ after the time that it read from the header, and that a line has one length and 
 - Under `add`, each serial's readings are the best of its own lines'. If their firm ones cover a
   half hour, it has exactly their energy, each counted once, and the quality, method and reason of
   the first of the worst. So it's never estimated or missing. Any other is as without `add`.
- and the list**
+
+**The files and the list**
 - A day's line begins with its date and its 48 half hours' amounts, in order. Only zeros are dropped
   from the end of an amount.
 - The rebuilt runs cover the day with no gap or overlap, give each half hour its own quality, method
@@ -190,9 +221,10 @@ after the time that it read from the header, and that a line has one length and 
   sum of those 48 amounts. That sum is its `now`, and can't overflow. The other billed days are
   exactly those that count as undelivered.
 - The header that's chosen is the newest, and of those, the one whose recipient sorts last.
-- The program changes files only by one whole save, of a path that passed the check for replacing
-  it. Nothing is saved after a fault in a delivery, the billed file or the rulings, and none of them
-  is read after the save. The moves and the queries are only listed once the save has succeeded.
+- The program changes files only by one whole save of the output and then, with `--queries-out`, one
+  of the queries. Both paths have passed their checks for replacing a file before either is saved.
+  Nothing is saved after a fault in a delivery, the billed file or the rulings, and none of them is
+  read after a save. The moves and the queries are only printed once each save has succeeded.
 
 ## What's only tested
 
@@ -201,14 +233,17 @@ after the time that it read from the header, and that a line has one length and 
   header and quality lines, the list's rows and their order, and the warnings, including that each
   day that's found is printed once, and in order.
 - The queries: their rows, order and quoting, and that each names its line when it's handed back.
+- That the saved queries are byte for byte the printed ones, and that saving them changes neither
+  the consolidated file, standard output nor the warnings.
 - That the proved steps of a ruling fit together, so that it changes only its own day and loses no
   firm minute, and so that order and repeats change neither the file, the list nor the queries.
 - An added day's revision, meter details and warnings, and which rulings are `unused`.
 - That a newer delivery settles a doubtful total.
 - Which of two versions is kept if they differ only in their method, reason or meter details.
 - That each delivery that's named is loaded, and that a consolidated file is refused as one.
-- That the check for replacing a file refuses every input, even by a link.
-- That a crash, a failing disk or a second run never leaves the output partly written.
+- That the checks for replacing a file protect every input and any file of another kind, and keep
+  the two outputs apart, even by a link.
+- That a crash, a failing disk or a second run never leaves either output partly written.
 
 Generated runs of the command, with several files, channels, dates, units, meters and rulings, are
 compared with a separate model, on the whole file, the list, the queries and the warnings. The model

@@ -1,5 +1,5 @@
 #!/bin/sh
-# Runs README.md's round from queries to rulings to billed list.
+# Runs README.md's round from queries to rulings to billed list, and its morning's run.
 set -eu
 
 cp "$(dirname "$0")"/../example/doubtful/*.csv .
@@ -20,3 +20,17 @@ meter,suffix,date,billed,now,change,unit,quality
 6001,E1,2027-01-04,24.000,72.000,48.000,kWh,actual
 6002,E1,2027-01-04,123.500,24.000,-99.500,kWh,final
 END
+
+# The morning's run, before the rulings and after them.
+mv queries.csv printed
+"$PROGRAM" *day.csv --billed billed.csv --queries-out queries.csv --out all.csv > first 2> warnings
+cmp printed queries.csv
+diff - first <<END
+meter,suffix,date,billed,now,change,unit,quality
+6001,E1,2027-01-04,24.000,0.000,-24.000,kWh,actual
+END
+
+"$PROGRAM" *day.csv --billed billed.csv --queries-out queries.csv --out all.csv \
+  --rulings rulings.csv > next
+cmp moved next
+head -n 1 printed | cmp - queries.csv
