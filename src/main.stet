@@ -81,7 +81,10 @@ fn warn(message: Str) {
 fn run(options: Options) {
   claim before io.save_with(_, _, _) { load_delivery.calls.size == options.deliveries.size }
   claim before io.save_with(_, _, _) { options.rulings is none or settle returned _ }
-  claim before io.save_with(_, _, _) { options.queries_out is none or reason_to_keep returned none }
+  claim before io.save_with(_, _, _) {
+    if options.queries_out is some(file) { reason_to_keep(file.path()) returned none }
+  }
+
   claim before io.write_stdout(_) { options.queries_out is none or save_queries returned _ }
   claim if options.queries_out is none { save_queries never called }
   claim if succeeds { io.save_with returned _ }
