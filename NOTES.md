@@ -3,7 +3,7 @@
 ## Open questions
 
 - May `--queries-out` name the run's own rulings or billed file, if that has the queries' header?
-  The ticket would replace it, but the office's marks would be lost. Rule 6 is kept, so it's refused.
+  The ticket would replace it, but the office's marks would be lost. It's refused, by rule 6.
 - May it replace queries that a spreadsheet has saved with a byte-order mark? Their first line isn't
   exactly the header, so they're refused.
 
@@ -65,7 +65,7 @@
 - `--out`, `--queries-out`, `--billed` and `--rulings` may each be given only once.
 - `--out` only replaces a file that's empty or that has the sender MERGED.
 - Naming one file for `--out` and `--queries-out` is a wrong argument. If that only shows once the
-  consolidated file exists, as with a link that led nowhere, that file is kept and the exit code is 3.
+  consolidated file exists, as with a link that led nowhere, it's kept, and the exit code is 3.
 - A folder or a pipe in place of either output is a failed save (exit 3). Both may be /dev/null.
 - If the queries can't be saved, the days and the rulings still get their warnings.
 - A run that's killed as it saves may leave a hidden temporary file beside either output.
