@@ -166,8 +166,8 @@ can't be saved, the exit code is 3 and there's no list.
 ## What's proved
 
 The proofs about readings start from deliveries that have been parsed, and stop where text is
-written. Of parsing, it's only proved that no reading that it accepts is revised more than 24 hours
-after the time that it read from the header, and that a line has one length and one revision.
+written. Just two things are proved of parsing: a line has one length and one revision, and that
+revision is at most 24 hours after the time that was read from its file's header.
 
 **Choosing a version**
 - Each interval's reading is one that was delivered for that very channel, date, length and
@@ -181,36 +181,43 @@ after the time that it read from the header, and that a line has one length and 
 - A half hour is made from the readings that step 2 chooses, which cover each of its minutes once.
   It has exactly their energy, and the quality, method and reason of the first of the worst.
 - If any five minutes have a firm reading at any length, the reading that's used for them is never
-  estimated or missing. That holds in a half hour that's only partly actual too.
+  estimated or missing. But it may be a longer substitute in place of an actual reading, and a half
+  hour that's only partly firm is still marked estimated or missing.
 - A half hour is at least as good as any firm readings that cover it, so one that was measured in
   full comes out actual. Once it's firm, no estimate can change it.
 - No other way to cover a half hour is as good for every minute and better for some, by quality and
   then revision. Where each is better for some minutes, step 2 decides, and may keep a reading
   that had been corrected.
 - A day's revision and meter details are those of the first of the latest readings that it uses.
-- A tie between different amounts at one length is marked as disputed, and a day's count of disputes
-  is the number of its half hours that use such a reading.
+- A day's count of ties is the number of its half hours that use a reading which tied with a
+  different amount at its own length. Finding the days to warn of a tie is only tested.
 
 **Doubtful days, where `add` doesn't apply**
 - A day's serials are exactly the non-blank ones that it was delivered under, so order and repeats
   make no difference. The days found for `serials` are exactly those with two or more.
 - The days found for `lengths` are exactly those with doubtful half hours, each with their number.
-- On any other day, each minute of an actual half hour has the latest actual reading of any length.
-  And any readings that cover a half hour, are the best versions at their lengths, and tie with the
-  ones that are used for every minute, add up to the same amount.
+- On a day that isn't found for `lengths`, each minute of an actual half hour has the latest actual
+  reading of any length. And where the best versions at two lengths tie for all of a half hour,
+  either gives the same amount.
 - Every delivered substitute's minutes and revision are remembered, even if it lost. The days found
   for `withdrawn` are exactly those with half hours that it describes, each with their number.
 
 **Rulings**
+
+Each step here is proved by itself. That they fit together is only tested, and that includes keeping
+a rejected line's readings out of the consolidated file.
 - A line's total is the exact sum of its readings, and its quality is their worst.
 - A line has a ruling exactly if a row for its own day names it with that ruling, so the rows' order
-  and repeats don't affect that. Exactly the rejected lines are taken out of a delivery.
+  and repeats don't affect that. That a line is named by its own revision, serial and minutes is
+  only tested.
+- Exactly the rejected lines are taken out of a delivery.
 - Rejections are refused exactly if a minute with a firm reading would be left with none.
 - `add` applies to a day exactly if its remaining firm lines are all marked, and have two serials
   with no blank.
 - Under `add`, each serial's readings are the best of its own lines'. If their firm ones cover a
   half hour, it has exactly their energy, each counted once, and the quality, method and reason of
-  the first of the worst. So it's never estimated or missing. Any other is as without `add`.
+  the first of the worst. So it's never estimated or missing. If they leave even five minutes
+  uncovered, the half hour is as without `add`, and can lose either meter's energy.
 
 **The files and the list**
 - A day's line begins with its date and its 48 half hours' amounts, in order. Only zeros are dropped
@@ -223,20 +230,22 @@ after the time that it read from the header, and that a line has one length and 
 - The header that's chosen is the newest, and of those, the one whose recipient sorts last.
 - The program changes files only by one whole save of the output and then, with `--queries-out`, one
   of the queries. Both paths have passed their checks for replacing a file before either is saved.
-  Nothing is saved after a fault in a delivery, the billed file or the rulings, and none of them is
-  read after a save. The moves and the queries are only printed once each save has succeeded.
+- Nothing is saved once a fault is reported in a delivery, the billed file or the rulings, and none
+  of them is read after a save. That each malformed file is reported is only tested.
+- The moves and the queries are only printed once each save has succeeded.
 
 ## What's only tested
 
 - Parsing the deliveries, the billed file and the rulings, and converting units.
 - The rest of the text: that every day is written under its own meter header, dates and times, the
-  header and quality lines, the list's rows and their order, and the warnings, including that each
-  day that's found is printed once, and in order.
+  header and quality lines, the list's rows with their `change` and their order, and the warnings,
+  including that each day that's found is printed once, and in order.
 - The queries: their rows, order and quoting, and that each names its line when it's handed back.
 - That the saved queries are byte for byte the printed ones, and that saving them changes neither
   the consolidated file, standard output nor the warnings.
-- That the proved steps of a ruling fit together, so that it changes only its own day and loses no
-  firm minute, and so that order and repeats change neither the file, the list nor the queries.
+- That, over a whole run, a ruling changes only its own day and loses no firm minute.
+- That repeating or reordering deliveries or rulings changes neither the file, the list nor the
+  queries.
 - An added day's revision, meter details and warnings, and which rulings are `unused`.
 - That a newer delivery settles a doubtful total.
 - Which of two versions is kept if they differ only in their method, reason or meter details.
