@@ -68,3 +68,70 @@ Each of these was seen, and follows a written rule or limit, but could hurt a us
 15. One channel in kW stops the run for every meter, and no ruling can set it aside.
 16. Two tied lines of 48, one for the morning and one for the afternoon, give 0 with a warning. They
     share one row in the queries, so no ruling can settle the day.
+
+## 2027-01-07, a second review, at 48540bb
+
+**No new bug.** The one above is still there.
+
+Tried on the built program:
+- 1,000 generated days of mixed lengths, with every queried line marked `add`. A newer whole day
+  settled each as README.md says. Each output, given another sender and fed back, came out the same.
+- A delivery with each comma or line dropped or doubled in turn, or a line break lost, looking for
+  changed answers. Billed files with odd line ends, encodings, quotes and amounts.
+- Odd file names and forms of option, `..` through a link, a limit on file size, four signals during
+  a save, three runs at once, and files that are replaced during a run. No output was left in part.
+- A month for 20,000 meters with 1,240,000 `add` rulings (19 s, 5.7 GB), the same month in
+  five-minute readings with no rulings (19 s, 9.7 GB), 50,000 serials for one day (1 s), and one
+  delivery padded to 4.4 GB (6 s).
+
+Files that the user may not read or write weren't tried, since the review ran as root.
+
+### For the owner to decide
+
+Each of these was seen, on the same day and with the same defaults as above.
+
+**Lost work or warnings, with exit 0**
+
+17. The outputs are only checked for their kind as a run starts. A delivery that was copied to the
+    `--out` name half a second into a large run was replaced, and so were notes under the
+    `--queries-out` name. That's an unlikely slip, but README.md and NOTES.md give no exception.
+18. If two runs overlap, the last to finish wins. A slow run with fewer deliveries took a correction
+    back out of the consolidated file.
+19. If standard error is full or closed, the warnings are lost. A tied day was listed as 48, actual,
+    and nothing in the list marks it as doubtful. `--queries-out` still shows it.
+
+**A doubtful total, with no warning or query**
+
+20. A rejected reading comes back if it's sent again with a new revision. A faulty 4,800 was
+    rejected for a final 96. The same readings, revised two days later, made it 4,800 again.
+21. `add` counts the old meter's substitutes on top of the new one's readings. M1 gives 24 actual,
+    and 24 substituted for the afternoon. M2 gives zeros, and then 48. The day is 96, and not 72.
+22. Marking `add` on a line that already holds both meters' 72 also gives 96, as README.md warns.
+23. One lost comma can make a line's load time its revision. A line of 4,800 that ends in
+    `A,,20270105020000,20270108020000` blocks a correction to 96 that was revised on 6 January.
+24. An actual reading's revision may be before its own day. A correction to 96 that's revised in
+    January 2026, by a slip of the year, loses to the 4,800 that it corrects.
+25. If a 200 line is lost, its days go to the meter above, even if that repeats a date under one
+    header. 6001's 48 became 6002's 480, which had a later revision.
+26. Two registers under one suffix and serial are taken as versions. 48 from one and a later 96 from
+    the other give 96.
+27. A meter's name with an eleventh digit, such as its checksum, is another meter. Its actual 96
+    didn't replace the estimate of 48, and the billed day wasn't listed.
+28. Shorter readings can hide a tie. Half hours of 2 and of 200, and quarters of 1, all with one
+    revision, give 96.
+29. Ditto marks (`"`), typed by hand in a notes column on two rows of the billed file, are read as
+    one quoted cell. The second row's day had moved by 47, and wasn't listed.
+
+**Other**
+
+30. If a new meter's whole day is estimated, no ruling can count it. M1 gives 24 and then actual
+    zeros, and M2 estimates 48. `add` is unused, and rejecting M1 is a fault, so the day stays at
+    24.
+31. A rejection can take away the only estimates, with no warning. A line with a faulty morning and
+    an estimated afternoon was rejected, beside a substitute for the morning. The afternoon went
+    missing.
+32. A delivery for another recipient is merged like any other. If it's the newest, the whole file,
+    with every meter, is addressed to that recipient.
+33. A sender's serial of `=1+1` is written to the queries as it is, for a spreadsheet to run.
+34. An actual reading that replaces a later estimate takes the day's revision back, from 7 January
+    to the 5th, so a system that loads by revision would keep the estimate.
