@@ -660,6 +660,51 @@ test "the queries never replace the run's own rulings or billed days" with scena
   })
 }
 
+// a has a faulty day of 4,800, b has its final 96, and c has the faulty day again.
+fn write_rejected_day() {
+  faulty = List.filled(48, 100)
+  write_file("a", file_of([meter_line(), day_starting(faulty, "A", "20270105020000")]))
+  final = day_starting(List.filled(48, 2), "F14", "20270106020000")
+  write_file("b", file_of([meter_line(), final]))
+  write_file("c", file_of([meter_line(), day_starting(faulty, "A", "20270107020000")]))
+}
+
+const rejected_row = "2027-01-05T02:00:00,M1,30,4800.000,actual,withdrawn,reject"
+const final_row = "2027-01-06T02:00:00,M1,30,96.000,final,withdrawn,"
+
+fn mark_would_be_lost(name: Str, line_number: Int) -> CommandResult {
+  refused(
+    2,
+    "{name}: this run's rulings lack the mark on line {line_number}, so it won't be replaced",
+  )
+}
+
+test "swapping the names of the rulings and the queries erases no ruling" with scenarios {
+  with_tool(() => {
+    write_rejected_day()
+    write_file("q", day_rows([rejected_row.trim_suffix("reject"), final_row]))
+    write_file("r", day_rows([rejected_row]))
+    expect run_billed("a b --rulings q --queries-out r", 4800) == mark_would_be_lost("r", 2)
+    expect read_file("r") == day_rows([rejected_row]) and read_file("out") is none
+  })
+}
+
+test "marked queries are replaced once the rulings have their marks" with scenarios {
+  with_tool(() => {
+    write_rejected_day()
+    write_file("q", day_rows([rejected_row, final_row]))
+    write_file(
+      "r",
+      "meter,suffix,date,revision,serial,minutes,total,quality,ruling\n"
+        + "NMI1,E1,2027-01-04,2027-01-05T02:00:00,M1,30,4800,actual,REJECT",
+    )
+    expect run_billed("a b --queries-out q", 4800) == mark_would_be_lost("q", 2)
+    expect run_billed("a b --rulings r --queries-out q", 4800)
+      == listed("4800.000,96.000,-4704.000", quality: "final")
+    expect read_file("q") == query_heading
+  })
+}
+
 test "a file that the queries may replace is never accepted as a delivery" with scenarios {
   with_tool(() => {
     for contents in [Text(""), query_heading + first_delivery()] {
