@@ -4,6 +4,7 @@ import server/scenarios {
   write_file,
 }
 import ./model { Cell, Fitting, Flag, History, Sent }
+import ./rulings { Ruling }
 import ./run_model { Batch, Batches, Billings, Entry, Verdict, expected_run }
 import ./samples { day_line, day_starting, file_of, meter_line }
 
@@ -679,6 +680,10 @@ fn mark_would_be_lost(name: Str, line_number: Int) -> CommandResult {
   )
 }
 
+fn not_rulings(problem: Str) -> CommandResult {
+  refused(2, "q: this can't be read as rulings ({problem}), so it won't be replaced")
+}
+
 test "swapping the names of the rulings and the queries erases no ruling" with scenarios {
   with_tool(() => {
     write_rejected_day()
@@ -702,6 +707,86 @@ test "marked queries are replaced once the rulings have their marks" with scenar
     expect run_billed("a b --rulings r --queries-out q", 4800)
       == listed("4800.000,96.000,-4704.000", quality: "final")
     expect read_file("q") == query_heading
+  })
+}
+
+// How a row of the old queries gets into the rulings, and whether it then names the same lines.
+table Copying | was: Str     | now: Str     | is_faithful: Bool {
+  exactly     | "M7"         | "M7"         | true
+  lowercase   | "NMI1,E1"    | "nmi1,e1"    | true
+  short_total | "48.000"     | "48"         | true
+  quoted      | "M7"         | "\" M7\""    | true
+  other_why   | "tie"        | "serials"    | true
+  meter       | "NMI1"       | "NMI2"       | false
+  suffix      | "E1"         | "E2"         | false
+  date        | "2027-01-04" | "2027-01-03" | false
+  revision    | "T02"        | "T03"        | false
+  serial      | "M7"         | "m7"         | false
+  minutes     | ",30,"       | ",15,"       | false
+  total       | "48.000"     | "48.000001"  | false
+  quality     | "actual"     | "final"      | false
+}
+
+// `copied` is none if the row is left out of the rulings, and `retyped` if its mark is left alone.
+data OldRow { mark: Ruling?, copied: Copying?, retyped: Verdict? }
+type OldRows = List<OldRow> where it.size <= 4
+
+test "the old queries are replaced exactly if no mark would be lost" (
+  rows: OldRows,
+  has_rulings: Bool,
+  is_from_windows: Bool,
+) with scenarios {
+  var marked = Text(query_heading), given = List<Text>(), lost = List<Int>()
+  for at, row in rows {
+    cells = "NMI1,E1,2027-01-04,2027-01-05T02:00:0{at},M7,30,48.000,actual,tie"
+    mark = row.mark?.name else ""
+    word = row.retyped?.cell else mark
+    marked.add("{cells},{mark}\n")
+    if row.copied is some(how) { given.push("{cells.replace(how.was, how.now)},{word}\n") }
+    is_kept = has_rulings and row.copied?.is_faithful == true and word.lower_ascii() == mark
+    if mark != "" and not is_kept { lost.push(at + 2) }
+  }
+
+  if is_from_windows { marked = marked.replace("\n", "\r\n") }
+  with_tool(() => {
+    write_file("q", marked)
+    write_file("r", query_heading + given.reversed().join(""))
+    result = run_command("a --queries-out q -o out{if has_rulings { " --rulings r" } else { "" }}")
+    if lost.first() is some(line_number) {
+      expect result == mark_would_be_lost("q", line_number)
+      expect read_file("q") == marked and read_file("out") is none
+    } else {
+      expect result.exit_code == 0 and read_file("q") == query_heading
+    }
+  })
+}
+
+test "old queries that can't be read as rulings are kept, since they may hold marks"
+    with scenarios {
+  with_tool(() => {
+    write_rejected_day()
+    write_file("r", day_rows([rejected_row]))
+    (rows, problem): (List<Text>, Text) = each(
+      ([rejected_row + "ed"], "'rejected' isn't reject or add"),
+      ([rejected_row + ",ask Sam"], "a row has a different number of cells than the header"),
+      (
+        [rejected_row.replace("T02:00:00", "")],
+        "'2027-01-05' isn't a time such as 2027-01-31T02:00:00",
+      ),
+      (
+        [rejected_row, rejected_row.replace("reject", "add")],
+        "a line of NMI1 E1 2027-01-04 is marked both reject and add",
+      ),
+    )
+    command = "a b --rulings r --queries-out q -o out"
+    write_file("q", day_rows(rows))
+    expect run_command(command) == not_rulings("line {rows.size + 1}: {problem}")
+    expect read_file("q") == day_rows(rows)
+
+    latin = concat([day_rows([final_row]), [0xe9]])
+    write_file("q", latin)
+    expect run_command(command) == not_rulings("it isn't UTF-8 text")
+    expect read_file_bytes("q") == latin and read_file("out") is none
   })
 }
 
