@@ -2,10 +2,7 @@
 
 ## Open questions
 
-- May `--queries-out` name the run's own rulings or billed file, if that has the queries' header?
-  The ticket would replace it, but the office's marks would be lost. It's refused, by rule 6.
-- May it replace queries that a spreadsheet has saved with a byte-order mark? Their first line isn't
-  exactly the header, so they're refused.
+None.
 
 ## Rules that must always hold
 
@@ -28,6 +25,8 @@
     rulings.
 13. A run that succeeds with `--queries-out` gives the same consolidated file, standard output and
     warnings as it would without it.
+14. Saving the queries never erases a mark that was there when the run began, unless the run's
+    rulings have it.
 
 ## Other rules
 
@@ -66,6 +65,8 @@
 - `--out` only replaces a file that's empty or that has the sender MERGED.
 - Naming one file for `--out` and `--queries-out` is a wrong argument. If that only shows once the
   consolidated file exists, as with a link that led nowhere, it's kept, and the exit code is 3.
+- The old queries' marks are checked after the billed file and the rulings are read, and before the
+  deliveries. The message gives the line of the first mark that would be lost.
 - A folder or a pipe in place of either output is a failed save (exit 3). Both may be /dev/null.
 - If the queries can't be saved, the days and the rulings still get their warnings.
 - A run that's killed as it saves may leave a hidden temporary file beside either output.

@@ -134,10 +134,14 @@ That warns of the two doubtful days, saves the queries that are shown above, and
 The next morning, add `--rulings example/doubtful/rulings.csv`. The list then has both settled days,
 and tmp/queries.csv has just its header.
 
-**The new queries replace the old, even if they've been marked,** so copy marked rows to the rulings
-file first. FILE is only replaced if it's empty, or its first line is exactly the queries' header,
-ending in LF or CR LF, with no byte-order mark. Any other file is a wrong argument, and so is the
-run's own `--rulings`, `--billed` or `--out` file. Then nothing is written.
+**Copy marked rows to the rulings file before the next run,** or it's refused. FILE is only replaced
+if it's empty, or if all of these hold:
+- Its first line is exactly the queries' header, ending in LF or CR LF, with no byte-order mark.
+- It can be read as rulings.
+- This run's rulings give each of its marked rows the same ruling, for the same eight cells.
+
+Any other file is a wrong argument, and so is the run's own `--rulings`, `--billed` or `--out` file.
+Then nothing is written. To drop a mark on purpose, blank it in FILE, or remove FILE.
 
 The consolidated file is saved first, then the queries, and then the list is printed. If the queries
 can't be saved, the exit code is 3 and there's no list.
@@ -156,6 +160,8 @@ can't be saved, the exit code is 3 and there's no list.
   formula, so import the columns as text.
 - The two files are saved one after the other, so a failed run, or two different runs at once, can
   leave one run's consolidated file beside another's queries. Running it again mends that.
+- Both outputs are only checked as a run starts, so **a mark that's made during a run is lost,** and
+  so is any file that's put in an output's place meanwhile.
 - Don't redirect standard output to a file that the run saves. The save replaces it, and the list
   is lost.
 - Nothing is remembered between runs. If a delivery is left out, an estimate can take the place of
@@ -230,6 +236,8 @@ a rejected line's readings out of the consolidated file.
 - The header that's chosen is the newest, and of those, the one whose recipient sorts last.
 - The program changes files only by one whole save of the output and then, with `--queries-out`, one
   of the queries. Both paths have passed their checks for replacing a file before either is saved.
+- With `--queries-out`, neither is saved unless each mark that was read from the old queries is in
+  the run's rulings, with the same eight cells. Reading the marks is only tested.
 - Nothing is saved once a fault is reported in a delivery, the billed file or the rulings, and none
   of them is read after a save. That each malformed file is reported is only tested.
 - The moves and the queries are only printed once each save has succeeded.

@@ -44,6 +44,7 @@ claim before save_queries(_, _, _, _) { save_output returned _ and save_queries 
 // Each is of a path that was found safe to replace.
 claim before save_output(path, _, _) { may_replace(path) returned true }
 claim before save_queries(file, _, _, _) { reason_to_keep(file.path()) returned none }
+claim before save_queries(file, _, _, _) { check_marks(file) returned _ }
 
 // One fault in any file stops the run before anything is written.
 claim before io.save_with(_, _, _) { load_delivery never failed and read_billed never failed }
@@ -82,7 +83,13 @@ fn run(options: Options) {
   claim before io.save_with(_, _, _) { load_delivery.calls.size == options.deliveries.size }
   claim before io.save_with(_, _, _) { options.rulings is none or settle returned _ }
   claim before io.save_with(_, _, _) {
-    if options.queries_out is some(file) { reason_to_keep(file.path()) returned none }
+    if options.queries_out is some(file) {
+      reason_to_keep(file.path()) returned none and check_marks(file) returned _
+    }
+  }
+
+  claim before check_marks(_, compared) {
+    compared.rows.is_empty() or any read_rulings(_) returned own { compared.rows == own.rows }
   }
 
   claim before io.write_stdout(_) { options.queries_out is none or save_queries returned _ }
@@ -96,15 +103,16 @@ fn run(options: Options) {
 
   out = options.out.path()
   if not (may_replace(out) catch e { fail Failure.bad_argument(e.unquoted()) }) {
-    fail Failure.bad_argument(
-      "{options.out.text()}: this isn't a consolidated file, so it won't be replaced"
-    )
+    fail not_replaced(options.out, "this isn't a consolidated file")
   }
 
   if options.queries_out is some(file) { check_queries_out(file, options) }
 
   billed = options.billed.map(file => read_billed(file))
-  var docket = Docket(options.rulings.map(file => read_rulings(file)) else Rulings())
+  given = options.rulings.map(file => read_rulings(file)) else Rulings()
+  if options.queries_out is some(file) { check_marks(file, given) }
+
+  var docket = Docket(given)
   var archive = Archive(), ledger = Ledger(), headers = List<FileHeader>()
   for file in options.deliveries {
     delivery = load_delivery(edit archive, edit docket, file)
@@ -219,10 +227,16 @@ fn may_replace(path: Path) -> Bool {
 }
 
 fn check_queries_out(file: cli.File, options: Options) {
-  found = reason_to_keep(file.path(), options) catch e { fail Failure.bad_argument(e.unquoted()) }
-  if found is some(reason) {
-    fail Failure.bad_argument("{file.text()}: {reason}, so it won't be replaced")
-  }
+  found = reason_to_keep(file.path(), options) catch e { fail unchecked(file, e) }
+  if found is some(reason) { fail not_replaced(file, reason) }
+}
+
+fn not_replaced(file: cli.File, reason: Str) -> Failure {
+  :bad_argument("{file.text()}: {reason}, so it won't be replaced")
+}
+
+fn unchecked(file: cli.File, error: io.Error) -> Failure {
+  not_replaced(file, "this can't be checked ({error.unquoted()})")
 }
 
 // The file's kind isn't enough here, since queries are valid as rulings, and even as billed days.
@@ -262,6 +276,33 @@ fn may_hold_queries(path: Path) -> Bool {
   var reader = io.reader(path)
   _ = reader.fill(header.size + "\r\n".size)
   ["\n", "\r\n"].any(ending => reader.buffered().starts_with("{header}{ending}"))
+}
+
+// The office may have marked the old queries, or named its rulings in their place.
+fn check_marks(file: cli.File, given: Rulings) {
+  claim if succeeds {
+    any read_marks(read_file) returned marks { read_file == file and given.includes(marks) }
+  }
+
+  if read_marks(file).first_not_in(given) is some(row) {
+    fail not_replaced(file, "this run's rulings lack the mark on line {row.line_number}")
+  }
+}
+
+fn read_marks(file: cli.File) -> Rulings {
+  contents = read_replaced(file.path()) catch e { fail unchecked(file, e) }
+  if contents.is_empty() { return Rulings() }
+
+  refusal = "this can't be read as rulings"
+  text = contents.into_text() else fail not_replaced(file, "{refusal} (it isn't UTF-8 text)")
+  rulings.parse(text) catch e {
+    fail not_replaced(file, "{refusal} (line {e.line_number}: {e.problem})")
+  }
+}
+
+// What a save at this path would erase.
+fn read_replaced(path: Path) -> List<u8> {
+  if io.stat(path)?.kind == :file { io.read(path) } else { [] }
 }
 
 fn read_text(file: cli.File) -> Text {

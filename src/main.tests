@@ -1,7 +1,7 @@
 // These tests run the real main on a simulated machine.
 import server/scenarios {
-  CommandResult, check_all_or_nothing, check_concurrent, read_file, read_file_bytes, run_command,
-  write_file,
+  CommandResult, check_all_or_nothing, check_concurrent, main_host, read_file, read_file_bytes,
+  run_command, write_file,
 }
 import ./model { Cell, Fitting, Flag, History, Sent }
 import ./rulings { Ruling }
@@ -611,9 +611,9 @@ test "saved queries are only printed if that's asked for too" with scenarios {
   })
 }
 
-test "the queries replace an empty file, or one that starts with their header" with scenarios {
+test "the queries replace an empty file, or unmarked queries" with scenarios {
   with_tool(() => {
-    for contents in [Text(""), query_heading, morning_rulings().replace("\n", "\r\n")] {
+    for contents in [Text(""), query_heading, morning_queries().replace("\n", "\r\n")] {
       write_file("q", contents)
       expect run_command("a --queries-out q -o out") == CommandResult {}
       expect read_file("q") == query_heading
@@ -787,14 +787,23 @@ test "old queries that can't be read as rulings are kept, since they may hold ma
     write_file("q", latin)
     expect run_command(command) == not_rulings("it isn't UTF-8 text")
     expect read_file_bytes("q") == latin and read_file("out") is none
+
+    main_host().edit_disk(disk => disk.denied = ["q"])
+    expect run_command(command)
+      == refused(2, "q: this can't be checked (q: access is denied), so it won't be replaced")
   })
 }
 
 test "a file that the queries may replace is never accepted as a delivery" with scenarios {
   with_tool(() => {
-    for contents in [Text(""), query_heading + first_delivery()] {
+    cases: List<(Text, Int)> = [
+      ("", 1),
+      (morning_queries(), 1),
+      (query_heading + first_delivery(), 2),
+    ]
+    for (contents, exit_code) in cases {
       write_file("q", contents)
-      expect run_command("a q --queries-out q -o out").exit_code == 1
+      expect run_command("a q --queries-out q -o out").exit_code == exit_code
       expect read_file("q") == contents and read_file("out") is none
     }
   })

@@ -55,6 +55,13 @@ fn Rulings.find(self, key: ChannelDay, label: Label) -> Ruling? {
 pub fn Rulings.is_empty(self) -> Bool { @by_day.is_empty() }
 pub fn Rulings.has_day(self, key: ChannelDay) -> Bool { @by_day.has(key) }
 
+// The first row whose eight cells don't have the same ruling in `other`.
+pub fn Rulings.first_not_in(self, other: Rulings) -> Row? {
+  claim (result is none) == other.includes(self)
+
+  @rows.first_where(row => other.find(row.key, row.label) != row.ruling)
+}
+
 pub fn Rulings.on(self, line: DeliveredDay) -> Ruling? {
   // Only the rows for the line's own day count, and neither their order nor their repeats do.
   spec label = Label.of(line)
@@ -66,4 +73,10 @@ pub fn Rulings.on(self, line: DeliveredDay) -> Ruling? {
   key = key_of(line)
   if not @has_day(key) { return none }  // Nearly every line ends here, without being added up.
   @find(key, Label.of(line))
+}
+
+pub spec fn Rulings.includes(self, other: Rulings) -> Bool {
+  every row in other.rows {
+    @rows.any(own => own.key == row.key and own.label == row.label and own.ruling == row.ruling)
+  }
 }
