@@ -673,6 +673,27 @@ fn write_rejected_day() {
 const rejected_row = "2027-01-05T02:00:00,M1,30,4800.000,actual,withdrawn,reject"
 const final_row = "2027-01-06T02:00:00,M1,30,96.000,final,withdrawn,"
 
+test "a rejected reading that's sent again is used, with a warning until it's rejected too"
+    with scenarios {
+  with_tool(() => {
+    write_rejected_day()
+    write_file("r", day_rows([rejected_row]))
+    warning = "consolidate: warning: NMI1 E1 2027-01-04: "
+      + "a rejected line may have been resent with a later revision\n"
+    expect run_billed("a b c --rulings r", 96) == listed("96.000,4800.000,4704.000", warning)
+
+    again = "2027-01-07T02:00:00,M1,30,4800.000,actual,resent,"
+    command = "a b c --rulings r --queries -o out"
+    expect run_command(command) == CommandResult {
+      stdout: day_rows([final_row.replace("withdrawn", "resent"), again]),
+      stderr: warning,
+    }
+
+    write_file("r", day_rows([rejected_row, "{again}reject"]))
+    expect run_command(command) == CommandResult { stdout: query_heading }
+  })
+}
+
 fn mark_would_be_lost(name: Str, line_number: Int) -> CommandResult {
   refused(
     2,
