@@ -147,6 +147,13 @@ test "a run on versions that mostly tie matches the model" (history: History, fl
   compare_day_with_model(tied)
 }
 
+// The others depend on the rulings' line numbers, or on the billed file.
+fn day_warnings_in(stderr: Str) -> List<Text> {
+  stderr.lines()
+    .filter(line => line.starts_with("consolidate: warning: NMI"))
+    .map(line => Text(line))
+}
+
 fn compare_rulings_with_model(batches: [Batch], billings: Billings, verdicts: [Verdict]) {
   expected = expected_run(batches, billings, verdicts)
   with_tool(() => {
@@ -168,7 +175,9 @@ fn compare_rulings_with_model(batches: [Batch], billings: Billings, verdicts: [V
     write_file("r", query_heading + (expected.rulings.reversed() + expected.rulings).join(""))
     again = "{(names.reversed() + names).join(" ")} -o again --rulings r"
     expect run_command("{again} -b billed").stdout == expected.list
-    expect run_command("{again} --queries").stdout == expected.queries
+    queried = run_command("{again} --queries")
+    expect queried.stdout == expected.queries
+    expect day_warnings_in(queried.stderr) == day_warnings_in(expected.warnings)
     expect read_file("again") == expected.file
   })
 }
@@ -184,6 +193,45 @@ test "a run with rulings matches the model" (
 test "rulings on one day match the model" (history: History, verdicts: [Verdict; 6])
     with scenarios {
   compare_rulings_with_model(one_day(history), [:over; 6], verdicts)
+}
+
+// How a line differs when it's sent again. Only its reasons may, if it's to count as resent.
+type Difference = reasons | serial | minutes | total | quality | date
+
+fn sent_again(first: Entry, difference: Difference, other: Sent) -> Entry {
+  var again = copy first
+  again.sent.revision = other.revision
+  match difference {
+    :reasons => for edit cell in again.sent.cells { cell.reason = other.cells[0].reason }
+    :serial => again.sent.fitting = other.fitting
+    :minutes => again.sent.span = other.span
+    :total => again.sent.cells[0].watt_hours = other.cells[0].watt_hours
+    :quality => again.sent.cells[0].flag = other.cells[0].flag
+    :date => again.date = :new_year
+  }
+
+  again
+}
+
+// A line is rejected, and comes twice more, at any revision. Zeros have one total at any length.
+test "a rejected line that's sent again matches the model" (
+  line: Sent,
+  is_zero: Bool,
+  repeats: [(Difference, Sent); 2],
+  verdicts: [Verdict; 2],
+  rival: Sent,
+) with scenarios {
+  var first = Entry { stream: :imports, date: :eve, sent: line }
+  if is_zero {
+    for edit cell in first.sent.cells { cell.watt_hours = 0 }
+  }
+
+  // This one is firm throughout, so that the rejections aren't a fault.
+  firm = Sent { ..rival, cells: rival.cells.map(cell => Cell { ..cell, flag: :final }) }
+  again = repeats.map(((difference, other)) => sent_again(first, difference, other))
+  batch = Batch { hour: 1, recipient: :office, entries: [first, again[0], again[1]] }
+  marks: List<Verdict> = [:reject, verdicts[0], verdicts[1]]
+  compare_rulings_with_model([batch] + one_day([firm]), [:over; 6], marks)
 }
 
 // Most lines get one of two serials and are marked add, so that it usually applies.

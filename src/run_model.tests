@@ -159,7 +159,7 @@ pub fn expected_run(batches: [Batch], billings: Billings, verdicts: [Verdict] = 
   var billed = "meter,suffix,date,total\n"
   var list = "meter,suffix,date,billed,now,change,unit,quality\n"
   var queries = "meter,suffix,date,revision,serial,minutes,total,quality,why,ruling\n"
-  var by_kind = List.filled(4, Text(""))
+  var by_kind = List.filled(5, Text(""))
   var undelivered = List<Text>(), meter_header = ""
   for stream in Stream.all {
     for date in When.all {
@@ -191,7 +191,8 @@ pub fn expected_run(batches: [Batch], billings: Billings, verdicts: [Verdict] = 
       lines.extend(day[if day[0] == meter_header { 1 } else { 0 }..])
       meter_header = day[0]
       var why = List<Text>()
-      for kind, (word, warning) in day_warnings(name, history, meters) {
+      rejected = delivered.filter(sent => not history.has(sent))
+      for kind, (word, warning) in day_warnings(name, history, rejected, meters) {
         by_kind[kind].add(warning)
         if warning != "" { why.push(word) }
       }
@@ -234,13 +235,19 @@ pub fn expected_run(batches: [Batch], billings: Billings, verdicts: [Verdict] = 
   }
 }
 
-fn day_warnings(name: Str, history: List<Sent>, meters: [List<Sent>]) -> List<(Text, Text)> {
+fn day_warnings(
+  name: Str,
+  history: List<Sent>,
+  rejected: [Sent],
+  meters: [List<Sent>],
+) -> List<(Text, Text)> {
   apart: List<List<Sent>> = if meters.is_empty() { [history] } else { meters }
   [
     ("tie", dispute_warning(name, disputed_half_hours(apart))),
     ("serials", if meters.is_empty() { serials_warning(name, history) } else { "" }),
     ("lengths", lengths_warning(name, doubtful_half_hours(apart))),
     ("withdrawn", withdrawn_warning(name, withdrawn_half_hours(apart))),
+    ("resent", resent_warning(name, history, rejected)),
   ]
 }
 
@@ -269,4 +276,15 @@ fn withdrawn_warning(day: Str, count: Int) -> Text {
   if count == 0 { return "" }
   "consolidate: warning: {day}: later substitutes may have withdrawn the actual readings used in "
     + "{count.with_noun("half hour", "half hours")}\n"
+}
+
+fn resent_warning(day: Str, history: [Sent], rejected: [Sent]) -> Text {
+  is_resent = rejected.any(
+    first => history.any(
+      again => again.revision > first.revision
+        and row_of(Sent { ..again, revision: first.revision }) == row_of(first)
+    )
+  )
+  if not is_resent { return "" }
+  "consolidate: warning: {day}: a rejected line may have been resent with a later revision\n"
 }
