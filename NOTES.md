@@ -13,9 +13,10 @@ None.
 4. The quality records give every half hour of a day its own quality, with no gap or overlap.
 5. A billed day is listed if its total has moved, by however little, and not otherwise.
 6. A bad delivery or a crash never leaves an output partly written, and no input is overwritten.
-7. Each day that README.md describes under `serials`, `lengths` or `withdrawn` gets that warning
-   once, and no other day does. A warning changes neither the file, the list nor the exit code.
-8. Repeating or reordering deliveries changes no warning.
+7. Each day that README.md describes under `serials`, `lengths`, `withdrawn` or `resent` gets that
+   warning once, and no other day does. A warning changes neither the file, the list nor the exit
+   code.
+8. Repeating or reordering deliveries changes no warning. Doing so to rulings changes no day's.
 9. Whatever the rulings, if a firm reading was delivered for a minute, no estimated or missing one
    is used for it. A half hour that's only partly firm still has its worst quality.
 10. A ruling changes only its own day. Repeating or reordering deliveries or rulings never changes
@@ -70,9 +71,9 @@ None.
 - A folder or a pipe in place of either output is a failed save (exit 3). Both may be /dev/null.
 - If the queries can't be saved, the days and the rulings still get their warnings.
 - A run that's killed as it saves may leave a hidden temporary file beside either output.
-- Warnings come by kind: ties, serials, lengths, withdrawn, unused rulings, and then billed days
-  that no delivery covers. The first four are each sorted by meter, suffix and date. Unused rulings
-  are in their file's order, and a repeated row gets a warning each time.
+- Warnings come by kind: ties, serials, lengths, withdrawn, resent, unused rulings, and then billed
+  days that no delivery covers. The first five are each sorted by meter, suffix and date. Unused
+  rulings are in their file's order, and a repeated row gets a warning each time.
 - Meters, suffixes and serials are sorted by their bytes, even if they're all digits. In the
   queries, minutes and totals are sorted by size, and qualities worst first.
 - Billed days that no delivery covers aren't listed. A warning counts them.
@@ -87,6 +88,7 @@ None.
 - Both rulings for the same eight cells is a fault at the later row, even if they name no line.
 - A rejected line still can't change what its channel measures, and its file still counts for the
   output's header. A day whose lines are all rejected counts as never delivered.
+- `resent` needs the rejected line itself among the deliveries. A `reject` row alone is `unused`.
 - If rejections take the last firm reading from several days, the fault names the first by meter,
   suffix and date.
 - Under `add`, a serial's lines include those with no firm reading, marked or not. Such a line with

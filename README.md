@@ -72,7 +72,8 @@ both, see [the morning's run](#the-mornings-run).
 
     tmp/main example/doubtful/*day.csv --queries --out tmp/all.csv > tmp/queries.csv
 
-There's a row for each delivered line (300 record) of every day with one of the four warnings.
+There's a row for each delivered line (300 record) of every day with one of those four warnings, or
+one that [a ruling leaves](#doubts-that-a-ruling-leaves).
 `total` and `quality` (the worst) are the line's own, and `why` names the day's warnings.
 
     meter,suffix,date,revision,serial,minutes,total,quality,why,ruling
@@ -105,7 +106,8 @@ That gives no warning, and prints:
 A row names every line that would give its first eight cells, with totals compared as amounts.
 
 - **`reject`** sets those lines aside, as if they had never come, but they're still checked for
-  faults. It's a fault to take away the last firm reading for any minute.
+  faults, and remembered for `resent`. They aren't in the queries. It's a fault to take away the
+  last firm reading for any minute.
 - **`add`** says that a meter was replaced that day. It applies, after rejections, only if all the
   day's lines that have a firm reading are marked `add`, and they have exactly two serials, with no
   blank. So a new firm line makes it lapse, and the day is queried again. When it applies:
@@ -117,6 +119,17 @@ A row names every line that would give its first eight cells, with totals compar
 
 A row that names no delivered line, or whose `add` doesn't apply, gets an `unused` warning. Another
 word, a malformed cell, or both rulings for the same eight cells is a fault.
+
+### Doubts that a ruling leaves
+
+A warning here changes no reading. It comes after `withdrawn`, and puts its day in the queries.
+
+- **`resent`:** a line that isn't rejected has the serial, minutes, total and quality of one of the
+  day's rejected lines, and a later revision. The sender may mean it, so it's chosen like any other
+  line, and **a rejected reading may be back.** The warning is given even if that line isn't used.
+  - If it's still wrong, reject the new line too.
+  - If it's right after all, take the old line's `reject` out of the rulings.
+  - A newer delivery doesn't clear it.
 
 ## The morning's run
 
@@ -212,12 +225,14 @@ revision is at most 24 hours after the time that was read from its file's header
 
 Each step here is proved by itself. That they fit together is only tested, and that includes keeping
 a rejected line's readings out of the consolidated file.
-- A line's total is the exact sum of its readings, and its quality is their worst.
+- A line is named by its own revision, serial and minutes. Its total is the exact sum of its
+  readings, and its quality is their worst.
 - A line has a ruling exactly if a row for its own day names it with that ruling, so the rows' order
-  and repeats don't affect that. That a line is named by its own revision, serial and minutes is
-  only tested.
+  and repeats don't affect that.
 - Exactly the rejected lines are taken out of a delivery.
 - Rejections are refused exactly if a minute with a firm reading would be left with none.
+- The days found for `resent` are exactly those that it describes, among the lines that were
+  delivered for days with a ruling.
 - `add` applies to a day exactly if its remaining firm lines are all marked, and have two serials
   with no blank.
 - Under `add`, each serial's readings are the best of its own lines'. If their firm ones cover a

@@ -29,6 +29,7 @@ pub data Warnings {
   serials: List<(ChannelDay, List<Text>)>,
   lengths: List<(ChannelDay, Int)>,
   withdrawn: List<(ChannelDay, Int)>,
+  resent: List<ChannelDay>,
 }
 
 pub type Archive {
@@ -244,12 +245,14 @@ pub fn Archive.day(self, key: ChannelDay) -> Day? {
   versions.consolidate()
 }
 
-pub fn Archive.warnings(self) -> Warnings {
+// The caller finds the resent days, since rejected lines never get here.
+pub fn Archive.warnings(self, take resent: List<ChannelDay>) -> Warnings {
   Warnings {
     ties: @disputes(),
     serials: @mixed_serials(),
     lengths: @doubts(),
     withdrawn: @withdrawals(),
+    resent,
   }
 }
 

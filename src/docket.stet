@@ -131,6 +131,24 @@ fn loses_firm_reading(delivered: [DeliveredDay], kept: [DeliveredDay]) -> Bool {
   false
 }
 
+// The days on which a rejected line has come again, in order. Call this after the last delivery.
+pub fn Docket.resent_days(self) -> List<ChannelDay> {
+  claim every key: ChannelDay {
+    result.has(key) == (@lines.get(key) is some(lines) and @is_resent(lines))
+  }
+
+  @lines.keys().filter(key => @has_resent_line(@lines[key])).sorted()
+}
+
+fn Docket.has_resent_line(self, lines: [DeliveredDay]) -> Bool {
+  claim result == @is_resent(lines)
+
+  rejected = lines.filter(line => @rulings.on(line) == :reject).map(Label.of)
+  if rejected.is_empty() { return false }
+  kept = lines.filter(line => @rulings.on(line) != :reject).map(Label.of)
+  kept.any(label => rejected.any(earlier => label.repeats(earlier)))
+}
+
 fn Docket.why_unused(self, row: Row, archive: Archive) -> Reason? {
   if not @names_a_line(row) { return :no_line }
   if row.ruling == :add and not archive.has_replacement(row.key) { return :not_added }
@@ -169,6 +187,20 @@ spec fn Docket.keeps_firm_readings(self, lines: [DeliveredDay]) -> Bool {
   every slot in 0..288 {
     if lines.any(line => line.is_firm_at(slot)) {
       lines.any(line => line.is_firm_at(slot) and @rulings.on(line) != :reject)
+    }
+  }
+}
+
+// The `resent` warning in README.md, written apart from the code that it checks.
+spec fn Docket.is_resent(self, lines: [DeliveredDay]) -> Bool {
+  opaque
+
+  any first in lines {
+    any again in lines {
+      @rulings.on(first) == :reject
+        and @rulings.on(again) != :reject
+        and Label.of(again).revised > Label.of(first).revised
+        and Label { ..Label.of(again), revised: Label.of(first).revised } == Label.of(first)
     }
   }
 }

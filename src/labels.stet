@@ -16,6 +16,8 @@ pub const columns: List<Text> = [
 
 pub fn Label.of(line: DeliveredDay) -> Label {
   spec own = line.versions.readings(line.meter.length)
+  claim result.revised == line.revised and result.serial == line.meter.equipment.serial
+  claim result.minutes == line.meter.length.minutes
   claim result.total.units == own.sum(reading => reading.energy.units)
   claim own.all(reading => result.quality.rank <= reading.rank())
   claim own.any(reading => result.quality == reading.quality())
@@ -29,6 +31,13 @@ pub fn Label.of(line: DeliveredDay) -> Label {
     total: readings.sum(reading => reading.energy),
     quality: worst.quality(),
   }
+}
+
+// Only the revision differs, and this one's is later.
+pub fn Label.repeats(self, earlier: Label) -> Bool {
+  @revised > earlier.revised
+    and (@serial, @minutes, @total, @quality)
+      == (earlier.serial, earlier.minutes, earlier.total, earlier.quality)
 }
 
 pub fn Label.sort_key(self) -> (Moment, Str, Int, Energy, Int) {

@@ -97,7 +97,7 @@ fn run(options: Options) {
   claim if succeeds { io.save_with returned _ }
   claim if succeeds and options.queries_out is not none { save_queries returned _ }
   claim if succeeds { warn_of_serials returned _ and warn_of_lengths returned _ }
-  claim if succeeds { warn_of_withdrawals returned _ }
+  claim if succeeds { warn_of_withdrawals returned _ and warn_of_resent returned _ }
   claim if succeeds and options.queries { list_queries returned _ }
   claim if succeeds and options.billed is not none { list_moves returned _ }
 
@@ -123,11 +123,12 @@ fn run(options: Options) {
   unused = options.rulings.map(file => settle(edit archive, docket, file))
   save_output(out, archive, output.newest_of(headers))
 
-  warnings = archive.warnings()
+  warnings = archive.warnings(docket.resent_days())
   warn_of_disputes(warnings)
   warn_of_serials(warnings)
   warn_of_lengths(warnings)
   warn_of_withdrawals(warnings)
+  warn_of_resent(warnings)
   if (options.rulings, unused) is (some(file), some(rows)) { warn_of_unused(file, rows) }
   if options.queries_out is some(file) { save_queries(file, out, ledger, warnings) }
   if options.queries { list_queries(ledger, warnings) }
@@ -163,6 +164,12 @@ fn warn_of_withdrawals(warnings: Warnings) {
   for (key, count) in warnings.withdrawn {
     half_hours = count.with_noun("half hour", "half hours")
     warn("{key}: later substitutes may have withdrawn the actual readings used in {half_hours}")
+  }
+}
+
+fn warn_of_resent(warnings: Warnings) {
+  for key in warnings.resent {
+    warn("{key}: a rejected line may have been resent with a later revision")
   }
 }
 

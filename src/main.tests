@@ -721,7 +721,7 @@ fn write_rejected_day() {
 const rejected_row = "2027-01-05T02:00:00,M1,30,4800.000,actual,withdrawn,reject"
 const final_row = "2027-01-06T02:00:00,M1,30,96.000,final,withdrawn,"
 
-test "a rejected reading that's sent again is used, with a warning until it's rejected too"
+test "a rejected reading that's sent again is used, with a warning until that's settled"
     with scenarios {
   with_tool(() => {
     write_rejected_day()
@@ -737,8 +737,10 @@ test "a rejected reading that's sent again is used, with a warning until it's re
       stderr: warning,
     }
 
-    write_file("r", day_rows([rejected_row, "{again}reject"]))
-    expect run_command(command) == CommandResult { stdout: query_heading }
+    for settled in [day_rows([rejected_row, "{again}reject"]), day_rows([])] {
+      write_file("r", settled)
+      expect run_command(command) == CommandResult { stdout: query_heading }
+    }
   })
 }
 

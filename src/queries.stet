@@ -47,6 +47,7 @@ fn reasons(warnings: Warnings) -> List<Reason> {
   for (key, _) in warnings.serials { all.push(Reason { key, word: "serials" }) }
   for (key, _) in warnings.lengths { all.push(Reason { key, word: "lengths" }) }
   for (key, _) in warnings.withdrawn { all.push(Reason { key, word: "withdrawn" }) }
+  for key in warnings.resent { all.push(Reason { key, word: "resent" }) }
   all.sort_with((a, b) => a.key < b.key)
   all
 }

@@ -83,7 +83,7 @@ fn check_round_trip(lines: List<Text>) {
   var archive = Archive(), ledger = Ledger(), printed = ""
   archive.load(delivery)
   ledger.add(delivery.days)
-  ledger.write(archive.warnings(), piece => printed.add(piece.utf8_lossy()))
+  ledger.write(archive.warnings(resent: []), piece => printed.add(piece.utf8_lossy()))
   rulings = parse(printed.replace(",\n", ",add\n"))
   expect delivery.days.all(line => rulings.on(line) == :add)
   expect rulings.rows.all(row => delivery.days.any(line => Label.of(line) == row.label))
