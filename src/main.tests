@@ -594,6 +594,54 @@ test "a new meter's estimates for the time before it was fitted aren't added" wi
   })
 }
 
+fn overlap_warning(count: Int) -> Text {
+  "consolidate: warning: NMI1 E1 2027-01-04: the two meters' readings overlap in {count} half hours, "
+    + "so some energy may have been added twice\n"
+}
+
+// The old meter's afternoon is substituted, though the new meter measured it.
+fn write_substituted_afternoon() {
+  write_file("a", file_of([
+    meter_line(),
+    day_starting(List.filled(48, 1), "V", "20270105020000"),
+    "400,1,24,A,,",
+    "400,25,48,S14,0,",
+    meter_line(serial: "M2"),
+    day_starting(List.filled(24, 0) + List.filled(24, 2), "A", "20270105020000"),
+  ]))
+}
+
+test "an afternoon that both meters give is added, with a warning" with scenarios {
+  with_tool(() => {
+    write_substituted_afternoon()
+    mark_all_add("a")
+    expect run_billed("a --rulings r", 72)
+      == listed("72.000,96.000,24.000", overlap_warning(24), "substituted")
+    expect run_command("a --rulings r --queries -o out") == CommandResult {
+      stdout: day_rows([
+        "2027-01-05T02:00:00,M1,30,48.000,substituted,overlap,",
+        "2027-01-05T02:00:00,M2,30,48.000,actual,overlap,",
+      ]),
+      stderr: overlap_warning(24),
+    }
+  })
+}
+
+test "the meters may share the half hour of the swap, but not two" with scenarios {
+  with_tool(() => {
+    (shared_count, total, warning) =
+      each((1, "73.000", Text("")), (2, "74.000", overlap_warning(2)))
+    write_file("a", file_of([
+      meter_line(serial: "M7"),
+      day_starting(List.filled(24 + shared_count, 1), "A", "20270105020000"),
+      meter_line(serial: "M8"),
+      day_starting(List.filled(24, 0) + List.filled(24, 2), "A", "20270105020000"),
+    ]))
+    mark_all_add("a")
+    expect run_billed("a --rulings r", 0) == listed("0.000,{total},{total}", warning)
+  })
+}
+
 // In a, meter 6001 is replaced, and 6002 has a faulty reading. b has its substitute.
 fn write_morning() {
   revised = "20270105020000"
