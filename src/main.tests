@@ -257,6 +257,26 @@ test "a replaced meter matches the model" (
   compare_rulings_with_model(one_day(lines + [other]), [:over; 6], verdicts)
 }
 
+// Each day has two meters that are added up, and the rejected first version of one's line.
+test "several days with both of a ruling's warnings match the model" (days: [Entry; 3])
+    with scenarios {
+  var batches = List<Batch>(), verdicts = List<Verdict>()
+  for day in days {
+    firm = Sent {
+      ..day.sent,
+      cells: day.sent.cells[1..] + [Cell { flag: :actual, watt_hours: 1, reason: :unstated }],
+    }
+
+    lines = [(Fitting.original, 1), (Fitting.original, 2), (Fitting.replaced, 2)]
+    entries =
+      lines.map(((fitting, revision)) => Entry { ..day, sent: Sent { ..firm, fitting, revision } })
+    batches.push(Batch { hour: 1, recipient: :office, entries })
+    verdicts.extend([Verdict.reject, :add, :add])
+  }
+
+  compare_rulings_with_model(batches, [:over; 6], verdicts)
+}
+
 test "the header comes from the newest delivery" with scenarios {
   with_tool(() => {
     write_file("c", "100,NEM12,202703010000,MDP,OFFICE\n900\n")

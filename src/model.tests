@@ -263,6 +263,20 @@ fn was_withdrawn(history: [Sent], used: Version) -> Bool {
   false
 }
 
+// `meters` has each serial's history.
+pub fn shared_half_hours(meters: [List<Sent>]) -> Int {
+  var count = 0
+  for start in 0..1440 by 30 {
+    running = meters.count(
+      own => chosen(own, start, 30)
+        .any(part => part.cell.flag is not :null | :estimate and part.cell.watt_hours > 0)
+    )
+    if running == 2 { count += 1 }
+  }
+
+  count
+}
+
 test "the output matches the model" (history: History) {
   expect consolidated(history) == modeled(history, :imports, :eve)
 }

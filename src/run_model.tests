@@ -1,7 +1,8 @@
 // Extends the model of one day to a whole run: several files, channels and dates, and the bills.
 // main.tests compares the real command with it.
 import ./model {
-  Flag, Sent, Stream, When, disputed_half_hours, doubtful_half_hours, modeled, withdrawn_half_hours,
+  Flag, Sent, Stream, When, disputed_half_hours, doubtful_half_hours, modeled, shared_half_hours,
+  withdrawn_half_hours,
 }
 
 // In sorted order.
@@ -159,7 +160,7 @@ pub fn expected_run(batches: [Batch], billings: Billings, verdicts: [Verdict] = 
   var billed = "meter,suffix,date,total\n"
   var list = "meter,suffix,date,billed,now,change,unit,quality\n"
   var queries = "meter,suffix,date,revision,serial,minutes,total,quality,why,ruling\n"
-  var by_kind = List.filled(5, Text(""))
+  var by_kind = List.filled(6, Text(""))
   var undelivered = List<Text>(), meter_header = ""
   for stream in Stream.all {
     for date in When.all {
@@ -248,6 +249,7 @@ fn day_warnings(
     ("lengths", lengths_warning(name, doubtful_half_hours(apart))),
     ("withdrawn", withdrawn_warning(name, withdrawn_half_hours(apart))),
     ("resent", resent_warning(name, history, rejected)),
+    ("overlap", overlap_warning(name, shared_half_hours(meters))),
   ]
 }
 
@@ -287,4 +289,10 @@ fn resent_warning(day: Str, history: [Sent], rejected: [Sent]) -> Text {
   )
   if not is_resent { return "" }
   "consolidate: warning: {day}: a rejected line may have been resent with a later revision\n"
+}
+
+fn overlap_warning(day: Str, count: Int) -> Text {
+  if count < 2 { return "" }
+  "consolidate: warning: {day}: the two meters' readings overlap in {count} half hours, "
+    + "so some energy may have been added twice\n"
 }
