@@ -2,7 +2,9 @@
 
 ## Open questions
 
-None.
+- Should the office be able to accept an `overlap` that's right, as when both meters really ran for
+  an hour? No ruling does that, so the day is queried on every run until the sender delivers one
+  line for both meters.
 
 ## Rules that must always hold
 
@@ -13,9 +15,9 @@ None.
 4. The quality records give every half hour of a day its own quality, with no gap or overlap.
 5. A billed day is listed if its total has moved, by however little, and not otherwise.
 6. A bad delivery or a crash never leaves an output partly written, and no input is overwritten.
-7. Each day that README.md describes under `serials`, `lengths`, `withdrawn` or `resent` gets that
-   warning once, and no other day does. A warning changes neither the file, the list nor the exit
-   code.
+7. Each day that README.md describes under `serials`, `lengths`, `withdrawn`, `resent` or `overlap`
+   gets that warning once, and no other day does. A warning changes neither the file, the list nor
+   the exit code.
 8. Repeating or reordering deliveries changes no warning. Doing so to rulings changes no day's.
 9. Whatever the rulings, if a firm reading was delivered for a minute, no estimated or missing one
    is used for it. A half hour that's only partly firm still has its worst quality.
@@ -71,9 +73,9 @@ None.
 - A folder or a pipe in place of either output is a failed save (exit 3). Both may be /dev/null.
 - If the queries can't be saved, the days and the rulings still get their warnings.
 - A run that's killed as it saves may leave a hidden temporary file beside either output.
-- Warnings come by kind: ties, serials, lengths, withdrawn, resent, unused rulings, and then billed
-  days that no delivery covers. The first five are each sorted by meter, suffix and date. Unused
-  rulings are in their file's order, and a repeated row gets a warning each time.
+- Warnings come by kind: ties, serials, lengths, withdrawn, resent, overlap, unused rulings, and
+  then billed days that no delivery covers. The first six are each sorted by meter, suffix and date.
+  Unused rulings are in their file's order, and a repeated row gets a warning each time.
 - Meters, suffixes and serials are sorted by their bytes, even if they're all digits. In the
   queries, minutes and totals are sorted by size, and qualities worst first.
 - Billed days that no delivery covers aren't listed. A warning counts them.

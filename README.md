@@ -114,15 +114,16 @@ A row names every line that would give its first eight cells, with totals compar
   - Each serial's readings are chosen separately. If the firm ones together cover a half hour, it's
     their exact sum, with the worst quality among them. Other half hours are as without `add`.
   - Where a rule takes the first of several readings, it goes by start time, and then serial.
-  - The day gets no `serials` warning. Each other warning counts the half hours that it would count
-    for either serial's lines alone.
+  - The day gets no `serials` warning. Those for ties, `lengths` and `withdrawn` count the half
+    hours that they would count for either serial's lines alone.
 
 A row that names no delivered line, or whose `add` doesn't apply, gets an `unused` warning. Another
 word, a malformed cell, or both rulings for the same eight cells is a fault.
 
 ### Doubts that a ruling leaves
 
-A warning here changes no reading. It comes after `withdrawn`, and puts its day in the queries.
+These two warnings come after `withdrawn`. Like it, they put the day in the queries, and change
+neither a reading nor the exit code.
 
 - **`resent`:** a line that isn't rejected has the serial, minutes, total and quality of one of the
   day's rejected lines, and a later revision. The sender may mean it, so it's chosen like any other
@@ -130,6 +131,13 @@ A warning here changes no reading. It comes after `withdrawn`, and puts its day 
   - If it's still wrong, reject the new line too.
   - If it's right after all, take the old line's `reject` out of the rulings.
   - A newer delivery doesn't clear it.
+- **`overlap`:** `add` applies, and in two or more half hours each serial has a chosen firm reading
+  above zero. One is normal, for the swap itself. The warning counts them. The files can't say which
+  meter was fitted, so the sum is kept, and **that time may be billed twice.**
+  - Have the sender deliver the wrong meter's day again, with zeros for the time when it wasn't
+    fitted, a later revision and as good a quality. Mark that line `add` too.
+  - Or have them deliver one firm line with the whole day's energy, and change the day's `add` marks
+    to `reject`. If both meters really ran, only this clears it.
 
 ## The morning's run
 
@@ -239,6 +247,8 @@ a rejected line's readings out of the consolidated file.
   half hour, it has exactly their energy, each counted once, and the quality, method and reason of
   the first of the worst. So it's never estimated or missing. If they leave even five minutes
   uncovered, the half hour is as without `add`, and can lose either meter's energy.
+- The days found for `overlap` are exactly the added ones in which both meters have firm energy for
+  two or more half hours, each with their number.
 
 **The files and the list**
 - A day's line begins with its date and its 48 half hours' amounts, in order. Only zeros are dropped
@@ -269,7 +279,7 @@ a rejected line's readings out of the consolidated file.
 - That, over a whole run, a ruling changes only its own day and loses no firm minute.
 - That repeating or reordering deliveries or rulings changes neither the file, the list nor the
   queries.
-- An added day's revision, meter details and warnings, and which rulings are `unused`.
+- An added day's revision, meter details and other warnings, and which rulings are `unused`.
 - That a newer delivery settles a doubtful total.
 - Which of two versions is kept if they differ only in their method, reason or meter details.
 - That each delivery that's named is loaded, and that a consolidated file is refused as one.

@@ -30,6 +30,7 @@ pub data Warnings {
   lengths: List<(ChannelDay, Int)>,
   withdrawn: List<(ChannelDay, Int)>,
   resent: List<ChannelDay>,
+  overlaps: List<(ChannelDay, Int)>,
 }
 
 pub type Archive {
@@ -253,6 +254,7 @@ pub fn Archive.warnings(self, take resent: List<ChannelDay>) -> Warnings {
     lengths: @doubts(),
     withdrawn: @withdrawals(),
     resent,
+    overlaps: @overlaps(),
   }
 }
 
@@ -310,6 +312,20 @@ fn Archive.withdrawn_count(self, key: ChannelDay, versions: Versions) -> Int {
   if @replacements.get(key) is some(both) { return both.withdrawn_count() }
   delivered = @substitutes.get(key) else return 0
   withdrawn_count(versions, delivered)
+}
+
+// Each added day whose meters share two or more half hours, with their number. One is normal, for
+// the swap itself.
+pub fn Archive.overlaps(self) -> List<(ChannelDay, Int)> {
+  claim every key: ChannelDay, count: Int {
+    result.has((key, count))
+      == (count >= 2
+        and @days.has(key)
+        and @replacements.get(key) is some(both)
+        and both.overlap_count() == count)
+  }
+
+  @count_by_day((key, _) => @replacements.get(key)?.overlap_count() else 0).filter(day => day.1 > 1)
 }
 
 // Sorted, and without the days whose count is 0.

@@ -98,6 +98,7 @@ fn run(options: Options) {
   claim if succeeds and options.queries_out is not none { save_queries returned _ }
   claim if succeeds { warn_of_serials returned _ and warn_of_lengths returned _ }
   claim if succeeds { warn_of_withdrawals returned _ and warn_of_resent returned _ }
+  claim if succeeds { warn_of_overlaps returned _ }
   claim if succeeds and options.queries { list_queries returned _ }
   claim if succeeds and options.billed is not none { list_moves returned _ }
 
@@ -129,6 +130,7 @@ fn run(options: Options) {
   warn_of_lengths(warnings)
   warn_of_withdrawals(warnings)
   warn_of_resent(warnings)
+  warn_of_overlaps(warnings)
   if (options.rulings, unused) is (some(file), some(rows)) { warn_of_unused(file, rows) }
   if options.queries_out is some(file) { save_queries(file, out, ledger, warnings) }
   if options.queries { list_queries(ledger, warnings) }
@@ -170,6 +172,15 @@ fn warn_of_withdrawals(warnings: Warnings) {
 fn warn_of_resent(warnings: Warnings) {
   for key in warnings.resent {
     warn("{key}: a rejected line may have been resent with a later revision")
+  }
+}
+
+fn warn_of_overlaps(warnings: Warnings) {
+  for (key, count) in warnings.overlaps {
+    warn(
+      "{key}: the two meters' readings overlap in {count} half hours, "
+        + "so some energy may have been added twice"
+    )
   }
 }
 

@@ -647,6 +647,28 @@ test "an afternoon that both meters give is added, with a warning" with scenario
   })
 }
 
+test "a corrected line clears an overlap, once it's marked add too" with scenarios {
+  with_tool(() => {
+    write_substituted_afternoon()
+    write_file("b", file_of([
+      meter_line(),
+      day_starting(List.filled(24, 1), "A", "20270108020000"),
+    ]))
+    mark_all_add("a b")
+    expect run_billed("a b --rulings r", 96) == listed("96.000,72.000,-24.000")
+  })
+}
+
+test "so does one line for both meters, once the others are rejected" with scenarios {
+  with_tool(() => {
+    write_substituted_afternoon()
+    whole = day_starting(List.filled(24, 1) + List.filled(24, 2), "A", "20270108020000")
+    write_file("b", file_of([meter_line(serial: "M2"), whole]))
+    write_file("r", run_command("a --queries -o out").stdout.replace(",\n", ",reject\n"))
+    expect run_billed("a b --rulings r", 96) == listed("96.000,72.000,-24.000")
+  })
+}
+
 test "the meters may share the half hour of the swap, but not two" with scenarios {
   with_tool(() => {
     (shared_count, total, warning) =

@@ -48,6 +48,7 @@ fn reasons(warnings: Warnings) -> List<Reason> {
   for (key, _) in warnings.lengths { all.push(Reason { key, word: "lengths" }) }
   for (key, _) in warnings.withdrawn { all.push(Reason { key, word: "withdrawn" }) }
   for key in warnings.resent { all.push(Reason { key, word: "resent" }) }
+  for (key, _) in warnings.overlaps { all.push(Reason { key, word: "overlap" }) }
   all.sort_with((a, b) => a.key < b.key)
   all
 }

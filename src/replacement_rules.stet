@@ -56,6 +56,13 @@ spec fn Replacement.is_firm(self, slot: Int) -> Bool {
   @first.is_firm(slot) or @second.is_firm(slot)
 }
 
+// The `overlap` warning in README.md, written apart from the code that it checks.
+spec fn Replacement.overlaps(self, at: Int) -> Bool {
+  0 <= at < 48
+    and firm_units(@first.versions.used(at)) > 0
+    and firm_units(@second.versions.used(at)) > 0
+}
+
 // By start time, and then serial.
 spec fn Replacement.firm_between(self, start: Int, end: Int) -> [Reading] {
   decreases max(end - start, 0)

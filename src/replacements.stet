@@ -93,3 +93,17 @@ pub fn Replacement.withdrawn_count(self) -> Int {
 fn Replacement.count_for_either(self, is_counted: fn(Meter, Int) -> Bool) -> Int {
   count_half_hours(at => is_counted(@first, at) or is_counted(@second, at))
 }
+
+// Counts the half hours to which both meters add some energy.
+pub fn Replacement.overlap_count(self) -> Int {
+  claim result == range_list(0, 48).count(at => @overlaps(at))
+
+  count_half_hours(at => @first.adds_energy(at) and @second.adds_energy(at))
+}
+
+fn Meter.adds_energy(self, at: Int) -> Bool {
+  require 0 <= at < half_hours_per_day
+  claim result == (firm_units(@versions.used(at)) > 0)
+
+  @versions.parts_of_half_hour(at).any(part => part.is_firm() and part.energy > 0)
+}

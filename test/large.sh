@@ -60,6 +60,9 @@ cmp out again
 cmp warnings repeated
 sed 's/,$/,add/' queries > rulings
 "$PROGRAM" replaced delivery* --out out --rulings rulings --billed billed > moved 2> warnings
-test ! -s warnings
+
+# Both meters ran all day, and nothing else is in doubt.
+test "$(grep -c ' 2027-01-09: .* overlap in 48 half hours' warnings)" = 2000
+test "$(wc -l < warnings)" -eq 2000
 test "$(grep -c ',2027-01-09,.*,0.048,kWh,actual$' moved)" = 2000
 test "$(wc -l < moved)" -eq 2002
