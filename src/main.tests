@@ -614,6 +614,40 @@ test "a new meter's estimates for the time before it was fitted aren't added" wi
   })
 }
 
+// Five-minute readings that are actual, apart from the third, when no meter was fitted.
+fn around_swap(serial: Str, amounts: [Int], gap: Str, revised: Str) -> List<Text> {
+  day = day_starting(amounts, "V", revised, count: 288)
+  [meter_line(minutes: 5, serial: serial), day, "400,1,2,A,,", "400,3,3,{gap},,", "400,4,288,A,,"]
+}
+
+test "add keeps what both meters measured around a missing five minutes" with scenarios {
+  with_tool(() => {
+    write_file(
+      "a",
+      file_of(
+        around_swap("M1", [10, 10], "N", "20270105020000")
+          + around_swap("M2", [0, 0, 0, 10, 10, 10], "N", "20270105020000")
+      ),
+    )
+    mark_all_add("a")
+    expect run_billed("a --rulings r", 20) == listed("20.000,50.000,30.000", quality: "missing")
+  })
+}
+
+test "add fills such a gap with one estimate, the one that's used without it" with scenarios {
+  with_tool(() => {
+    write_file(
+      "a",
+      file_of(
+        around_swap("M7", [10, 10, 7], "E52", "20270105020000")
+          + around_swap("M8", [0, 0, 4, 10, 10, 10], "E52", "20270106020000")
+      ),
+    )
+    mark_all_add("a")
+    expect run_billed("a --rulings r", 27) == listed("27.000,54.000,27.000", quality: "estimated")
+  })
+}
+
 fn overlap_warning(count: Int) -> Text {
   "consolidate: warning: NMI1 E1 2027-01-04: the two meters' readings overlap in {count} half hours, "
     + "so some energy may have been added twice\n"
