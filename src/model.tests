@@ -155,16 +155,20 @@ fn chosen(history: [Sent], start: Int, minutes: Int) -> List<Version> {
   if own > worst or (own == best and is_later) { [whole] } else { shorter }
 }
 
-// Returns none unless the meters' firm readings cover the half hour.
-fn added(meters: [List<Sent>], start: Int) -> List<Version>? {
-  firm = meters
-    .flat_map(own => chosen(own, start, 30))
-    .filter(part => part.cell.flag is not :null | :estimate)
-  for minute in start..start + 30 {
-    if not firm.any(part => 0 <= minute - part.start < part.minutes) { return none }
+fn Version.is_firm(self) -> Bool { @cell.flag is not :null | :estimate }
+fn Version.has(self, minute: Int) -> Bool { 0 <= minute - @start < @minutes }
+
+// The meters' firm readings, and for any other minute, the reading that it has without `add`.
+fn added(history: [Sent], meters: [List<Sent>], start: Int) -> List<Version> {
+  var parts = meters.flat_map(own => chosen(own, start, 30)).filter(part => part.is_firm())
+  usual = chosen(history, start, 30)
+  for minute in start..start + 30 by 5 {
+    if not parts.any(part => part.has(minute)) {
+      parts.append(usual.filter(part => part.has(minute)))
+    }
   }
 
-  firm.sorted_by(part => (part.start, part.fitting.after_suffix[3..]))
+  parts.sorted_by(part => (part.start, part.fitting.after_suffix[3..]))
 }
 
 // The lines for the day, from its meter header on. Under `add`, `meters` has each serial's history.
@@ -176,7 +180,12 @@ pub fn modeled(
 ) -> List<Text> {
   var day = "300,{date.digits},", marks = List<Text>(), used = List<Version>()
   for start in 0..1440 by 30 {
-    parts = added(meters, start) else chosen(history, start, 30)
+    parts = if meters.is_empty() {
+      chosen(history, start, 30)
+    } else {
+      added(history, meters, start)
+    }
+
     day.add("0.{parts.sum(part => Int(part.cell.watt_hours)).zero_pad(3)},")
     marks.push(parts.sorted_by(part => Int(part.cell.flag))[0].cell.mark())
     used.append(parts)
@@ -268,8 +277,7 @@ pub fn shared_half_hours(meters: [List<Sent>]) -> Int {
   var count = 0
   for start in 0..1440 by 30 {
     running = meters.count(
-      own => chosen(own, start, 30)
-        .any(part => part.cell.flag is not :null | :estimate and part.cell.watt_hours > 0)
+      own => chosen(own, start, 30).any(part => part.is_firm() and part.cell.watt_hours > 0)
     )
     if running == 2 { count += 1 }
   }

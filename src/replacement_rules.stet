@@ -2,10 +2,15 @@
 // built into the program.
 part of replacements
 
-// However the two meters' lengths fall, each firm reading is counted once, and nothing else is.
+// However the two meters' lengths and gaps fall, each of their firm readings is counted once, and
+// no other is.
 pub proof fn firm_energy_is_added_exactly(both: Replacement, all: Versions, at: Int) {
-  require 0 <= at < 48, both.covers(at)
-  claim units_of(both.used(all, at))
+  require 0 <= at < 48
+  require every slot in 6 * at..6 * at + 6 {
+    both.is_firm(slot) or not all.used_at(slot).quality().is_firm()
+  }
+
+  claim firm_units(both.used(all, at))
     == firm_units(both.first.versions.used(at)) + firm_units(both.second.versions.used(at))
 
   units_are_split(both, 6 * at, 6 * at + 6)
