@@ -30,6 +30,7 @@
     warnings as it would without it.
 14. Saving the queries never erases a mark that was there when the run began, unless the run's
     rulings have it.
+15. Under `add`, each firm reading that's chosen for either meter is counted exactly once.
 
 ## Other rules
 
@@ -94,6 +95,6 @@
 - If rejections take the last firm reading from several days, the fault names the first by meter,
   suffix and date.
 - Under `add`, a serial's lines include those with no firm reading, marked or not. Such a line with
-  a blank or third serial only counts in the half hours that aren't added, and causes no warning.
+  a blank or third serial only counts for minutes that have no firm reading, and causes no warning.
   If it's marked `add`, that isn't `unused`, whatever its serial.
 - The queries' lines end in LF, as the list's do. They're printed after the file is saved.

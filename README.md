@@ -111,8 +111,9 @@ A row names every line that would give its first eight cells, with totals compar
 - **`add`** says that a meter was replaced that day. It applies, after rejections, only if all the
   day's lines that have a firm reading are marked `add`, and they have exactly two serials, with no
   blank. So a new firm line makes it lapse, and the day is queried again. When it applies:
-  - Each serial's readings are chosen separately. If the firm ones together cover a half hour, it's
-    their exact sum, with the worst quality among them. Other half hours are as without `add`.
+  - Each serial's readings are chosen separately. A half hour is the exact sum of the firm ones and,
+    for any minutes that those don't cover, the estimated or missing readings that would be used
+    without `add`. It has the worst quality among them.
   - Where a rule takes the first of several readings, it goes by start time, and then serial.
   - The day gets no `serials` warning. Those for ties, `lengths` and `withdrawn` count the half
     hours that they would count for either serial's lines alone.
@@ -243,10 +244,10 @@ a rejected line's readings out of the consolidated file.
   delivered for days with a ruling.
 - `add` applies to a day exactly if its remaining firm lines are all marked, and have two serials
   with no blank.
-- Under `add`, each serial's readings are the best of its own lines'. If their firm ones cover a
-  half hour, it has exactly their energy, each counted once, and the quality, method and reason of
-  the first of the worst. So it's never estimated or missing. If they leave even five minutes
-  uncovered, the half hour is as without `add`, and can lose either meter's energy.
+- Under `add`, each serial's readings are the best of its own lines'. A half hour has exactly the
+  energy of their firm ones, each counted once, plus that of the estimated and missing readings that
+  it would use without `add`. It has the quality, method and reason of the first of the worst, so
+  it's never estimated or missing if the firm ones cover it.
 - The days found for `overlap` are exactly the added ones in which both meters have firm energy for
   two or more half hours, each with their number.
 

@@ -31,6 +31,15 @@ pub proof fn estimates_change_nothing_firm(kept: Versions, estimates: Versions, 
   used_is_kept(kept, kept.merged(estimates), at)
 }
 
+pub proof fn firm_slot_is_used(versions: Versions, slot: Int) {
+  require 0 <= slot < 288
+  claim versions.used_at(slot).quality().is_firm() == any length: Length {
+    versions.reading_at(slot, length) is some(found) and found.quality().is_firm()
+  }
+
+  used_is_fair(versions, slot / 6)
+}
+
 // Only readings that aren't firm have been added or changed.
 spec fn has_same_firm(before: [Reading], after: [Reading]) -> Bool {
   before.size <= after.size and every at, reading in after {

@@ -13,16 +13,53 @@ pub proof fn firm_energy_is_added_exactly(both: Replacement, all: Versions, at: 
   claim firm_units(both.used(all, at))
     == firm_units(both.first.versions.used(at)) + firm_units(both.second.versions.used(at))
 
-  units_are_split(both, 6 * at, 6 * at + 6)
+  firm_units_are_split(both, all, 6 * at, 6 * at + 6)
   slots_give_firm_units(both.first, at)
   slots_give_firm_units(both.second, at)  // The same argument holds for each meter.
 }
 
-// A half hour is wholly firm, or else as it would be without `add`, where no firm minute is lost.
+// The estimated and missing readings are just those that would be used without `add`, where no firm
+// minute is lost. So a half hour that the firm ones cover has none.
 pub proof fn adding_brings_in_no_estimate(both: Replacement, all: Versions, at: Int) {
   require 0 <= at < 48
-  claim both.used(all, at) == all.used(at)
-    or both.used(all, at).all(part => part.quality().is_firm())
+  claim if both.covers(at) { both.used(all, at).all(part => part.quality().is_firm()) }
+  claim if both.has_firm_minutes_of(all, at) { weak(both.used(all, at)) == weak(all.used(at)) }
+
+  weak_readings_are_kept(both, all, 6 * at, 6 * at + 6)
+  slots_give_used(all, at)
+}
+
+// What those two ask of `all` is true wherever `add` applies.
+pub proof fn firm_minutes_agree(
+  both: Replacement,
+  all: Versions,
+  lines: [DeliveredDay],
+  first: Str,
+  second: Str,
+  at: Int,
+) {
+  require 0 <= at < 48, both.is_made_from(lines, first, second), is_best_of(all, lines)
+  require every line in lines {
+    not line.has_firm_reading() or line.serial() == first or line.serial() == second
+  }
+
+  claim both.has_firm_minutes_of(all, at)
+
+  prove every slot in 6 * at..6 * at + 6 {
+    both.is_firm(slot) == all.used_at(slot).quality().is_firm()
+  } by {
+    firm_slot_is_delivered(all, lines, slot)
+    firm_slot_is_delivered(
+      both.first.versions,
+      lines.filter(line => line.meter.equipment.serial == first),
+      slot,
+    )
+    firm_slot_is_delivered(
+      both.second.versions,
+      lines.filter(line => line.meter.equipment.serial == second),
+      slot,
+    )
+  }
 }
 
 pub spec fn Replacement.is_made_from(self, lines: [DeliveredDay], first: Str, second: Str) -> Bool {
@@ -50,7 +87,33 @@ spec fn is_best_of(versions: Versions, lines: [DeliveredDay]) -> Bool {
 spec fn Replacement.used(self, all: Versions, at: Int) -> [Reading] {
   require 0 <= at < 48
 
-  if @covers(at) { @firm_between(6 * at, 6 * at + 6) } else { all.used(at) }
+  @used_between(all, 6 * at, 6 * at + 6)
+}
+
+// By start time, and then serial.
+spec fn Replacement.used_between(self, all: Versions, start: Int, end: Int) -> [Reading] {
+  decreases max(end - start, 0)
+  claim if every slot in start..end { @is_firm(slot) } {
+    result.all(part => part.quality().is_firm())
+  }
+
+  if end <= start { return [] }
+  @used_between(all, start, end - 1) + @used_from(all, end - 1)
+}
+
+spec fn Replacement.used_from(self, all: Versions, slot: Int) -> [Reading] {
+  if @is_firm(slot) { return @first.firm_from(slot) + @second.firm_from(slot) }
+  starting_at(all, slot)
+}
+
+spec fn starting_at(versions: Versions, slot: Int) -> [Reading] {
+  if 0 <= slot < 288 and versions.starts_at(slot) { [versions.used_at(slot)] } else { [] }
+}
+
+spec fn Replacement.has_firm_minutes_of(self, all: Versions, at: Int) -> Bool {
+  require 0 <= at < 48
+
+  every slot in 6 * at..6 * at + 6 { @is_firm(slot) == all.used_at(slot).quality().is_firm() }
 }
 
 spec fn Replacement.covers(self, at: Int) -> Bool {
@@ -68,15 +131,6 @@ spec fn Replacement.overlaps(self, at: Int) -> Bool {
     and firm_units(@second.versions.used(at)) > 0
 }
 
-// By start time, and then serial.
-spec fn Replacement.firm_between(self, start: Int, end: Int) -> [Reading] {
-  decreases max(end - start, 0)
-  claim result.all(part => part.quality().is_firm())
-
-  if end <= start { return [] }
-  @firm_between(start, end - 1) + (@first.firm_from(end - 1) + @second.firm_from(end - 1))
-}
-
 spec fn Meter.is_firm(self, slot: Int) -> Bool {
   0 <= slot < 288 and @versions.used_at(slot).quality().is_firm()
 }
@@ -86,6 +140,8 @@ spec fn Meter.firm_from(self, slot: Int) -> [Reading] {
 }
 
 spec fn units_of(parts: [Reading]) -> Int { parts.sum(part => part.energy.units) }
+
+spec fn weak(parts: [Reading]) -> [Reading] { parts.filter(part => not part.quality().is_firm()) }
 
 spec fn firm_units(parts: [Reading]) -> Int {
   parts.sum(part => if part.quality().is_firm() { part.energy.units } else { 0 })
@@ -98,12 +154,17 @@ spec fn Meter.units_between(self, start: Int, end: Int) -> Int {
   @units_between(start, end - 1) + units_of(@firm_from(end - 1))
 }
 
-proof fn units_are_split(both: Replacement, start: Int, end: Int) {
+proof fn firm_units_are_split(both: Replacement, all: Versions, start: Int, end: Int) {
+  require 0 <= start, end <= 288
+  require every slot in start..end {
+    both.is_firm(slot) or not all.used_at(slot).quality().is_firm()
+  }
+
   decreases max(end - start, 0)
-  claim units_of(both.firm_between(start, end))
+  claim firm_units(both.used_between(all, start, end))
     == both.first.units_between(start, end) + both.second.units_between(start, end)
 
-  if end > start { units_are_split(both, start, end - 1) }
+  if end > start { firm_units_are_split(both, all, start, end - 1) }
 }
 
 proof fn slots_give_firm_units(meter: Meter, at: Int) {
@@ -111,4 +172,39 @@ proof fn slots_give_firm_units(meter: Meter, at: Int) {
   claim meter.units_between(6 * at, 6 * at + 6) == firm_units(meter.versions.used(at)) by {
     unfold meter.units_between(6 * at, 6 * at + 6) 7
   }
+}
+
+spec fn starting_between(versions: Versions, start: Int, end: Int) -> [Reading] {
+  decreases max(end - start, 0)
+
+  if end <= start { return [] }
+  starting_between(versions, start, end - 1) + starting_at(versions, end - 1)
+}
+
+proof fn weak_readings_are_kept(both: Replacement, all: Versions, start: Int, end: Int) {
+  require 0 <= start, end <= 288
+  decreases max(end - start, 0)
+  claim if every slot in start..end {
+    both.is_firm(slot) == all.used_at(slot).quality().is_firm()
+  } {
+    weak(both.used_between(all, start, end)) == weak(starting_between(all, start, end))
+  }
+
+  if end > start { weak_readings_are_kept(both, all, start, end - 1) }
+}
+
+proof fn slots_give_used(versions: Versions, at: Int) {
+  require 0 <= at < 48
+  claim starting_between(versions, 6 * at, 6 * at + 6) == versions.used(at) by {
+    unfold starting_between(versions, 6 * at, 6 * at + 6) 7
+  }
+}
+
+proof fn firm_slot_is_delivered(versions: Versions, lines: [DeliveredDay], slot: Int) {
+  require 0 <= slot < 288, is_best_of(versions, lines)
+  claim versions.used_at(slot).quality().is_firm() == any line in lines {
+    line.reading_at(slot) is some(own) and own.quality().is_firm()
+  }
+
+  firm_slot_is_used(versions, slot)
 }

@@ -1,7 +1,9 @@
 // Adds up a day on which one meter replaced another.
 part replacement_rules
 
-import ./days { Day, Length, Versions, count_half_hours, half_hours_per_day, slots_per_day }
+import ./days {
+  Day, Length, Versions, count_half_hours, firm_slot_is_used, half_hours_per_day, slots_per_day,
+}
 import ./deliveries { DeliveredDay }
 import ./readings { Reading }
 import ./substitutes { Substitutes, is_withdrawn }
@@ -37,7 +39,7 @@ fn Meter.of(lines: [DeliveredDay]) -> Meter {
   Meter { versions, substitutes: lines.filter_map(Substitutes.of) }
 }
 
-// `all` has the versions of every serial, for the half hours that can't be added.
+// `all` has the versions of every serial, for the minutes that have no firm reading.
 pub fn Replacement.consolidate(self, all: Versions) -> Day {
   claim every at, half_hour in result.half_hours { half_hour.is_combined_from(@used(all, at)) }
 
@@ -50,15 +52,15 @@ fn Replacement.parts_of_half_hour(self, all: Versions, at: Int) -> List<Reading>
 
   var parts = List<Reading>()
   for slot in 6 * at..6 * at + 6 {
-    invariant parts == @firm_between(6 * at, slot) and parts.size <= 2 * (slot - 6 * at)
+    invariant parts == @used_between(all, 6 * at, slot) and parts.size <= 2 * (slot - 6 * at)
     invariant slot == 6 * at or parts.size > 0
-    invariant every done in 6 * at..slot { @is_firm(done) }
 
-    if not (@first.is_firm_at(slot) or @second.is_firm_at(slot)) {
-      return all.parts_of_half_hour(at)
+    if @first.is_firm_at(slot) or @second.is_firm_at(slot) {
+      parts.append(@first.firm_reading_from(slot) + @second.firm_reading_from(slot))
+    } else if all.chosen_starts_at(slot) {
+      // This lies wholly in the gap, since it wouldn't have been chosen over a firm minute.
+      parts.push(all.chosen(slot))
     }
-
-    parts.append(@first.firm_reading_from(slot) + @second.firm_reading_from(slot))
   }
 
   parts

@@ -37,10 +37,16 @@ test "estimated and missing readings aren't added in" {
     == "33 A"
 }
 
-test "a half hour with a gap in its firm readings is as it would be without adding" {
+test "a gap in the firm readings is filled as it would be without adding" {
   gappy = sent("M1", 15, "1", ["A", "N"]) + sent("M2", 15, "2", ["A", "N"], revised: 2)
-  expect first_half_hour(gappy) == "4 N"
-  expect first_half_hour(gappy + sent(each("", "M3"), 15, "10", ["E52"])) == "12 E52"
+  expect first_half_hour(gappy) == "5 N"
+  expect first_half_hour(gappy + sent(each("", "M3"), 15, "10", ["E52"])) == "13 E52"
+}
+
+test "a longer estimate only fills a gap that holds all of it" {
+  firm = sent("M1", 5, "1", ["A", "N", "N", "N", "N", "N"])
+  expect first_half_hour(firm + sent("M2", 15, "100", ["E52"])) == "103 N"
+  expect first_half_hour(firm + sent("M2", 30, "100", ["E52"])) == "6 N"
 }
 
 test "the first of several readings goes by start time, and then serial" {
