@@ -546,6 +546,28 @@ test "bad rulings stop the run before anything is written, and aren't replaced" 
   })
 }
 
+const cut_short = "the last row has no ruling and no line end, so the file may have been cut short"
+
+test "a rulings file that has lost its last word is a fault" with scenarios {
+  with_tool(() => {
+    sent = [(1, "20270105020000"), (10, "20270106020000"), (20, "20270106020000")]
+    write_file("a", file_of(sent.flat_map(((amount, revised)) => [
+      meter_line(),
+      day_starting(List.filled(48, amount), "A", revised),
+    ])))
+    whole = day_rows([
+      "2027-01-06T02:00:00,M1,30,480.000,actual,tie,reject",
+      "2027-01-06T02:00:00,M1,30,960.000,actual,tie,reject",
+    ])
+    write_file("r", whole.trim_suffix("reject\n"))
+    expect run_billed("a --rulings r", 48) == refused(1, "r:3: {cut_short}")
+    expect read_file("out") is none
+
+    write_file("r", whole.trim_suffix("\n"))
+    expect run_billed("a --rulings r", 1) == listed("1.000,48.000,47.000")
+  })
+}
+
 // In a, a meter is replaced at noon. b corrects the new meter's line, and c has a third serial.
 fn write_replaced_meter() {
   morning = day_starting(List.filled(24, 1), "A", "20270105020000")
