@@ -76,6 +76,45 @@ test "both rulings for one line are refused, however its total is written" {
     == "3: a line of NMI1 E1 2027-01-04 is marked both reject and add"
 }
 
+// What a spreadsheet might put between the eight cells and the ruling, and after the ruling.
+table Layout | before: Str | after: Str {
+  plain      | ""          | ""
+  spaced     | ", "        | " "
+  two_lines  | ",\"a\nb\"" | ""
+  note_last  | ""          | ",note"
+}
+
+test "wherever a file is cut, a row that was begun keeps its ruling, or there's a fault" (
+  marks: [Ruling?; 3],
+  layout: Layout,
+  is_from_windows: Bool,
+) {
+  ending = if is_from_windows { "\r\n" } else { "\n" }
+  var text = "{labels.columns.join(",")}{layout.before},ruling{layout.after}{ending}"
+  var marked_starts = List<Int>()
+  for at, mark in marks {
+    if mark is not none { marked_starts.push(text.size) }
+    row = "{cells.replace("M1,30", "M{at},30")}{layout.before},{mark?.name else ""}{layout.after}"
+    text.add("{row}{ending}")
+  }
+
+  whole = parse(text).rows
+  expect whole.map(row => row.ruling) == marks.filter_map(mark => mark)
+  for size in 0..text.size {
+    left = parse(text[..size]) catch _ { continue }
+    expect left.rows == whole[..marked_starts.count(start => start < size)]
+  }
+}
+
+test "only a blank last row needs a line end, wherever its ruling's column is" {
+  problem = "the last row has no ruling and no line end, so the file may have been cut short"
+  expect refusal("{heading}{cells},add\n\n{cells},{each("", " ", `""`)}") == "4: {problem}"
+  expect refusal("ruling,{labels.columns.join(",")},note\n,{cells},\"a\nb\"") == "2: {problem}"
+
+  rest = each("", "\n{cells},\n{cells},add", "\n{cells},\n ", "\n{cells},\r\n,,,,,,,,")
+  expect refusal(heading.trim() + rest) == "accepted"
+}
+
 // Two more serials make sure that the day is queried.
 fn check_round_trip(lines: List<Text>) {
   day = day_line(4, "1", "A")
