@@ -85,7 +85,9 @@
 - Each row of the billed file needs exactly the header's number of cells, even if the last are
   empty, so that an unquoted 1,234.5 isn't read as 1. A row of quoted empty cells isn't skipped.
 - The rulings file follows those rules for CSV too. A row with a blank ruling needs the right number
-  of cells, but they aren't read.
+  of cells, but they aren't read. A last line of only spaces and commas needs no line end.
+- Old queries whose last row is blank and has no line end can't be read as rulings, so they aren't
+  replaced, even if no row is marked.
 - In a ruling, case is ignored in the meter, the suffix and the ruling, but not in the serial. The
   date, revision, minutes and quality are malformed unless they're written as `--queries` would.
 - Both rulings for the same eight cells is a fault at the later row, even if they name no line.

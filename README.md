@@ -119,7 +119,8 @@ A row names every line that would give its first eight cells, with totals compar
     hours that they would count for either serial's lines alone.
 
 A row that names no delivered line, or whose `add` doesn't apply, gets an `unused` warning. Another
-word, a malformed cell, or both rulings for the same eight cells is a fault.
+word, a malformed cell, or both rulings for the same eight cells is a fault. So is a last row with a
+blank ruling and no line end, since the file may have been cut short. A marked last row needs none.
 
 ### Doubts that a ruling leaves
 
@@ -174,7 +175,9 @@ can't be saved, the exit code is 3 and there's no list.
   can't block corrections. The clock isn't consulted, so **a file whose own time is wrong isn't
   caught,** and nor is a wrong revision that's within the limit.
 - The billed file has no end mark, so **one that was cut short may be taken as whole.**
-- Nor has the rulings file, but the days whose rulings were lost get their warnings again.
+- Nor has the rulings file. A cut that takes just a row's ruling is a fault, but **a cut between
+  rows can't be seen, and can change a total with no warning.** If two tied lines were both rejected
+  and one row is lost, that row's line is used.
 - Lines with the same eight cells can't be ruled on apart, even if their readings differ.
 - `add` can't tell that a line already holds both meters' energy. **Marking such a line `add` counts
   the old meter twice,** so reject the other lines instead.
@@ -277,6 +280,8 @@ a rejected line's readings out of the consolidated file.
 - The queries: their rows, order and quoting, and that each names its line when it's handed back.
 - That the saved queries are byte for byte the printed ones, and that saving them changes neither
   the consolidated file, standard output nor the warnings.
+- That a rulings file that's cut inside a row is a fault, or keeps that row's ruling. That's tested
+  with the eight cells before the ruling.
 - That, over a whole run, a ruling changes only its own day and loses no firm minute.
 - That repeating or reordering deliveries or rulings changes neither the file, the list nor the
   queries.

@@ -1000,6 +1000,9 @@ test "old queries that can't be read as rulings are kept, since they may hold ma
     expect run_command(command) == not_rulings("line {rows.size + 1}: {problem}")
     expect read_file("q") == day_rows(rows)
 
+    write_file("q", day_rows([final_row]).trim())
+    expect run_command(command) == not_rulings("line 2: {cut_short}")
+
     latin = concat([day_rows([final_row]), [0xe9]])
     write_file("q", latin)
     expect run_command(command) == not_rulings("it isn't UTF-8 text")

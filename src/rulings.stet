@@ -23,7 +23,13 @@ pub fn parse(text: Str) -> Rulings {
   var sheet = Sheet(text, labels.columns + ["ruling"]), rulings = Rulings()
   while sheet.next() {
     word = sheet.cell("ruling").lower_ascii()
-    if word == "" { continue }
+    if word == "" {
+      if sheet.has_line_end() { continue }
+      fail sheet.invalid(
+        "the last row has no ruling and no line end, so the file may have been cut short"
+      )
+    }
+
     ruling = Ruling.from_name(word) else fail sheet.malformed("ruling", "reject or add")
     row = Row {
       line_number: sheet.line_number(),

@@ -5,13 +5,19 @@ import ./archive { ChannelDay }
 import ./energy { Energy, parse_energy }
 import ./records { Channel, InvalidLine, is_empty_line }
 
-// Its methods are about the row that `next` last found.
-pub type Sheet { rows: csv.Reader, lines: List<Str>, names: List<Text> = [] }
+// Its methods are about the row that `next` last found. `is_ended` says that the last line has an
+// end.
+pub type Sheet { rows: csv.Reader, lines: List<Str>, is_ended: Bool, names: List<Text> = [] }
 
 // The columns may come in any order, among any others. csv.named_reader would refuse any repeated
 // name, even of a column that isn't read.
 pub fn Sheet.new(text: Str, columns: [Text]) -> Sheet {
-  var sheet = Sheet { rows: csv.reader(text, ','), lines: text.lines() }
+  var sheet = Sheet {
+    rows: csv.reader(text, ','),
+    lines: text.lines(),
+    is_ended: text.ends_with("\n"),
+  }
+
   if sheet.advance() {
     sheet.names = sheet.rows.row.map(name => name.trim().lower_ascii())
   }
@@ -66,6 +72,11 @@ pub fn Sheet.total(self) -> Energy {
 }
 
 pub fn Sheet.line_number(self) -> Int { @rows.line }
+
+// A quoted cell can take a row past the line that it starts on.
+pub fn Sheet.has_line_end(self) -> Bool {
+  @is_ended or @rows.line + @rows.row.sum(cell => cell.count("\n")) < @lines.size
+}
 
 pub fn Sheet.invalid(self, problem: Str) -> InvalidLine {
   InvalidLine { line_number: @line_number(), problem }
