@@ -18,7 +18,8 @@
 7. Each day that README.md describes under `serials`, `lengths`, `withdrawn`, `resent` or `overlap`
    gets that warning once, and no other day does. A warning changes neither the file, the list nor
    the exit code.
-8. Repeating or reordering deliveries changes no warning. Doing so to rulings changes no day's.
+8. Repeating or reordering deliveries changes no warning. Repeating or reordering rulings only
+   changes the `unused` ones.
 9. Whatever the rulings, if a firm reading was delivered for a minute, no estimated or missing one
    is used for it. A half hour that's only partly firm still has its worst quality.
 10. A ruling changes only its own day. Repeating or reordering deliveries or rulings never changes

@@ -48,7 +48,7 @@ pub proof fn firm_minutes_agree(
   prove every slot in 6 * at..6 * at + 6 {
     both.is_firm(slot) == all.used_at(slot).quality().is_firm()
   } by {
-    firm_slot_is_delivered(all, lines, slot)
+    firm_slot_is_delivered(all, lines, slot)  // Each side is firm just where one of its lines is.
     firm_slot_is_delivered(
       both.first.versions,
       lines.filter(line => line.meter.equipment.serial == first),
