@@ -174,15 +174,25 @@ can't be saved, the exit code is 3 and there's no list.
 - A revision more than 24 hours after its own file's time is a fault, so that a slip such as 2072
   can't block corrections. The clock isn't consulted, so **a file whose own time is wrong isn't
   caught,** and nor is a wrong revision that's within the limit.
+- **A day's date isn't checked against its file's time or its revision.** So actual readings for a
+  day that hasn't come yet are accepted, and a correction whose revision has slipped to before its
+  own day loses to the reading that it corrects.
+- **Deliveries for different recipients are merged,** and the whole file is addressed to the
+  recipient of the newest.
 - The billed file has no end mark, so **one that was cut short may be taken as whole.**
+- **A stray quote in the billed file can swallow rows.** Two ditto marks (`"`) in a column of notes
+  make one quoted cell of all that's between them, and the days in it aren't listed.
 - Nor has the rulings file. A cut that takes just a row's ruling is a fault, but **a cut between
   rows can't be seen, and can change a total with no warning.** If two tied lines were both rejected
   and one row is lost, that row's line is used.
 - Lines with the same eight cells can't be ruled on apart, even if their readings differ.
 - `add` can't tell that a line already holds both meters' energy. **Marking such a line `add` counts
   the old meter twice,** so reject the other lines instead.
+- **No ruling accepts an `overlap`,** even if both meters really ran. The day is queried on every
+  run until the sender delivers one line for both meters, and the others are rejected.
 - A spreadsheet may rewrite the queries' dates, drop a serial's leading zeros or run a serial as a
   formula, so import the columns as text.
+- **If two runs overlap, the last to finish wins,** even if it was given fewer deliveries.
 - The two files are saved one after the other, so a failed run, or two different runs at once, can
   leave one run's consolidated file beside another's queries. Running it again mends that.
 - Both outputs are only checked as a run starts, so **a mark that's made during a run is lost,** and
