@@ -1,6 +1,66 @@
-// These tests run the real main on a simulated machine.
+// These tests run the real main on a simulated machine, as do those in the main_*.tests files. The
+// helpers that several of those files share are here. Most are about "the usual day", which is
+// NMI1 E1 on 2027-01-04.
 import server/scenarios { CommandResult, read_file, run_command, write_file }
 import ./samples { day_line, day_starting, file_of, meter_line }
+
+// ---- Running the command
+
+pub fn with_tool(scene: fn()) {
+  scenarios.run(main, autostart: false, () => {
+    write_file("a", first_delivery())
+    write_file("b", second_delivery())
+    scene()
+  })
+}
+
+// Runs the command on deliveries for the usual day, which was billed at this total.
+pub fn run_billed(names: Str, total: Energy) -> CommandResult {
+  write_file("billed", "meter,suffix,date,total\nNMI1,E1,2027-01-04,{total}\n")
+  run_command("{names} --billed billed --out out")
+}
+
+pub fn mark_all_add(names: Str) {
+  write_file("r", run_command("{names} --queries -o out").stdout.replace(",\n", ",add\n"))
+}
+
+// ---- What a run prints
+
+pub fn refused(exit_code: u8, message: Str) -> CommandResult {
+  CommandResult { exit_code, stderr: "consolidate: {message}\n" }
+}
+
+// A run that lists the usual day. `amounts` are its cells for billed, now and change.
+pub fn listed(amounts: Str, stderr: Str = "", quality: Str = "actual") -> CommandResult {
+  heading = "meter,suffix,date,billed,now,change,unit,quality"
+  CommandResult { stdout: "{heading}\nNMI1,E1,2027-01-04,{amounts},kWh,{quality}\n", stderr }
+}
+
+pub fn serials_warning(serials: Str) -> Text {
+  "consolidate: warning: NMI1 E1 2027-01-04: delivered under the serials {serials}, "
+    + "so one meter's readings may have replaced another's\n"
+}
+
+pub fn lengths_warning(count: Str) -> Text {
+  "consolidate: warning: NMI1 E1 2027-01-04: readings of different lengths leave {count} in doubt\n"
+}
+
+pub fn withdrawn_warning(count: Str) -> Text {
+  "consolidate: warning: NMI1 E1 2027-01-04: later substitutes may have withdrawn "
+    + "the actual readings used in {count}\n"
+}
+
+pub const cut_short =
+  "the last row has no ruling and no line end, so the file may have been cut short"
+
+pub const query_heading = "meter,suffix,date,revision,serial,minutes,total,quality,why,ruling\n"
+
+// Queries or rulings for the usual day. Each row starts at the revision.
+pub fn day_rows(rows: [Text]) -> Text {
+  query_heading + rows.map(row => "NMI1,E1,2027-01-04,{row}\n").join("")
+}
+
+// ---- Files to run it on
 
 pub fn first_delivery() -> Text {
   file_of([meter_line(), day_line(4, "1", "V"), "400,1,20,A", "400,21,48,E52"])
@@ -29,102 +89,14 @@ pub fn consolidated() -> Text {
   ].join("\r\n")
 }
 
-pub fn with_tool(scene: fn()) {
-  scenarios.run(main, autostart: false, () => {
-    write_file("a", first_delivery())
-    write_file("b", second_delivery())
-    scene()
-  })
-}
-
-pub fn refused(exit_code: u8, message: Str) -> CommandResult {
-  CommandResult { exit_code, stderr: "consolidate: {message}\n" }
-}
-
-// Runs the command on deliveries for a day that was billed at this total.
-pub fn run_billed(names: Str, total: Energy) -> CommandResult {
-  write_file("billed", "meter,suffix,date,total\nNMI1,E1,2027-01-04,{total}\n")
-  run_command("{names} --billed billed --out out")
-}
-
-// A run that lists that day. `amounts` are its cells for billed, now and change.
-pub fn listed(amounts: Str, stderr: Str = "", quality: Str = "actual") -> CommandResult {
-  heading = "meter,suffix,date,billed,now,change,unit,quality"
-  CommandResult { stdout: "{heading}\nNMI1,E1,2027-01-04,{amounts},kWh,{quality}\n", stderr }
-}
-
-pub fn serials_warning(serials: Str) -> Text {
-  "consolidate: warning: NMI1 E1 2027-01-04: delivered under the serials {serials}, "
-    + "so one meter's readings may have replaced another's\n"
-}
-
-pub fn lengths_warning(count: Str) -> Text {
-  "consolidate: warning: NMI1 E1 2027-01-04: readings of different lengths leave {count} in doubt\n"
-}
-
-pub fn withdrawn_warning(count: Str) -> Text {
-  "consolidate: warning: NMI1 E1 2027-01-04: later substitutes may have withdrawn "
-    + "the actual readings used in {count}\n"
-}
-
 // A run with both of the deliveries above, which come from different meters.
 pub fn mixed_run(stdout: Str = "") -> CommandResult {
   CommandResult { stdout, stderr: serials_warning("M1, M2") }
 }
 
-test "deliveries give the same file in any order, and however often they're loaded" with scenarios {
-  with_tool(() => {
-    for names in ["a b", "b a", "a b a", "b b a a"] {
-      expect run_command("{names} --out out") == mixed_run()
-      expect read_file("out") == consolidated()
-    }
-  })
-}
-
-test "the header comes from the newest delivery" with scenarios {
-  with_tool(() => {
-    write_file("c", "100,NEM12,202703010000,MDP,OFFICE\n900\n")
-    expect run_command("a c b --out out") == mixed_run()
-    expect read_file("out")?.lines()[0] == "100,NEM12,202703010000,MERGED,OFFICE"
-  })
-}
-
-test "two deliveries of one time give the same header in either order" with scenarios {
-  with_tool(() => {
-    write_file("c", "100,NEM12,202703010000,MDP1,OFFICE\n900\n")
-    write_file("d", "100,NEM12,202703010000,MDP2,BILLING\n900\n")
-    for names in ["a c d", "d c a"] {
-      expect run_command("{names} --out out") == CommandResult {}
-      expect read_file("out")?.lines()[0] == "100,NEM12,202703010000,MERGED,OFFICE"
-    }
-  })
-}
-
-test "a revision may be 24 hours after its own file's time, but no more" with scenarios {
-  with_tool(() => {
-    wrong = file_of([meter_line(), day_starting([100], "A", "20270106040000")], "202701050400")
-    right = file_of([meter_line(), day_starting([2], "A", "20270106020000")], "202701060400")
-    write_file("a", wrong.replace("20270106040000", "20270106040001"))
-    write_file("b", right)
-    expect run_billed("a b", 100)
-      == refused(1, "a:3: the revision is more than 24 hours after the file's own time")
-    expect read_file("out") is none
-
-    write_file("a", wrong)
-    expect run_billed("a b", 2) == listed("2.000,100.000,98.000")
-  })
-}
-
 // A delivery whose first half hour has this actual reading.
 pub fn in_halves(amount: Int, revised: Str) -> Text {
   file_of([meter_line(), day_starting([amount], "A", revised)])
-}
-
-pub const query_heading = "meter,suffix,date,revision,serial,minutes,total,quality,why,ruling\n"
-
-// Queries or rulings for the usual day. Each row starts at the revision.
-pub fn day_rows(rows: [Text]) -> Text {
-  query_heading + rows.map(row => "NMI1,E1,2027-01-04,{row}\n").join("")
 }
 
 // a has a faulty actual reading beside a sound day, and b has its substitute.
@@ -136,12 +108,17 @@ pub fn write_faulty_reading() {
 
 pub const faulty_row = "2027-01-05T02:00:00,M1,30,100,actual,withdrawn"
 
-pub const cut_short =
-  "the last row has no ruling and no line end, so the file may have been cut short"
-
-pub fn mark_all_add(names: Str) {
-  write_file("r", run_command("{names} --queries -o out").stdout.replace(",\n", ",add\n"))
+// a has a faulty day of 4,800, b has its final 96, and c has the faulty day again.
+pub fn write_rejected_day() {
+  faulty = List.filled(48, 100)
+  write_file("a", file_of([meter_line(), day_starting(faulty, "A", "20270105020000")]))
+  final = day_starting(List.filled(48, 2), "F14", "20270106020000")
+  write_file("b", file_of([meter_line(), final]))
+  write_file("c", file_of([meter_line(), day_starting(faulty, "A", "20270107020000")]))
 }
+
+pub const rejected_row = "2027-01-05T02:00:00,M1,30,4800.000,actual,withdrawn,reject"
+pub const final_row = "2027-01-06T02:00:00,M1,30,96.000,final,withdrawn,"
 
 // In a, meter 6001 is replaced, and 6002 has a faulty reading. b has its substitute.
 pub fn write_morning() {
@@ -173,17 +150,37 @@ pub fn morning_rulings() -> Text {
     .replace("actual,withdrawn,", "actual,withdrawn,reject")
 }
 
-// a has a faulty day of 4,800, b has its final 96, and c has the faulty day again.
-pub fn write_rejected_day() {
-  faulty = List.filled(48, 100)
-  write_file("a", file_of([meter_line(), day_starting(faulty, "A", "20270105020000")]))
-  final = day_starting(List.filled(48, 2), "F14", "20270106020000")
-  write_file("b", file_of([meter_line(), final]))
-  write_file("c", file_of([meter_line(), day_starting(faulty, "A", "20270107020000")]))
+// ---- The consolidated file
+
+test "deliveries give the same file in any order, and however often they're loaded" with scenarios {
+  with_tool(() => {
+    for names in ["a b", "b a", "a b a", "b b a a"] {
+      expect run_command("{names} --out out") == mixed_run()
+      expect read_file("out") == consolidated()
+    }
+  })
 }
 
-pub const rejected_row = "2027-01-05T02:00:00,M1,30,4800.000,actual,withdrawn,reject"
-pub const final_row = "2027-01-06T02:00:00,M1,30,96.000,final,withdrawn,"
+test "the header comes from the newest delivery" with scenarios {
+  with_tool(() => {
+    write_file("c", "100,NEM12,202703010000,MDP,OFFICE\n900\n")
+    expect run_command("a c b --out out") == mixed_run()
+    expect read_file("out")?.lines()[0] == "100,NEM12,202703010000,MERGED,OFFICE"
+  })
+}
+
+test "two deliveries of one time give the same header in either order" with scenarios {
+  with_tool(() => {
+    write_file("c", "100,NEM12,202703010000,MDP1,OFFICE\n900\n")
+    write_file("d", "100,NEM12,202703010000,MDP2,BILLING\n900\n")
+    for names in ["a c d", "d c a"] {
+      expect run_command("{names} --out out") == CommandResult {}
+      expect read_file("out")?.lines()[0] == "100,NEM12,202703010000,MERGED,OFFICE"
+    }
+  })
+}
+
+// ---- The list of moved days
 
 test "a correction lists the billed day that it moves" with scenarios {
   with_tool(() => {
@@ -216,6 +213,8 @@ test "a bad list of billed days stops the run before anything is written" with s
   })
 }
 
+// ---- Faults in a delivery
+
 test "a bad delivery leaves the last output as it was" with scenarios {
   with_tool(() => {
     write_file("out", consolidated())
@@ -234,6 +233,21 @@ test "a bad delivery leaves the last output as it was" with scenarios {
   })
 }
 
+test "a revision may be 24 hours after its own file's time, but no more" with scenarios {
+  with_tool(() => {
+    wrong = file_of([meter_line(), day_starting([100], "A", "20270106040000")], "202701050400")
+    right = file_of([meter_line(), day_starting([2], "A", "20270106020000")], "202701060400")
+    write_file("a", wrong.replace("20270106040000", "20270106040001"))
+    write_file("b", right)
+    expect run_billed("a b", 100)
+      == refused(1, "a:3: the revision is more than 24 hours after the file's own time")
+    expect read_file("out") is none
+
+    write_file("a", wrong)
+    expect run_billed("a b", 2) == listed("2.000,100.000,98.000")
+  })
+}
+
 test "a carriage return inside a description is refused" with scenarios {
   with_tool(() => {
     day = day_starting([2], "S14", "20270106020000").replace("S14,,", "S14,0,Meter\rfault")
@@ -242,6 +256,8 @@ test "a carriage return inside a description is refused" with scenarios {
     expect read_file("out") is none
   })
 }
+
+// ---- The command line
 
 test "mistakes on the command line" with scenarios {
   with_tool(() => {
