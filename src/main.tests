@@ -6,13 +6,8 @@ import ./samples { day_line, day_starting, file_of, meter_line }
 
 // ---- Running the command
 
-pub fn with_tool(scene: fn()) {
-  scenarios.run(main, autostart: false, () => {
-    write_file("a", first_delivery())
-    write_file("b", second_delivery())
-    scene()
-  })
-}
+// The disk starts empty.
+pub fn with_tool(scene: fn()) { scenarios.run(main, autostart: false, scene) }
 
 // Runs the command on deliveries for the usual day, which was billed at this total.
 pub fn run_billed(names: Str, total: Energy) -> CommandResult {
@@ -77,6 +72,12 @@ fn second_delivery() -> Text {
   ])
 }
 
+pub fn write_both_deliveries() {
+  write_file("a", first_delivery())
+  write_file("b", second_delivery())
+}
+
+// The file that those two give.
 pub fn consolidated() -> Text {
   [
     "100,NEM12,202702280000,MERGED,RETAIL",
@@ -154,6 +155,7 @@ pub fn morning_rulings() -> Text {
 
 test "deliveries give the same file in any order, and however often they're loaded" with scenarios {
   with_tool(() => {
+    write_both_deliveries()
     for names in ["a b", "b a", "a b a", "b b a a"] {
       expect run_command("{names} --out out") == mixed_run()
       expect read_file("out") == consolidated()
@@ -163,6 +165,7 @@ test "deliveries give the same file in any order, and however often they're load
 
 test "the header comes from the newest delivery" with scenarios {
   with_tool(() => {
+    write_both_deliveries()
     write_file("c", "100,NEM12,202703010000,MDP,OFFICE\n900\n")
     expect run_command("a c b --out out") == mixed_run()
     expect read_file("out")?.lines()[0] == "100,NEM12,202703010000,MERGED,OFFICE"
@@ -171,6 +174,7 @@ test "the header comes from the newest delivery" with scenarios {
 
 test "two deliveries of one time give the same header in either order" with scenarios {
   with_tool(() => {
+    write_both_deliveries()
     write_file("c", "100,NEM12,202703010000,MDP1,OFFICE\n900\n")
     write_file("d", "100,NEM12,202703010000,MDP2,BILLING\n900\n")
     for names in ["a c d", "d c a"] {
@@ -184,6 +188,7 @@ test "two deliveries of one time give the same header in either order" with scen
 
 test "a correction lists the billed day that it moves" with scenarios {
   with_tool(() => {
+    write_both_deliveries()
     heading = "meter,suffix,date,billed,now,change,unit,quality\n"
     write_file("billed", "meter,suffix,date,total\nNMI1,E1,2027-01-04,48\n")
     expect run_command("a -o out --billed billed") == CommandResult { stdout: heading }
@@ -207,6 +212,7 @@ test "a billed file's empty rows are skipped" with scenarios {
 
 test "a bad list of billed days stops the run before anything is written" with scenarios {
   with_tool(() => {
+    write_both_deliveries()
     expect run_command("a -o out -b b")
       == refused(1, "b:1: expected the columns meter, suffix, date, total")
     expect read_file("out") is none
@@ -217,6 +223,7 @@ test "a bad list of billed days stops the run before anything is written" with s
 
 test "a bad delivery leaves the last output as it was" with scenarios {
   with_tool(() => {
+    write_both_deliveries()
     write_file("out", consolidated())
     write_file("short", file_of([meter_line(), day_line(4, "1", "A", count: 47)]))
     write_file("reactive", file_of([meter_line(unit: "kVArh"), day_line(4, "1", "A")]))
@@ -261,6 +268,7 @@ test "a carriage return inside a description is refused" with scenarios {
 
 test "mistakes on the command line" with scenarios {
   with_tool(() => {
+    write_both_deliveries()
     expect run_command("a").exit_code == 2
     expect run_command("-o out").exit_code == 2
     write_file("folder/file", "")
@@ -272,6 +280,7 @@ test "mistakes on the command line" with scenarios {
 test "a second billed file or output is refused, so that the first isn't passed over"
     with scenarios {
   with_tool(() => {
+    write_both_deliveries()
     write_file("moved", "meter,suffix,date,total\nNMI1,E1,2027-01-04,1\n")
     write_file("steady", "meter,suffix,date,total\n")
     expect run_command("a -o out --billed moved --billed steady")

@@ -2,10 +2,11 @@
 import server/scenarios {
   CommandResult, check_all_or_nothing, check_concurrent, read_file, run_command,
 }
-import ./main { consolidated, mixed_run, query_heading, with_tool }
+import ./main { consolidated, mixed_run, query_heading, with_tool, write_both_deliveries }
 
 test "whatever fails, the output is the old one or the new one" with scenarios {
   with_tool(() => {
+    write_both_deliveries()
     expect run_command("a -o out") == CommandResult {}
     check_all_or_nothing("a b -o out")
   })
@@ -14,6 +15,7 @@ test "whatever fails, the output is the old one or the new one" with scenarios {
 test "whatever fails, each file is whole, and the queries are never ahead of the output"
     with scenarios {
   with_tool(() => {
+    write_both_deliveries()
     command = "a b --queries --queries-out q -o out"
     printed = run_command(command).stdout
     expect run_command("a --queries-out q -o out") == CommandResult {}
@@ -32,14 +34,23 @@ test "whatever fails, each file is whole, and the queries are never ahead of the
 }
 
 test "two runs at once act as if one ran after the other" with scenarios {
-  with_tool(() => check_concurrent("a -o out", "a b -o out"))
+  with_tool(() => {
+    write_both_deliveries()
+    check_concurrent("a -o out", "a b -o out")
+  })
 }
 
 test "a run that saves the queries can be started twice at once" with scenarios {
   command = "a b --queries-out q -o out"
-  with_tool(() => check_concurrent(command, command))
+  with_tool(() => {
+    write_both_deliveries()
+    check_concurrent(command, command)
+  })
 }
 
 test "two runs that share a queries file leave one's queries whole" with scenarios {
-  with_tool(() => check_concurrent("a --queries-out q -o one", "a b --queries-out q -o other"))
+  with_tool(() => {
+    write_both_deliveries()
+    check_concurrent("a --queries-out q -o one", "a b --queries-out q -o other")
+  })
 }

@@ -5,7 +5,7 @@ import server/scenarios {
 import ./main {
   consolidated, cut_short, day_rows, faulty_row, final_row, first_delivery, listed, mixed_run,
   morning_queries, morning_rulings, query_heading, refused, rejected_row, run_billed, with_tool,
-  write_faulty_reading, write_morning, write_rejected_day,
+  write_both_deliveries, write_faulty_reading, write_morning, write_rejected_day,
 }
 import ./rulings { Ruling }
 import ./run_model { Verdict }
@@ -44,6 +44,7 @@ type OldRows = List<OldRow> where it.size <= 4
 
 test "only a consolidated or empty file is replaced" with scenarios {
   with_tool(() => {
+    write_both_deliveries()
     write_file("notes", "Call the meter reader\n")
     write_file("spaced", "\n{first_delivery()}")
     write_file("marked", "\u{feff}{first_delivery()}")
@@ -62,6 +63,7 @@ test "only a consolidated or empty file is replaced" with scenarios {
 
 test "an earlier output is replaced even if its header has a carriage return" with scenarios {
   with_tool(() => {
+    write_both_deliveries()
     write_file("out", consolidated().replace("RETAIL", "RE\rTAIL"))
     expect run_command("a b -o out") == mixed_run()
     expect read_file("out") == consolidated()
@@ -70,6 +72,7 @@ test "an earlier output is replaced even if its header has a carriage return" wi
 
 test "a list of billed days isn't replaced, and nor is a file that isn't text" with scenarios {
   with_tool(() => {
+    write_both_deliveries()
     write_file("billed", "meter,suffix,date,total\n")
     write_file("binary", [0xff, 0xfe])
     for name in ["billed", "binary"] {
@@ -84,6 +87,7 @@ test "a list of billed days isn't replaced, and nor is a file that isn't text" w
 // These are the two kinds of file that may be replaced.
 test "an empty or consolidated file is never accepted as an input" with scenarios {
   with_tool(() => {
+    write_both_deliveries()
     for contents in [Text(""), consolidated()] {
       write_file("out", contents)
       expect run_command("a out -o out").exit_code == 1
@@ -96,6 +100,7 @@ test "an empty or consolidated file is never accepted as an input" with scenario
 
 test "the queries replace an empty file, or unmarked queries" with scenarios {
   with_tool(() => {
+    write_both_deliveries()
     for contents in [Text(""), query_heading, morning_queries().replace("\n", "\r\n")] {
       write_file("q", contents)
       expect run_command("a --queries-out q -o out") == CommandResult {}
@@ -106,6 +111,7 @@ test "the queries replace an empty file, or unmarked queries" with scenarios {
 
 test "the queries replace no other file" with scenarios {
   with_tool(() => {
+    write_both_deliveries()
     header = query_heading.trim()
     others: List<Text> = [
       "Ask the sender about meter 6001.\n",
@@ -146,6 +152,7 @@ test "the queries never replace the run's own rulings or billed days" with scena
 
 test "a file that the queries may replace is never accepted as a delivery" with scenarios {
   with_tool(() => {
+    write_both_deliveries()
     cases: List<(Text, Int)> = [
       ("", 1),
       (morning_queries(), 1),
@@ -161,6 +168,7 @@ test "a file that the queries may replace is never accepted as a delivery" with 
 
 test "the two outputs can't be one file, even if it's new" with scenarios {
   with_tool(() => {
+    write_both_deliveries()
     write_file("folder/file", "")
     name = each("out", "./out", "folder/../out")
     earlier: List<Text?> = [none, "", consolidated()]
@@ -243,6 +251,7 @@ test "the old queries are replaced exactly if no mark would be lost" (
 
   if is_from_windows { marked = marked.replace("\n", "\r\n") }
   with_tool(() => {
+    write_both_deliveries()
     write_file("q", marked)
     write_file("r", query_heading + given.reversed().join(""))
     result = run_command("a --queries-out q -o out{if has_rulings { " --rulings r" } else { "" }}")

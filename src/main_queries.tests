@@ -2,7 +2,8 @@
 import server/scenarios { CommandResult, read_file, run_command, write_file }
 import ./main {
   consolidated, day_rows, morning_queries, morning_rulings, query_heading, refused, run_billed,
-  serials_warning, with_tool, withdrawn_warning, write_faulty_reading, write_morning,
+  serials_warning, with_tool, withdrawn_warning, write_both_deliveries, write_faulty_reading,
+  write_morning,
 }
 import ./samples { day_line, file_of, meter_line }
 
@@ -72,6 +73,7 @@ test "saved queries are only printed if that's asked for too" with scenarios {
 test "the queries are saved after the consolidated file, and before anything is printed"
     with scenarios {
   with_tool(() => {
+    write_both_deliveries()
     unsaved = CommandResult {
       exit_code: 3,
       stderr: serials_warning("M1, M2") + "consolidate: nowhere/q: no such file or folder\n",
@@ -91,6 +93,7 @@ test "the queries are saved after the consolidated file, and before anything is 
 
 test "the queries can't be asked for along with the billed list" with scenarios {
   with_tool(() => {
+    write_both_deliveries()
     expect run_billed("a --queries", 1)
       == refused(2, "--queries can't be used with --billed (see --help)")
     expect read_file("out") is none

@@ -1,8 +1,9 @@
 // Runs the command with rulings: first `reject`, then `add`, and then files that are at fault.
 import server/scenarios { CommandResult, read_file, run_command, write_file }
 import ./main {
-  cut_short, day_rows, faulty_row, lengths_warning, listed, mark_all_add, query_heading, refused,
-  run_billed, serials_warning, with_tool, write_faulty_reading,
+  cut_short, day_rows, faulty_row, first_delivery, lengths_warning, listed, mark_all_add,
+  query_heading, refused, run_billed, serials_warning, with_tool, write_both_deliveries,
+  write_faulty_reading,
 }
 import ./samples { day_line, day_starting, file_of, meter_line }
 
@@ -113,6 +114,7 @@ test "a day whose lines are all rejected was never delivered, and a stray row is
 
 test "a rejected line is still checked for faults" with scenarios {
   with_tool(() => {
+    write_file("a", first_delivery())
     write_file("b", file_of([meter_line(unit: "kVArh"), day_line(4, "2", "E52")]))
     write_file("r", day_rows(["2027-02-01T00:00:00,M1,30,96,estimated,,reject"]))
     expect run_command("a b --rulings r -o out")
@@ -204,6 +206,7 @@ test "add fills such a gap with one estimate, the one that's used without it" wi
 
 test "bad rulings stop the run before anything is written, and aren't replaced" with scenarios {
   with_tool(() => {
+    write_both_deliveries()
     write_file("r", day_rows(["{faulty_row},add", "{faulty_row},", "{faulty_row},reject"]))
     expect run_billed("a --rulings r", 1)
       == refused(1, "r:4: a line of NMI1 E1 2027-01-04 is marked both reject and add")

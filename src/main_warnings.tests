@@ -3,7 +3,7 @@ import server/scenarios { CommandResult, read_file, run_command, write_file }
 import ./main {
   day_rows, final_row, first_delivery, in_halves, lengths_warning, listed, mark_all_add,
   query_heading, rejected_row, run_billed, serials_warning, with_tool, withdrawn_warning,
-  write_rejected_day,
+  write_both_deliveries, write_rejected_day,
 }
 import ./samples { day_starting, file_of, meter_line }
 
@@ -32,6 +32,7 @@ fn write_substituted_afternoon() {
 
 test "a tie that affects the output is reported" with scenarios {
   with_tool(() => {
+    write_both_deliveries()
     write_file("rival", first_delivery().replace(",1,V", ",2,V").replace("04,1,1,", "04,0,3,"))
     warning = "consolidate: warning: NMI1 E1 2027-01-04: versions of the same quality and revision"
     expect run_command("a rival -o out")
