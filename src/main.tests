@@ -25,10 +25,11 @@ pub fn refused(exit_code: u8, message: Str) -> CommandResult {
   CommandResult { exit_code, stderr: "consolidate: {message}\n" }
 }
 
+pub const list_heading = "meter,suffix,date,billed,now,change,unit,quality\n"
+
 // A run that lists the usual day. `amounts` are its cells for billed, now and change.
 pub fn listed(amounts: Str, stderr: Str = "", quality: Str = "actual") -> CommandResult {
-  heading = "meter,suffix,date,billed,now,change,unit,quality"
-  CommandResult { stdout: "{heading}\nNMI1,E1,2027-01-04,{amounts},kWh,{quality}\n", stderr }
+  CommandResult { stdout: "{list_heading}NMI1,E1,2027-01-04,{amounts},kWh,{quality}\n", stderr }
 }
 
 pub fn serials_warning(serials: Str) -> Text {
@@ -100,26 +101,18 @@ pub fn in_halves(amount: Int, revised: Str) -> Text {
   file_of([meter_line(), day_starting([amount], "A", revised)])
 }
 
-// a has a faulty actual reading beside a sound day, and b has its substitute.
-pub fn write_faulty_reading() {
-  faulty = day_starting([100], "A", "20270105020000")
+// a has a faulty actual day of 4,800 beside a sound one, and b has its final substitute of 96.
+pub fn write_faulty_day() {
+  faulty = day_starting(List.filled(48, 100), "A", "20270105020000")
   write_file("a", file_of([meter_line(), day_line(3, "7", "A"), faulty]))
-  write_file("b", file_of([meter_line(unit: "Wh"), day_starting([2000], "F14", "20270110020000")]))
+  final = day_starting(List.filled(48, 2000), "F14", "20270106020000")
+  write_file("b", file_of([meter_line(unit: "Wh"), final]))
 }
 
-pub const faulty_row = "2027-01-05T02:00:00,M1,30,100,actual,withdrawn"
-
-// a has a faulty day of 4,800, b has its final 96, and c has the faulty day again.
-pub fn write_rejected_day() {
-  faulty = List.filled(48, 100)
-  write_file("a", file_of([meter_line(), day_starting(faulty, "A", "20270105020000")]))
-  final = day_starting(List.filled(48, 2), "F14", "20270106020000")
-  write_file("b", file_of([meter_line(), final]))
-  write_file("c", file_of([meter_line(), day_starting(faulty, "A", "20270107020000")]))
-}
-
-pub const rejected_row = "2027-01-05T02:00:00,M1,30,4800.000,actual,withdrawn,reject"
+// That day's two queries, and the first with a ruling.
+pub const faulty_row = "2027-01-05T02:00:00,M1,30,4800.000,actual,withdrawn,"
 pub const final_row = "2027-01-06T02:00:00,M1,30,96.000,final,withdrawn,"
+pub const rejected_row = "{faulty_row}reject"
 
 // In a, meter 6001 is replaced, and 6002 has a faulty reading. b has its substitute.
 pub fn write_morning() {
@@ -189,16 +182,16 @@ test "two deliveries of one time give the same header in either order" with scen
 test "a correction lists the billed day that it moves" with scenarios {
   with_tool(() => {
     write_both_deliveries()
-    heading = "meter,suffix,date,billed,now,change,unit,quality\n"
     write_file("billed", "meter,suffix,date,total\nNMI1,E1,2027-01-04,48\n")
-    expect run_command("a -o out --billed billed") == CommandResult { stdout: heading }
+    expect run_command("a -o out --billed billed") == CommandResult { stdout: list_heading }
     row = "NMI1,E1,2027-01-04,48.000,27.028,-20.972,kWh,estimated\n"
-    expect run_command("a b -o out --billed billed") == mixed_run(heading + row)
+    expect run_command("a b -o out --billed billed") == mixed_run(list_heading + row)
     expect read_file("out") == consolidated()
 
     write_file("other", "meter,suffix,date,total\nNMI2,E1,2027-01-04,1\nNMI3,E1,2027-01-04,1\n")
     warning = "consolidate: warning: no delivery covers 2 billed days, such as NMI2 E1 2027-01-04\n"
-    expect run_command("a -o out -b other") == CommandResult { stdout: heading, stderr: warning }
+    expect run_command("a -o out -b other")
+      == CommandResult { stdout: list_heading, stderr: warning }
   })
 }
 

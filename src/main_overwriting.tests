@@ -5,7 +5,7 @@ import server/scenarios {
 import ./main {
   consolidated, cut_short, day_rows, faulty_row, final_row, first_delivery, listed, mixed_run,
   morning_queries, morning_rulings, query_heading, refused, rejected_row, run_billed, with_tool,
-  write_both_deliveries, write_faulty_reading, write_morning, write_rejected_day,
+  write_both_deliveries, write_faulty_day, write_morning,
 }
 import ./rulings { Ruling }
 import ./run_model { Verdict }
@@ -139,8 +139,8 @@ test "the queries replace no other file" with scenarios {
 
 test "the queries never replace the run's own rulings or billed days" with scenarios {
   with_tool(() => {
-    write_faulty_reading()
-    marked = day_rows(["{faulty_row},reject"])
+    write_faulty_day()
+    marked = day_rows([rejected_row])
     write_file("r", marked)
     (option, name) = (each("--rulings", "--billed"), each("r", "./r"))
     expect run_command("a b {option} r --queries-out {name} -o out")
@@ -209,8 +209,8 @@ test "after a wrong argument or a fault, neither file is written" with scenarios
 
 test "swapping the names of the rulings and the queries erases no ruling" with scenarios {
   with_tool(() => {
-    write_rejected_day()
-    write_file("q", day_rows([rejected_row.trim_suffix("reject"), final_row]))
+    write_faulty_day()
+    write_file("q", day_rows([faulty_row, final_row]))
     write_file("r", day_rows([rejected_row]))
     expect run_billed("a b --rulings q --queries-out r", 4800) == mark_would_be_lost("r", 2)
     expect read_file("r") == day_rows([rejected_row]) and read_file("out") is none
@@ -219,7 +219,7 @@ test "swapping the names of the rulings and the queries erases no ruling" with s
 
 test "marked queries are replaced once the rulings have their marks" with scenarios {
   with_tool(() => {
-    write_rejected_day()
+    write_faulty_day()
     write_file("q", day_rows([rejected_row, final_row]))
     write_file(
       "r",
@@ -267,7 +267,7 @@ test "the old queries are replaced exactly if no mark would be lost" (
 test "old queries that can't be read as rulings are kept, since they may hold marks"
     with scenarios {
   with_tool(() => {
-    write_rejected_day()
+    write_faulty_day()
     write_file("r", day_rows([rejected_row]))
     (rows, problem): (List<Text>, Text) = each(
       ([rejected_row + "ed"], "'rejected' isn't reject or add"),

@@ -1,20 +1,17 @@
 // Runs the command to print the queries, and to save them.
 import server/scenarios { CommandResult, read_file, run_command, write_file }
 import ./main {
-  consolidated, day_rows, morning_queries, morning_rulings, query_heading, refused, run_billed,
-  serials_warning, with_tool, withdrawn_warning, write_both_deliveries, write_faulty_reading,
-  write_morning,
+  consolidated, day_rows, faulty_row, final_row, list_heading, morning_queries, morning_rulings,
+  query_heading, refused, run_billed, serials_warning, with_tool, withdrawn_warning,
+  write_both_deliveries, write_faulty_day, write_morning,
 }
 import ./samples { day_line, file_of, meter_line }
 
 test "the queries have each line of a doubtful day once, and always have a header" with scenarios {
   with_tool(() => {
-    write_faulty_reading()
+    write_faulty_day()
     expect run_command("a b a --queries -o out") == CommandResult {
-      stdout: day_rows([
-        "2027-01-05T02:00:00,M1,30,100.000,actual,withdrawn,",
-        "2027-01-10T02:00:00,M1,30,2.000,final,withdrawn,",
-      ]),
+      stdout: day_rows([faulty_row, final_row]),
       stderr: withdrawn_warning("48 half hours"),
     }
 
@@ -38,10 +35,9 @@ test "a serial is only quoted if CSV requires it" with scenarios {
 test "one run gives the list and the queries, and the next replaces them" with scenarios {
   with_tool(() => {
     write_morning()
-    heading = "meter,suffix,date,billed,now,change,unit,quality\n"
     morning = "a b --billed billed --queries-out q --out out"
     expect run_command(morning) == CommandResult {
-      stdout: heading + "6001,E1,2027-01-04,3.000,0.000,-3.000,kWh,actual\n",
+      stdout: list_heading + "6001,E1,2027-01-04,3.000,0.000,-3.000,kWh,actual\n",
       stderr: run_command("a b -o plain").stderr,
     }
 
@@ -50,7 +46,7 @@ test "one run gives the list and the queries, and the next replaces them" with s
 
     write_file("r", morning_rulings())
     expect run_command("{morning} --rulings r") == CommandResult {
-      stdout: heading
+      stdout: list_heading
         + "6001,E1,2027-01-04,3.000,8.000,5.000,kWh,actual\n"
         + "6002,E1,2027-01-04,90.000,2.000,-88.000,kWh,final\n",
     }

@@ -1,9 +1,9 @@
 // Runs the command with rulings: first `reject`, then `add`, and then files that are at fault.
 import server/scenarios { CommandResult, read_file, run_command, write_file }
 import ./main {
-  cut_short, day_rows, faulty_row, first_delivery, lengths_warning, listed, mark_all_add,
-  query_heading, refused, run_billed, serials_warning, with_tool, write_both_deliveries,
-  write_faulty_reading,
+  cut_short, day_rows, faulty_row, final_row, first_delivery, lengths_warning, listed, mark_all_add,
+  query_heading, refused, rejected_row, run_billed, serials_warning, with_tool,
+  write_both_deliveries, write_faulty_day,
 }
 import ./samples { day_line, day_starting, file_of, meter_line }
 
@@ -31,12 +31,10 @@ fn around_swap(serial: Str, amounts: [Int], gap: Str, revised: Str) -> List<Text
 
 test "rejecting a faulty reading lets its substitute be billed" with scenarios {
   with_tool(() => {
-    write_faulty_reading()
-    write_file("r", day_rows([
-      "{faulty_row},Reject",
-      "2027-01-10T02:00:00,M1,30,2,final,withdrawn,",
-    ]))
-    expect run_billed("a b a --rulings r", 100) == listed("100.000,2.000,-98.000", quality: "final")
+    write_faulty_day()
+    write_file("r", day_rows(["{faulty_row}Reject", final_row]))
+    expect run_billed("a b a --rulings r", 4800)
+      == listed("4800.000,96.000,-4704.000", quality: "final")
     expect run_command("b a --rulings r --queries -o out")
       == CommandResult { stdout: query_heading }
   })
@@ -44,17 +42,18 @@ test "rejecting a faulty reading lets its substitute be billed" with scenarios {
 
 test "a minute's last firm reading can't be rejected" with scenarios {
   with_tool(() => {
-    write_faulty_reading()
-    write_file("r", day_rows(["{faulty_row},reject"]))
+    write_faulty_day()
+    write_file("r", day_rows([rejected_row]))
     for (minutes, count) in [(30, 48), (5, 288)] {
-      write_file("b", file_of([
+      write_file("partial", file_of([
         meter_line(minutes: minutes),
         day_starting([2], "V", "20270110020000", count),
         "400,1,{count - 1},S14,0,Faulty meter",
         "400,{count},{count},E52,,",
       ]))
       problem = "the rejections would take away the last firm reading for some minutes"
-      expect run_billed("a b --rulings r", 100) == refused(1, "r: NMI1 E1 2027-01-04: {problem}")
+      expect run_billed("a partial --rulings r", 4800)
+        == refused(1, "r: NMI1 E1 2027-01-04: {problem}")
       expect read_file("out") is none
     }
   })
@@ -101,7 +100,7 @@ test "a day whose lines are all rejected was never delivered, and a stray row is
   with_tool(() => {
     write_file("a", file_of([meter_line(), day_line(4, "1", "E52")]))
     estimate = "2027-02-01T00:00:00,M1,30,48,estimated,,reject"
-    write_file("r", day_rows(["{faulty_row},reject", estimate, "{faulty_row},reject"]))
+    write_file("r", day_rows([rejected_row, estimate, rejected_row]))
     result = run_billed("a --rulings r", 1)
     expect result.exit_code == 0 and result.stdout.lines().size == 1
     expect result.stderr
@@ -207,7 +206,7 @@ test "add fills such a gap with one estimate, the one that's used without it" wi
 test "bad rulings stop the run before anything is written, and aren't replaced" with scenarios {
   with_tool(() => {
     write_both_deliveries()
-    write_file("r", day_rows(["{faulty_row},add", "{faulty_row},", "{faulty_row},reject"]))
+    write_file("r", day_rows(["{faulty_row}add", faulty_row, rejected_row]))
     expect run_billed("a --rulings r", 1)
       == refused(1, "r:4: a line of NMI1 E1 2027-01-04 is marked both reject and add")
     expect run_billed("a --rulings lost", 1) == refused(2, "lost: no such file or folder")

@@ -3,7 +3,7 @@ import server/scenarios { CommandResult, read_file, run_command, write_file }
 import ./main {
   day_rows, final_row, first_delivery, in_halves, lengths_warning, listed, mark_all_add,
   query_heading, rejected_row, run_billed, serials_warning, with_tool, withdrawn_warning,
-  write_both_deliveries, write_rejected_day,
+  write_both_deliveries, write_faulty_day,
 }
 import ./samples { day_starting, file_of, meter_line }
 
@@ -102,7 +102,9 @@ test "an actual reading outranks its later substitute, with a warning" with scen
 test "a rejected reading that's sent again is used, with a warning until that's settled"
     with scenarios {
   with_tool(() => {
-    write_rejected_day()
+    write_faulty_day()
+    resent = day_starting(List.filled(48, 100), "A", "20270107020000")
+    write_file("c", file_of([meter_line(), resent]))
     write_file("r", day_rows([rejected_row]))
     warning = "consolidate: warning: NMI1 E1 2027-01-04: "
       + "a rejected line may have been resent with a later revision\n"
