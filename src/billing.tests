@@ -1,11 +1,6 @@
 import csv
 import ./deliveries
-import ./samples { day_line, file_of, meter_line }
-
-fn refusal(text: Str) -> Text {
-  _ = parse(text) catch e { return "{e.line_number}: {e.problem}" }
-  "accepted"
-}
+import ./samples { day_line, file_of, meter_line, refusal }
 
 const heading = "meter,suffix,date,total\n"
 
@@ -65,7 +60,7 @@ test "other columns make no difference, whatever they hold" (others: List<Column
 
 test "a column that's read can't come twice" {
   name = each("meter", "Suffix", " date", "TOTAL")
-  expect refusal("meter,suffix,date,total,{name}\n") == "1: two columns have the same name"
+  expect refusal(parse, "meter,suffix,date,total,{name}\n") == "1: two columns have the same name"
 }
 
 test "a byte-order mark and empty lines are ignored" {
@@ -82,31 +77,32 @@ test "a line of only commas and spaces is skipped anywhere, but counted" (cells:
   for at in 0..=lines.size {
     text = start + (lines[..at] + [empty, empty] + lines[at..]).join(line_end)
     expect parse(text) == parse("{heading}N1,E1,2027-01-01,1\nN2,E1,2027-01-01,2")
-    expect refusal("{text}{line_end},N3,E1,2027-01-01,x") == "8: 'x' isn't a valid amount"
+    expect refusal(parse, "{text}{line_end},N3,E1,2027-01-01,x") == "8: 'x' isn't a valid amount"
   }
 }
 
 test "a row with anything else isn't skipped" {
-  expect refusal("{heading}{each(",,,,1", `"",""`, `","`)}\n")
+  expect refusal(parse, "{heading}{each(",,,,1", `"",""`, `","`)}\n")
     == "2: a row has a different number of cells than the header"
-  expect refusal(",,,\n, \n").ends_with("expected the columns meter, suffix, date, total")
+  expect refusal(parse, ",,,\n, \n").ends_with("expected the columns meter, suffix, date, total")
 }
 
 test "a row of the wrong width is refused, so that 1,234.5 isn't read as 1" {
   row = each("N1,E1,2027-01-01,1,234.5,", "N1,E1,2027-01-01,1")
-  expect refusal("meter,suffix,date,total,note\n{row}\n")
+  expect refusal(parse, "meter,suffix,date,total,note\n{row}\n")
     == "2: a row has a different number of cells than the header"
 }
 
 test "a bad row is refused with its line" {
-  expect refusal(each("", "meter,date,total\n"))
+  expect refusal(parse, each("", "meter,date,total\n"))
     == "1: expected the columns meter, suffix, date, total"
-  expect refusal("\n\nmeter\n") == "3: expected the columns meter, suffix, date, total"
-  expect refusal("{heading}N 1,E1,2027-01-01,1")
+  expect refusal(parse, "\n\nmeter\n") == "3: expected the columns meter, suffix, date, total"
+  expect refusal(parse, "{heading}N 1,E1,2027-01-01,1")
     == "2: the meter and its suffix must be letters and digits"
-  expect refusal("{heading}N1,E1,2027-02-30,1") == "2: '2027-02-30' isn't a date such as 2027-01-31"
-  expect refusal("{heading}N1,E1,2027-01-01,-1") == "2: '-1' isn't a valid amount"
-  expect refusal("{heading}N1,E1,2027-01-01").starts_with("2: ")
-  expect refusal("{heading}N1,E1,2027-01-01,1\nn1,E1,2027-01-01,{each(0, 2)}")
+  expect refusal(parse, "{heading}N1,E1,2027-02-30,1")
+    == "2: '2027-02-30' isn't a date such as 2027-01-31"
+  expect refusal(parse, "{heading}N1,E1,2027-01-01,-1") == "2: '-1' isn't a valid amount"
+  expect refusal(parse, "{heading}N1,E1,2027-01-01").starts_with("2: ")
+  expect refusal(parse, "{heading}N1,E1,2027-01-01,1\nn1,E1,2027-01-01,{each(0, 2)}")
     == "3: N1 E1 2027-01-01 is listed again with another total"
 }

@@ -29,7 +29,7 @@ test "an estimate doesn't replace shorter readings that hold anything better" {
   expect not is_longer_chosen(:estimated, 9, held, each(Quality.all))
 }
 
-test "otherwise a longer reading replaces shorter ones that would combine to a worse quality" {
+test "a longer reading replaces ones that combine to a worse quality, if no firm minute is lost" {
   expect is_longer_chosen(:actual, 0, :actual, :estimated)
   expect is_longer_chosen(:substituted, 0, :actual, :missing)
   expect is_longer_chosen(:estimated, 0, :estimated, :missing)

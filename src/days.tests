@@ -31,7 +31,7 @@ test "two deliveries that are each partly actual make an actual half hour" {
   expect is_all(first.merged(second).consolidate(), 9, :actual)
 }
 
-test "so do two that have different lengths" {
+test "two partly actual deliveries of different lengths make an actual half hour" {
   fives = delivered(:five_minutes, 1, [:actual, :actual, :actual, :missing, :missing, :missing], 1)
   quarters = delivered(:quarter_hour, 10, [:estimated, :actual], 2)
   expect is_all(fives.merged(quarters).consolidate(), 13, :actual)

@@ -1,13 +1,8 @@
-import ./samples { day_line, day_starting, file_of, meter_line }
+import ./samples { day_line, day_starting, file_of, meter_line, refusal }
 import ./stamps
 
-fn refusal(text: Str) -> Text {
-  _ = parse(text) catch e { return "{e.line_number}: {e.problem}" }
-  "accepted"
-}
-
 fn refusal_of_runs(quality: Str, runs: List<Text>) -> Text {
-  refusal(file_of([meter_line(), day_line(4, "1", quality)] + runs))
+  refusal(parse, file_of([meter_line(), day_line(4, "1", quality)] + runs))
 }
 
 test "a file with every kind of record" {
@@ -39,7 +34,7 @@ test "spaces, blank lines and 500 records make no difference" {
 }
 
 test "a spreadsheet's empty row at the end is ignored" {
-  expect refusal(file_of([meter_line(), day_line(4, "1", "A")]) + ",,,,,,\r\n") == "accepted"
+  expect refusal(parse, file_of([meter_line(), day_line(4, "1", "A")]) + ",,,,,,\r\n") == "accepted"
 }
 
 test "a line with nothing in its fields makes no difference anywhere" (fields: List<Bool>) {
@@ -58,7 +53,7 @@ test "a file that's cut short anywhere is refused" {
 
 test "a meter header that has run into a 500 record doesn't give its days to the meter before" {
   joined = "500,S,ORDER1,20270105090000,1123.5{meter_line("NMI2")}"
-  expect refusal(file_of([
+  expect refusal(parse, file_of([
     meter_line("NMI1"),
     day_line(4, "1", "A"),
     joined,
@@ -73,7 +68,7 @@ test "a file is refused if any line has run into the next" {
   steady: List<Text> = [day_line(5, "2", "A")]
   ending = each(varied, steady) + each(List<Text>(), [visit], [visit, visit])
   text = file_of([meter_line("NMI1")] + ending + ending + [meter_line("NMI2")] + ending)
-  expect refusal(text) == "accepted"
+  expect refusal(parse, text) == "accepted"
 
   lines = text.lines()
   joint = each("", "\r", ",", ",,,\r")
@@ -99,7 +94,7 @@ test "a carriage return is refused inside any field, and ignored at its edge" {
       and after.trim_chars(" ").bytes.first() is some(right)
       and right is not ',' | '\n'
     if is_inside {
-      expect refusal("{before}\r{after}")
+      expect refusal(parse, "{before}\r{after}")
         == "{before.count("\n") + 1}: a field has a carriage return inside it"
     } else {
       expect parse("{before}\r{after}") == plain
@@ -108,12 +103,14 @@ test "a carriage return is refused inside any field, and ignored at its edge" {
 }
 
 test "records must come in order" {
-  expect refusal("") == "1: the file ends without a 900 record, so it may have been cut short"
-  expect refusal(meter_line()) == "1: expected a header that begins 100,NEM12"
-  expect refusal(file_of([day_line(4, "1", "A")])) == "2: a '300' record can't come here"
-  expect refusal(file_of([meter_line(), "400,1,48,A"])) == "3: a '400' record can't come here"
-  expect refusal(file_of([]).repeat(2)) == "2: the file goes on after its 900 record"
-  expect refusal(file_of([])) == "accepted"
+  expect refusal(parse, "")
+    == "1: the file ends without a 900 record, so it may have been cut short"
+  expect refusal(parse, meter_line()) == "1: expected a header that begins 100,NEM12"
+  expect refusal(parse, file_of([day_line(4, "1", "A")])) == "2: a '300' record can't come here"
+  expect refusal(parse, file_of([meter_line(), "400,1,48,A"]))
+    == "3: a '400' record can't come here"
+  expect refusal(parse, file_of([]).repeat(2)) == "2: the file goes on after its 900 record"
+  expect refusal(parse, file_of([])) == "accepted"
 }
 
 test "quality records must cover the day exactly" {
@@ -134,8 +131,9 @@ test "a day of one quality may have runs for its reasons, but not for another qu
 
 test "only a day with no data may leave out its revision" {
   start = "300,20270104,{"0,".repeat(48)}"
-  expect refusal(file_of([meter_line(), "{start}A,,,,"])) == "3: the day has no revision time"
-  expect refusal(file_of([
+  expect refusal(parse, file_of([meter_line(), "{start}A,,,,"]))
+    == "3: the day has no revision time"
+  expect refusal(parse, file_of([
     meter_line(),
     "{start}V",
     "400,1,47,N",
@@ -156,6 +154,6 @@ test "a revision is refused exactly if it's over 24 hours late" (seconds: u32, e
   ]
   if quality == "V" { lines.push("400,1,48,A") }
   problem = "3: the revision is more than 24 hours after the file's own time"
-  expect refusal(file_of(lines, stamps.format_to_second(created)))
+  expect refusal(parse, file_of(lines, stamps.format_to_second(created)))
     == if excess > 0 { problem } else { "accepted" }
 }

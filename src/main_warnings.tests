@@ -71,7 +71,7 @@ test "a corrected reading that comes back gets a warning" with scenarios {
   })
 }
 
-test "so does a half hour that's kept over a later quarter" with scenarios {
+test "a half hour that's kept over a later quarter gets a warning" with scenarios {
   with_tool(() => {
     write_file("a", in_halves(2, "20270106020000"))
     write_file("b", in_quarters([5, 5], "E52", "20270107020000"))
@@ -152,7 +152,7 @@ test "a corrected line clears an overlap, once it's marked add too" with scenari
   })
 }
 
-test "so does one line for both meters, once the others are rejected" with scenarios {
+test "one line for both meters clears an overlap, once the others are rejected" with scenarios {
   with_tool(() => {
     write_substituted_afternoon()
     whole = day_starting(List.filled(24, 1) + List.filled(24, 2), "A", "20270108020000")

@@ -4,7 +4,7 @@ import ./deliveries
 import ./energy { IntervalEnergy }
 import ./queries { Ledger }
 import ./readings { Quality }
-import ./samples { day_line, file_of, meter_line }
+import ./samples { day_line, file_of, meter_line, refusal }
 
 const heading = "meter,suffix,date,revision,serial,minutes,total,quality,ruling\n"
 const cells = "NMI1,E1,2027-01-04,2027-02-01T00:00:00,M1,30,48.000,actual"
@@ -12,11 +12,6 @@ const cells = "NMI1,E1,2027-01-04,2027-02-01T00:00:00,M1,30,48.000,actual"
 // What a file says of the line that has those cells.
 fn ruling_in(text: Str) -> Ruling? {
   parse(text).on(deliveries.parse(file_of([meter_line(), day_line(4, "1", "A")])).days[0])
-}
-
-fn refusal(text: Str) -> Text {
-  _ = parse(text) catch e { return "{e.line_number}: {e.problem}" }
-  "accepted"
 }
 
 test "a ruling is read like a billed day, and in either case" {
@@ -44,7 +39,8 @@ test "a row only names a line if all eight cells agree" {
 
 test "a row with no ruling is skipped, whatever its cells hold" {
   expect parse("{heading}{cells}, \nx,x,x,x,x,x,x,x,\n").rows.is_empty()
-  expect refusal("{heading}{cells}") == "2: a row has a different number of cells than the header"
+  expect refusal(parse, "{heading}{cells}")
+    == "2: a row has a different number of cells than the header"
 }
 
 test "a malformed cell is refused with its line" {
@@ -61,18 +57,19 @@ test "a malformed cell is refused with its line" {
     ("actual", "A", "a quality such as actual"),
   )
   row = "{cells},reject".replace(good, bad)
-  expect refusal("{heading}\n{row}") == "3: '{bad}' isn't {expected}"
+  expect refusal(parse, "{heading}\n{row}") == "3: '{bad}' isn't {expected}"
 }
 
 test "every column but why is needed" {
   names = heading.trim().split(',').list()
   missing = names[each(0..9)]
-  expect refusal(heading.replace(missing, "why")) == "1: expected the columns {names.join(", ")}"
+  expect refusal(parse, heading.replace(missing, "why"))
+    == "1: expected the columns {names.join(", ")}"
 }
 
 test "both rulings for one line are refused, however its total is written" {
   (first, second) = each(("add", "reject"), ("reject", "add"))
-  expect refusal("{heading}{cells},{first}\n{cells.replace("48.000", "48")},{second}")
+  expect refusal(parse, "{heading}{cells},{first}\n{cells.replace("48.000", "48")},{second}")
     == "3: a line of NMI1 E1 2027-01-04 is marked both reject and add"
 }
 
@@ -108,11 +105,12 @@ test "wherever a file is cut, a row that was begun keeps its ruling, or there's 
 
 test "only a blank last row needs a line end, wherever its ruling's column is" {
   problem = "the last row has no ruling and no line end, so the file may have been cut short"
-  expect refusal("{heading}{cells},add\n\n{cells},{each("", " ", `""`)}") == "4: {problem}"
-  expect refusal("ruling,{labels.columns.join(",")},note\n,{cells},\"a\nb\"") == "2: {problem}"
+  expect refusal(parse, "{heading}{cells},add\n\n{cells},{each("", " ", `""`)}") == "4: {problem}"
+  expect refusal(parse, "ruling,{labels.columns.join(",")},note\n,{cells},\"a\nb\"")
+    == "2: {problem}"
 
   rest = each("", "\n{cells},\n{cells},add", "\n{cells},\n ", "\n{cells},\r\n,,,,,,,,")
-  expect refusal(heading.trim() + rest) == "accepted"
+  expect refusal(parse, heading.trim() + rest) == "accepted"
 }
 
 // Two more serials make sure that the day is queried.
@@ -142,7 +140,7 @@ test "a query names its line when it's handed back" (
   ])
 }
 
-test "so does one with the largest total, an odd serial, or an odd revision or none" {
+test "a query names its line even with the largest total, an odd serial, or an odd or no revision" {
   serial = each("", "\"", "\"M1\"", "007", "\u{a0}M1\u{a0}", "\u{feff}")
   day = day_line(4, "9999999999.999999", "N", count: 288)
   revision = each("", "202702010304", "00010101000001")

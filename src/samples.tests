@@ -1,6 +1,7 @@
-// Values for the tests of several modules.
+// Values and helpers for the tests of several modules.
 import ./energy { IntervalEnergy }
 import ./readings { Equipment, Mark, Quality, Reading, Source }
+import ./records { InvalidLine }
 
 pub fn reading(
   energy: IntervalEnergy,
@@ -41,4 +42,10 @@ pub fn day_line(day: Int, amount: Str, quality: Str, revised: Int = 1, count: Si
 pub fn day_starting(amounts: [Int], quality: Str, revised: Str, count: Size = 48) -> Text {
   fields = List.filled_by(count, at => "{amounts.get(at) else 0}")
   "300,20270104,{fields.join(",")},{quality},,,{revised},"
+}
+
+// The line and the problem that a parser reports, or else "accepted".
+pub fn refusal<T>(parse: fn(Str) -> T fails InvalidLine, text: Str) -> Text {
+  _ = parse(text) catch e { return "{e.line_number}: {e.problem}" }
+  "accepted"
 }
