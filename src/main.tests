@@ -1,7 +1,7 @@
 // These tests run the real main on a simulated machine, as do those in the main_*.tests files. The
 // helpers that several of those files share are here. Most are about "the usual day", which is
 // NMI1 E1 on 2027-01-04.
-import server/scenarios { CommandResult, read_file, run_command, write_file }
+import server/scenarios { CommandResult, main_host, read_file, run_command, write_file }
 import ./samples { day_line, day_starting, file_of, meter_line }
 
 // ---- Running the command
@@ -13,6 +13,20 @@ pub fn with_tool(scene: fn()) { scenarios.run(main, autostart: false, scene) }
 pub fn run_billed(names: Str, total: Energy) -> CommandResult {
   write_file("billed", "meter,suffix,date,total\nNMI1,E1,2027-01-04,{total}\n")
   run_command("{names} --billed billed --out out")
+}
+
+// For a run that has to leave every file as it was, and make none.
+pub fn run_changing_nothing(command: Str) -> CommandResult {
+  before = all_files()
+  result = run_command(command)
+  expect all_files() == before
+  result
+}
+
+fn all_files() -> Map<Text, List<u8>> {
+  var files = Map<Text, List<u8>>()
+  main_host().edit_disk(disk => files = disk.files)
+  files
 }
 
 pub fn mark_all_add(names: Str) {
@@ -195,6 +209,56 @@ test "a correction lists the billed day that it moves" with scenarios {
   })
 }
 
+test "a later estimate only moves the estimated part of a billed day" with scenarios {
+  with_tool(() => {
+    write_file("a", file_of([meter_line(), day_line(4, "1", "V"), "400,1,24,A", "400,25,48,E52"]))
+    write_file("b", file_of([meter_line(), day_line(4, "3", "E52", revised: 2)]))
+    expect run_billed("b a b a", 48) == listed("48.000,96.000,48.000", quality: "estimated")
+  })
+}
+
+test "the smallest move is listed, whatever the unit and the length" with scenarios {
+  with_tool(() => {
+    write_file("a", file_of([
+      meter_line("6003"),
+      day_line(4, "1", "A"),
+      meter_line("6002", "MVArh", 15),
+      day_line(4, "0.0005", "V", count: 96),
+      "400,1,95,A,,",
+      "400,96,96,F14,76,",
+      meter_line("6001", "Wh", 5),
+      day_line(4, "100.001", "V", count: 288),
+      "400,1,7,A,,",
+      "400,8,8,S14,0,",
+      "400,9,288,A,,",
+    ]))
+    write_file(
+      "billed",
+      "meter,suffix,date,total\n"
+        + "6003,E1,2027-01-04,48\n6002,E1,2027-01-04,48.000001\n6001,E1,2027-01-04,28.8\n",
+    )
+    expect run_command("a --billed billed --out out") == CommandResult {
+      stdout: list_heading
+        + "6001,E1,2027-01-04,28.800,28.800288,0.000288,kWh,substituted\n"
+        + "6002,E1,2027-01-04,48.000001,48.000,-0.000001,kVArh,final\n",
+    }
+  })
+}
+
+test "a billed day is undelivered even if its meter has other days" with scenarios {
+  with_tool(() => {
+    write_file("a", file_of([meter_line(), day_line(4, "1", "A")]))
+    write_file(
+      "billed",
+      "meter,suffix,date,total\n"
+        + "NMI1,E1,2027-01-04,48\nNMI1,E1,2027-01-05,48\nNMI2,E1,2027-01-04,7\n",
+    )
+    warning = "consolidate: warning: no delivery covers 2 billed days, such as NMI1 E1 2027-01-05\n"
+    expect run_command("a --billed billed --out out")
+      == CommandResult { stdout: list_heading, stderr: warning }
+  })
+}
+
 test "a billed file's empty rows are skipped" with scenarios {
   with_tool(() => {
     write_file("a", in_halves(2, "20270106020000"))
@@ -230,6 +294,19 @@ test "a bad delivery leaves the last output as it was" with scenarios {
     expect run_command("a out -o out")
       == refused(1, "out: this is a consolidated file; name the deliveries that it was made from")
     expect read_file("out") == consolidated()
+  })
+}
+
+test "a consolidated file or a change of measure is refused, and no file is made" with scenarios {
+  with_tool(() => {
+    write_file("a", file_of([meter_line(), day_line(4, "1", "A")]))
+    write_file("b", file_of([meter_line(unit: "kVArh"), day_line(5, "1", "A", revised: 2)]))
+    expect run_changing_nothing("a b --out out")
+      == refused(1, "b: NMI1 E1 is in VArh, but was delivered before in Wh")
+
+    expect run_command("a --out out") == CommandResult {}
+    expect run_changing_nothing("a out --out again")
+      == refused(1, "out: this is a consolidated file; name the deliveries that it was made from")
   })
 }
 

@@ -4,8 +4,8 @@ import server/scenarios {
 }
 import ./main {
   consolidated, cut_short, day_rows, faulty_row, final_row, first_delivery, listed, mixed_run,
-  morning_queries, morning_rulings, query_heading, refused, rejected_row, run_billed, with_tool,
-  write_both_deliveries, write_faulty_day, write_morning,
+  morning_queries, morning_rulings, query_heading, refused, rejected_row, run_billed,
+  run_changing_nothing, with_tool, write_both_deliveries, write_faulty_day, write_morning,
 }
 import ./rulings { Ruling }
 import ./run_model { Verdict }
@@ -49,11 +49,13 @@ test "only a consolidated or empty file is replaced" with scenarios {
     write_file("spaced", "\n{first_delivery()}")
     write_file("marked", "\u{feff}{first_delivery()}")
     for name in ["a", "b", "notes", "spaced", "marked"] {
-      before = read_file(name)
-      expect run_command("a -o {name}")
+      expect run_changing_nothing("a -o {name}")
         == refused(2, "{name}: this isn't a consolidated file, so it won't be replaced")
-      expect read_file(name) == before
     }
+
+    // This is what a shell makes of `--out *`.
+    expect run_changing_nothing("--out a b")
+      == refused(2, "a: this isn't a consolidated file, so it won't be replaced")
 
     write_file("empty", "")
     expect run_command("a b -o empty") == mixed_run()
@@ -140,12 +142,10 @@ test "the queries replace no other file" with scenarios {
 test "the queries never replace the run's own rulings or billed days" with scenarios {
   with_tool(() => {
     write_faulty_day()
-    marked = day_rows([rejected_row])
-    write_file("r", marked)
+    write_file("r", day_rows([rejected_row]))
     (option, name) = (each("--rulings", "--billed"), each("r", "./r"))
-    expect run_command("a b {option} r --queries-out {name} -o out")
+    expect run_changing_nothing("a b {option} r --queries-out {name} -o out")
       == refused(2, "{name}: this is also the {option} file, so it won't be replaced")
-    expect read_file("r") == marked and read_file("out") is none
     expect run_command("a b {option} r --queries-out q -o out").exit_code == 0
   })
 }

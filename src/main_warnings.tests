@@ -13,6 +13,9 @@ fn in_quarters(amounts: [Int], rest: Str, revised: Str) -> Text {
   file_of([meter_line(minutes: 15), day, "400,1,1,A", "400,2,96,{rest}"])
 }
 
+const resent_warning = "consolidate: warning: NMI1 E1 2027-01-04: "
+  + "a rejected line may have been resent with a later revision\n"
+
 fn overlap_warning(count: Int) -> Text {
   "consolidate: warning: NMI1 E1 2027-01-04: the two meters' readings overlap in {count} half hours, "
     + "so some energy may have been added twice\n"
@@ -106,15 +109,13 @@ test "a rejected reading that's sent again is used, with a warning until that's 
     resent = day_starting(List.filled(48, 100), "A", "20270107020000")
     write_file("c", file_of([meter_line(), resent]))
     write_file("r", day_rows([rejected_row]))
-    warning = "consolidate: warning: NMI1 E1 2027-01-04: "
-      + "a rejected line may have been resent with a later revision\n"
-    expect run_billed("a b c --rulings r", 96) == listed("96.000,4800.000,4704.000", warning)
+    expect run_billed("a b c --rulings r", 96) == listed("96.000,4800.000,4704.000", resent_warning)
 
     again = "2027-01-07T02:00:00,M1,30,4800.000,actual,resent,"
     command = "a b c --rulings r --queries -o out"
     expect run_command(command) == CommandResult {
       stdout: day_rows([final_row.replace("withdrawn", "resent"), again]),
-      stderr: warning,
+      stderr: resent_warning,
     }
 
     for settled in [day_rows([rejected_row, "{again}reject"]), day_rows([])] {
@@ -174,5 +175,36 @@ test "the meters may share the half hour of the swap, but not two" with scenario
     ]))
     mark_all_add("a")
     expect run_billed("a --rulings r", 0) == listed("0.000,{total},{total}", warning)
+  })
+}
+
+test "of two added days, only the one that's resent and overlaps is queried" with scenarios {
+  with_tool(() => {
+    evening = day_starting(List.filled(24, 0) + List.filled(24, 2), "A", "20270105020000")
+    write_file("a", file_of([
+      meter_line("NMI0"),
+      day_starting(List.filled(25, 1), "A", "20270105020000"),
+      meter_line("NMI0", serial: "M2"),
+      evening,
+      meter_line(serial: "M7"),
+      day_starting(List.filled(26, 1), "A", "20270105020000"),
+      day_starting(List.filled(26, 1), "A", "20270108020000"),
+      meter_line(serial: "M8"),
+      evening,
+    ]))
+    other_day = "NMI0,E1,2027-01-04,2027-01-05T02:00:00"
+    rows = day_rows([
+      "2027-01-05T02:00:00,M7,30,26,actual,,reject",
+      "2027-01-08T02:00:00,M7,30,26,actual,,add",
+      "2027-01-05T02:00:00,M8,30,48,actual,,add",
+    ])
+    write_file("r", "{rows}{other_day},M1,30,25,actual,,add\n{other_day},M2,30,48,actual,,add\n")
+    expect run_command("a --rulings r --queries -o out") == CommandResult {
+      stdout: day_rows([
+        "2027-01-05T02:00:00,M8,30,48.000,actual,resent overlap,",
+        "2027-01-08T02:00:00,M7,30,26.000,actual,resent overlap,",
+      ]),
+      stderr: resent_warning + overlap_warning(2),
+    }
   })
 }
