@@ -3,7 +3,7 @@ part archive_order
 
 import time { Date }
 import ./days { Day, Length, Versions, order_and_repeats_are_ignored }
-import ./deliveries { DeliveredDay, Delivery }
+import ./deliveries { DeliveredLine, Delivery }
 import ./energy { Measure }
 import ./readings { Reading }
 import ./records { Channel }
@@ -52,64 +52,64 @@ pub fn Archive.new() -> Archive {
 pub fn Archive.load(edit self, delivery: Delivery) {
   // Loading a delivery twice changes nothing, even if others are loaded in between.
   claim if succeeds {
-    every day in delivery.days { includes(@days, key_of(day), day.versions) }
+    every line in delivery.lines { includes(@days, key_of(line), line.versions) }
   }
 
   claim every key: ChannelDay, versions: Versions {
     if includes(old @days, key, versions) { includes(@days, key, versions) }
   }
 
-  claim if every day in delivery.days { includes(old @days, key_of(day), day.versions) } {
+  claim if every line in delivery.lines { includes(old @days, key_of(line), line.versions) } {
     identical(@days, old @days)
   }
 
   // Other days are untouched, and no reading comes from another day, length or interval.
   claim every key: ChannelDay {
-    delivery.days.any(day => key_of(day) == key) or @days.get(key) == (old @days).get(key)
+    delivery.lines.any(line => key_of(line) == key) or @days.get(key) == (old @days).get(key)
   }
 
-  claim holds_only(@days, old @days, delivery.days)
+  claim holds_only(@days, old @days, delivery.lines)
 
   // Whatever includes both the old day and the delivered ones also includes the new day.
   claim every key: ChannelDay, bound: Versions {
-    if is_within(old @days, key, bound) and are_within(delivery.days, key, bound) {
+    if is_within(old @days, key, bound) and are_within(delivery.lines, key, bound) {
       is_within(@days, key, bound)
     }
   }
 
   // It's refused exactly if a channel would have two measures, and then none of it is loaded.
-  claim succeeds == measures_agree(old @measures, delivery.days)
+  claim succeeds == measures_agree(old @measures, delivery.lines)
   claim if fails { identical(@days, old @days) }
   claim if succeeds {
-    every day in delivery.days { @measures.get(day.meter.channel) == day.meter.unit.measure }
+    every line in delivery.lines { @measures.get(line.meter.channel) == line.meter.unit.measure }
   }
 
   claim every channel, measure in old @measures { @measures.get(channel) == measure }
 
   // A day's serials are exactly those that it was delivered under, whichever readings won.
-  claim if succeeds { gains_serials(@serials, old @serials, delivery.days) }
+  claim if succeeds { gains_serials(@serials, old @serials, delivery.lines) }
   claim if fails { identical(@serials, old @serials) }
 
   // So are its substitutes.
   claim if succeeds {
-    gains_substitutes(@substitutes, old @substitutes, delivery.days)
+    gains_substitutes(@substitutes, old @substitutes, delivery.lines)
   }
 
-  add_measures(edit @measures, delivery.days)
-  for at, day in delivery.days {
-    invariant holds_only(@days, old @days, delivery.days[..at])
-    invariant gains_substitutes(@substitutes, old @substitutes, delivery.days[..at])
+  add_measures(edit @measures, delivery.lines)
+  for at, line in delivery.lines {
+    invariant holds_only(@days, old @days, delivery.lines[..at])
+    invariant gains_substitutes(@substitutes, old @substitutes, delivery.lines[..at])
 
     // These share a loop so that a line's readings are only fetched from memory once.
-    add_versions(edit @days, key_of(day), day.versions)
-    add_substitutes(edit @substitutes, day)
+    add_versions(edit @days, key_of(line), line.versions)
+    add_substitutes(edit @substitutes, line)
   }
 
-  add_serials(edit @serials, delivery.days)
+  add_serials(edit @serials, delivery.lines)
 }
 
 // For lines that won't all be loaded, but still have to agree with their channels' other lines.
-pub fn Archive.load_measures(edit self, lines: [DeliveredDay]) {
+pub fn Archive.load_measures(edit self, lines: [DeliveredLine]) {
   add_measures(edit @measures, lines)
 }
 
@@ -126,41 +126,43 @@ pub fn Archive.replace_meter(edit self, key: ChannelDay, take replacement: Repla
 
 pub fn Archive.has_replacement(self, key: ChannelDay) -> Bool { @replacements.has(key) }
 
-fn add_substitutes(edit known: Map<ChannelDay, List<Substitutes>>, day: DeliveredDay) {
-  claim gains_substitutes(known, old known, [day])
+fn add_substitutes(edit known: Map<ChannelDay, List<Substitutes>>, line: DeliveredLine) {
+  claim gains_substitutes(known, old known, [line])
 
-  if Substitutes.of(day) is some(found) { known.get_or_insert(key_of(day), []).push_unique(found) }
-}
-
-fn add_serials(edit serials: Map<ChannelDay, Set<Text>>, days: [DeliveredDay]) {
-  claim gains_serials(serials, old serials, days)
-
-  for at, day in days {
-    invariant gains_serials(serials, old serials, days[..at])
-
-    serial = day.serial()
-    if serial != "" { serials.get_or_insert(key_of(day), Set()).add(serial) }
+  if Substitutes.of(line) is some(found) {
+    known.get_or_insert(key_of(line), []).push_unique(found)
   }
 }
 
-fn add_measures(edit measures: Map<Channel, Measure>, days: [DeliveredDay]) {
-  claim succeeds == measures_agree(old measures, days)
+fn add_serials(edit serials: Map<ChannelDay, Set<Text>>, lines: [DeliveredLine]) {
+  claim gains_serials(serials, old serials, lines)
+
+  for at, line in lines {
+    invariant gains_serials(serials, old serials, lines[..at])
+
+    serial = line.serial()
+    if serial != "" { serials.get_or_insert(key_of(line), Set()).add(serial) }
+  }
+}
+
+fn add_measures(edit measures: Map<Channel, Measure>, lines: [DeliveredLine]) {
+  claim succeeds == measures_agree(old measures, lines)
   claim if succeeds {
-    every day in days { measures.get(day.meter.channel) == day.meter.unit.measure }
+    every line in lines { measures.get(line.meter.channel) == line.meter.unit.measure }
   }
 
   claim every channel, measure in old measures { measures.get(channel) == measure }
 
-  for at, day in days {
+  for at, line in lines {
     invariant every channel, measure in measures {
       (old measures).get(channel) == measure
-        or days[..at].any(
+        or lines[..at].any(
           done => done.meter.channel == channel and done.meter.unit.measure == measure
         )
     }
 
-    channel = day.meter.channel
-    now = day.meter.unit.measure
+    channel = line.meter.channel
+    now = line.meter.unit.measure
     earlier = measures.get_or_insert(channel, now)
     if earlier != now { fail MeasureChanged { channel, earlier, now } }
   }
@@ -212,11 +214,11 @@ fn add_versions(edit days: Map<ChannelDay, Versions>, key: ChannelDay, versions:
   }
 }
 
-pub fn key_of(day: DeliveredDay) -> ChannelDay {
+pub fn key_of(line: DeliveredLine) -> ChannelDay {
   // The claims on `load` call this too, so they wouldn't notice a slip here.
-  claim result.channel == day.meter.channel and result.date == day.date
+  claim result.channel == line.meter.channel and result.date == line.date
 
-  ChannelDay { channel: day.meter.channel, date: day.date }
+  ChannelDay { channel: line.meter.channel, date: line.date }
 }
 
 // Sorted by meter, suffix and date.
@@ -394,14 +396,14 @@ pub proof fn included_readings_are_weighed(archive: Archive, key: ChannelDay, ve
 spec fn holds_only(
   days: Map<ChannelDay, Versions>,
   before: Map<ChannelDay, Versions>,
-  delivered: [DeliveredDay],
+  delivered: [DeliveredLine],
 ) -> Bool {
   every key, versions in days {
     every length: Length {
       every at, reading in versions.readings(length) {
         (before.get(key) is some(kept) and kept.offers(reading, length, at))
-          or any day in delivered {
-            key_of(day) == key and day.versions.offers(reading, length, at)
+          or any line in delivered {
+            key_of(line) == key and line.versions.offers(reading, length, at)
           }
       }
     }
@@ -411,13 +413,13 @@ spec fn holds_only(
 spec fn gains_serials(
   serials: Map<ChannelDay, Set<Text>>,
   before: Map<ChannelDay, Set<Text>>,
-  delivered: [DeliveredDay],
+  delivered: [DeliveredLine],
 ) -> Bool {
   every key: ChannelDay, serial: Text {
     has_serial(serials, key, serial)
       == (has_serial(before, key, serial)
         or (serial != ""
-          and delivered.any(day => key_of(day) == key and day.meter.equipment.serial == serial)))
+          and delivered.any(line => key_of(line) == key and line.meter.equipment.serial == serial)))
   }
 }
 
@@ -428,13 +430,13 @@ spec fn has_serial(serials: Map<ChannelDay, Set<Text>>, key: ChannelDay, serial:
 spec fn gains_substitutes(
   known: Map<ChannelDay, List<Substitutes>>,
   before: Map<ChannelDay, List<Substitutes>>,
-  delivered: [DeliveredDay],
+  delivered: [DeliveredLine],
 ) -> Bool {
   every key: ChannelDay, since: Moment {
     every slot in 0..288 {
       has_later(substitutes_for(known, key), slot, since)
         == (has_later(substitutes_for(before, key), slot, since)
-          or delivered.any(day => key_of(day) == key and has_later_substitute(day, slot, since)))
+          or delivered.any(line => key_of(line) == key and has_later_substitute(line, slot, since)))
     }
   }
 }
@@ -446,12 +448,12 @@ spec fn substitutes_for(
   if known.get(key) is some(found) { found } else { [] }
 }
 
-spec fn measures_agree(known: Map<Channel, Measure>, days: [DeliveredDay]) -> Bool {
-  every day in days {
-    (known.get(day.meter.channel) else day.meter.unit.measure) == day.meter.unit.measure
-      and every other in days {
-        other.meter.channel != day.meter.channel
-          or other.meter.unit.measure == day.meter.unit.measure
+spec fn measures_agree(known: Map<Channel, Measure>, lines: [DeliveredLine]) -> Bool {
+  every line in lines {
+    (known.get(line.meter.channel) else line.meter.unit.measure) == line.meter.unit.measure
+      and every other in lines {
+        other.meter.channel != line.meter.channel
+          or other.meter.unit.measure == line.meter.unit.measure
       }
   }
 }
@@ -461,6 +463,6 @@ spec fn is_within(days: Map<ChannelDay, Versions>, key: ChannelDay, bound: Versi
   if days.get(key) is some(kept) { bound.merged(kept) == bound } else { true }
 }
 
-spec fn are_within(days: [DeliveredDay], key: ChannelDay, bound: Versions) -> Bool {
-  every day in days { key_of(day) != key or bound.merged(day.versions) == bound }
+spec fn are_within(lines: [DeliveredLine], key: ChannelDay, bound: Versions) -> Bool {
+  every line in lines { key_of(line) != key or bound.merged(line.versions) == bound }
 }

@@ -21,8 +21,8 @@ fn day_after(archive: Archive, first: Delivery, second: Delivery, key: ChannelDa
   claim if succeeds {
     (result is not none)
       == (archive.days.has(key)
-        or first.days.any(day => key_of(day) == key)
-        or second.days.any(day => key_of(day) == key))
+        or first.lines.any(line => key_of(line) == key)
+        or second.lines.any(line => key_of(line) == key))
   }
 
   claim if succeeds and result is some(day) { includes_all(day, archive, first, second, key) }
@@ -41,7 +41,7 @@ fn day_after(archive: Archive, first: Delivery, second: Delivery, key: ChannelDa
   loaded.load(first)
   spec between = loaded.days
   loaded.load(second)
-  prove every day in first.days { includes(loaded.days, key_of(day), day.versions) }
+  prove every line in first.lines { includes(loaded.days, key_of(line), line.versions) }
   prove if archive.days.get(key) is some(kept) { includes(loaded.days, key, kept) }
   prove every bound: Versions {
     if includes_all(bound, archive, first, second, key) {
@@ -60,6 +60,6 @@ spec fn includes_all(
   key: ChannelDay,
 ) -> Bool {
   is_within(archive.days, key, bound)
-    and are_within(a.days, key, bound)
-    and are_within(b.days, key, bound)
+    and are_within(a.lines, key, bound)
+    and are_within(b.lines, key, bound)
 }

@@ -5,10 +5,10 @@ import ./days { Length, Versions, slots_per_day }
 import ./readings { Reading, Source }
 import ./records { DayRecord, FileHeader, InvalidLine, MeterHeader, Record, Run, is_empty_line }
 
-pub data Delivery { header: FileHeader, days: List<DeliveredDay> }
+pub data Delivery { header: FileHeader, lines: List<DeliveredLine> }
 
-// One line (300 record).
-pub type DeliveredDay {
+// One version of a channel's day: a 300 record, with the qualities that its 400 records give.
+pub type DeliveredLine {
   pub readonly meter: Frozen<MeterHeader>,
   pub readonly date: Date,
   pub readonly revised: Moment,
@@ -20,24 +20,24 @@ pub type DeliveredDay {
 
   claim every reading in @versions.readings(@meter.length) { reading.revised() == @revised }
 
-pub fn DeliveredDay.serial(self) -> Str { @meter.equipment.serial }
-pub fn DeliveredDay.readings(self) -> [Reading] { @versions.at_length(@meter.length) }
+pub fn DeliveredLine.serial(self) -> Str { @meter.equipment.serial }
+pub fn DeliveredLine.readings(self) -> [Reading] { @versions.at_length(@meter.length) }
 
-pub fn DeliveredDay.has_firm_reading(self) -> Bool {
+pub fn DeliveredLine.has_firm_reading(self) -> Bool {
   claim result == @versions.readings(@meter.length).any(each => each.quality().is_firm())
 
   @readings().any(each => each.is_firm())
 }
 
-pub fn DeliveredDay.is_firm_at(self, slot: Int) -> Bool {
+pub fn DeliveredLine.is_firm_at(self, slot: Int) -> Bool {
   require 0 <= slot < slots_per_day
   claim result == (@reading_at(slot) is some(reading) and reading.quality().is_firm())
 
   @readings()[slot / @meter.length.slots].is_firm()
 }
 
-// The lines that haven't been read yet.
-type Lines { all: List<Str>, position: Size = 0 }
+// The file's text, split at its line ends, and how far it has been read.
+type Cursor { all: List<Str>, position: Size = 0 }
 
 // Another system could take it for a line's end, if it were copied to the output.
 fn has_return_inside_field(line: Str) -> Bool {
@@ -45,7 +45,7 @@ fn has_return_inside_field(line: Str) -> Bool {
 }
 
 // Skips empty lines. A file can only end at its 900 record, so running out is a fault.
-fn Lines.peek(edit self) -> Str {
+fn Cursor.peek(edit self) -> Str {
   while @all.get(@position) is some(line) and is_empty_line(line) { @position += 1 }
   @all.get(@position) else fail InvalidLine {
     line_number: @position + 1,
@@ -53,53 +53,53 @@ fn Lines.peek(edit self) -> Str {
   }
 }
 
-fn Lines.next(edit self) -> Record {
+fn Cursor.next(edit self) -> Record {
   line = @peek()
   @position += 1
   Record(@position, line)
 }
 
-fn Lines.next_is(edit self, kind: Str) -> Bool { @peek().cut(',').0.trim() == kind }
+fn Cursor.next_is(edit self, kind: Str) -> Bool { @peek().cut(',').0.trim() == kind }
 
 pub fn parse(text: Str) -> Delivery {
   // No revision can block a correction that's made more than a day after its file.
   claim if succeeds {
-    every day in result.days { is_revised_in_time(day.versions, result.header.created) }
+    every line in result.lines { is_revised_in_time(line.versions, result.header.created) }
   }
 
-  var lines = Lines { all: text.trim_prefix("\u{feff}").lines() }
-  if lines.all.find_where(has_return_inside_field) is some(at) {
+  var cursor = Cursor { all: text.trim_prefix("\u{feff}").lines() }
+  if cursor.all.find_where(has_return_inside_field) is some(at) {
     fail InvalidLine { line_number: at + 1, problem: "a field has a carriage return inside it" }
   }
 
-  header = lines.next().file_header()
-  var days = List<DeliveredDay>()
-  while lines.next_is("200") {
-    meter = Frozen.of(lines.next().meter_header())
-    while lines.next_is("300") {
-      days.push(read_day(edit lines, meter, header.created))
+  header = cursor.next().file_header()
+  var lines = List<DeliveredLine>()
+  while cursor.next_is("200") {
+    meter = Frozen.of(cursor.next().meter_header())
+    while cursor.next_is("300") {
+      lines.push(read_line(edit cursor, meter, header.created))
 
       // These tell of meter visits and register reads, which don't affect any interval.
-      while lines.next_is("500") { lines.next().check_width(5) }
+      while cursor.next_is("500") { cursor.next().check_width(5) }
     }
   }
 
-  end = lines.next()
+  end = cursor.next()
   if end.kind() != "900" { fail end.invalid("a '{end.kind()}' record can't come here") }
   end.check_width(1)
-  if not lines.all[lines.position..].all(is_empty_line) {
+  if not cursor.all[cursor.position..].all(is_empty_line) {
     fail end.invalid("the file goes on after its 900 record")
   }
 
-  Delivery { header, days }
+  Delivery { header, lines }
 }
 
-fn read_day(edit lines: Lines, meter: Frozen<MeterHeader>, created: Moment) -> DeliveredDay {
+fn read_line(edit cursor: Cursor, meter: Frozen<MeterHeader>, created: Moment) -> DeliveredLine {
   claim if succeeds { is_revised_in_time(result.versions, created) }
 
-  record = lines.next()
+  record = cursor.next()
   day = record.day(meter.value)
-  runs = read_runs(edit lines, record, day)
+  runs = read_runs(edit cursor, record, day)
 
   // The format lets a day with no data go without a revision.
   if day.revised is none and runs.any(run => run.mark.quality != :missing) {
@@ -119,19 +119,19 @@ fn read_day(edit lines: Lines, meter: Frozen<MeterHeader>, created: Moment) -> D
     }
   }
 
-  DeliveredDay { meter, date: day.date, revised, versions: Versions.of(meter.length, readings) }
+  DeliveredLine { meter, date: day.date, revised, versions: Versions.of(meter.length, readings) }
 }
 
 // Returns runs that cover the day exactly, in order.
-fn read_runs(edit lines: Lines, day_record: Record, day: DayRecord) -> List<Run> {
+fn read_runs(edit cursor: Cursor, day_record: Record, day: DayRecord) -> List<Run> {
   count = day.energies.size
-  if day.mark is some(mark) and not lines.next_is("400") {
+  if day.mark is some(mark) and not cursor.next_is("400") {
     return [Run { first: 1, last: count, mark }]
   }
 
   var runs = List<Run>(), covered = 0
-  while lines.next_is("400") {
-    record = lines.next()
+  while cursor.next_is("400") {
+    record = cursor.next()
     run = record.run()
     if covered == count {
       fail record.invalid("the day's {count} intervals are already covered")
@@ -156,7 +156,7 @@ fn read_runs(edit lines: Lines, day_record: Record, day: DayRecord) -> List<Run>
   runs
 }
 
-pub spec fn DeliveredDay.reading_at(self, slot: Int) -> Reading? {
+pub spec fn DeliveredLine.reading_at(self, slot: Int) -> Reading? {
   @versions.reading_at(slot, @meter.length)
 }
 

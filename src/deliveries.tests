@@ -18,10 +18,10 @@ test "a file with every kind of record" {
     day_line(4, "5", "A", count: 96),
   ])
   delivery = parse(each(text, "\u{feff}{text.replace("\n", "\r\n")}\r\n", text.trim()))
-  expect delivery.days.map(
-    day => "{day.meter.channel.meter} {day.date} {day.versions.consolidate().total()}"
+  expect delivery.lines.map(
+    line => "{line.meter.channel.meter} {line.date} {line.versions.consolidate().total()}"
   ) == ["NMI1 2027-01-04 48.000000", "NMI1 2027-01-05 96.000000", "NMI2 2027-01-04 0.480000"]
-  half_hours = delivery.days[0].versions.consolidate().half_hours
+  half_hours = delivery.lines[0].versions.consolidate().half_hours
   expect half_hours[1].mark.quality == :actual
   expect half_hours[2].mark.description == "No signal"
 }
@@ -140,7 +140,7 @@ test "only a day with no data may leave out its revision" {
     "400,48,48,{each("A", "F", "S", "E")}",
   ])) == "3: the day has no revision time"
   delivery = parse(file_of([meter_line(), "{start}N,,,,"]))
-  expect delivery.days[0].versions.consolidate().latest.revised == delivery.header.created
+  expect delivery.lines[0].versions.consolidate().latest.revised == delivery.header.created
 }
 
 // The file's time ranges from 1970 to 2106, so the clock can have no part in it.

@@ -1,7 +1,7 @@
 // Applies the office's rulings to the deliveries.
 import ./archive { Archive, ChannelDay, key_of }
 import ./days { slots_per_day }
-import ./deliveries { DeliveredDay, Delivery }
+import ./deliveries { DeliveredLine, Delivery }
 import ./labels { Label }
 import ./replacements { Replacement }
 import ./rulings { Row, Rulings }
@@ -19,29 +19,29 @@ pub table Reason | message: Str {
 
 // `lines` has every line of the days that have a ruling, even the rejected ones. A ruling can't be
 // judged until they're all in.
-pub type Docket { rulings: Rulings, lines: Map<ChannelDay, List<DeliveredDay>> }
+pub type Docket { rulings: Rulings, lines: Map<ChannelDay, List<DeliveredLine>> }
 
 pub fn Docket.new(take rulings: Rulings) -> Docket { Docket { rulings, lines: Map() } }
 
 // Takes the rejected lines out of the delivery, and loads the rest.
 pub fn Docket.load(edit self, edit archive: Archive, edit delivery: Delivery) {
   claim if succeeds {
-    delivery.days == (old delivery.days).filter(line => @rulings.on(line) != :reject)
+    delivery.lines == (old delivery.lines).filter(line => @rulings.on(line) != :reject)
   }
 
   claim if succeeds { Archive.load returned _ }
-  claim if succeeds { @gains(old @lines, old delivery.days) }
+  claim if succeeds { @gains(old @lines, old delivery.lines) }
 
   if not @rulings.is_empty() {
-    archive.load_measures(delivery.days)
-    @hold(delivery.days)
-    delivery.days.retain(line => @rulings.on(line) != :reject)
+    archive.load_measures(delivery.lines)
+    @hold(delivery.lines)
+    delivery.lines.retain(line => @rulings.on(line) != :reject)
   }
 
   archive.load(delivery)
 }
 
-fn Docket.hold(edit self, lines: [DeliveredDay]) {
+fn Docket.hold(edit self, lines: [DeliveredLine]) {
   claim @gains(old @lines, lines)
 
   for at, line in lines {
@@ -81,7 +81,7 @@ pub fn Docket.settle(self, edit archive: Archive) -> List<Unused> {
   })
 }
 
-fn Docket.settle_day(self, edit archive: Archive, key: ChannelDay, lines: [DeliveredDay]) {
+fn Docket.settle_day(self, edit archive: Archive, key: ChannelDay, lines: [DeliveredLine]) {
   claim succeeds == @keeps_firm_readings(lines)
   claim if succeeds {
     every other: ChannelDay {
@@ -98,7 +98,7 @@ fn Docket.settle_day(self, edit archive: Archive, key: ChannelDay, lines: [Deliv
 }
 
 // Returns the two serials in order, or none if `add` doesn't apply to a day with these lines.
-fn Docket.serials_to_add(self, kept: [DeliveredDay]) -> (Text, Text)? {
+fn Docket.serials_to_add(self, kept: [DeliveredLine]) -> (Text, Text)? {
   claim if result is some((one, other)) { @adds(kept, one, other) }
   claim every one: Text, other: Text {
     if @adds(kept, one, other) { result is not none }
@@ -116,7 +116,7 @@ fn Docket.serials_to_add(self, kept: [DeliveredDay]) -> (Text, Text)? {
   (first, second)
 }
 
-fn loses_firm_reading(delivered: [DeliveredDay], kept: [DeliveredDay]) -> Bool {
+fn loses_firm_reading(delivered: [DeliveredLine], kept: [DeliveredLine]) -> Bool {
   claim result == any slot in 0..288 {
     delivered.any(line => line.is_firm_at(slot)) and not kept.any(line => line.is_firm_at(slot))
   }
@@ -140,7 +140,7 @@ pub fn Docket.resent_days(self) -> List<ChannelDay> {
   @lines.keys().filter(key => @has_resent_line(@lines[key])).sorted()
 }
 
-fn Docket.has_resent_line(self, lines: [DeliveredDay]) -> Bool {
+fn Docket.has_resent_line(self, lines: [DeliveredLine]) -> Bool {
   claim result == @is_resent(lines)
 
   rejected = lines.filter(line => @rulings.on(line) == :reject).map(Label.of)
@@ -162,10 +162,10 @@ fn Docket.names_a_line(self, row: Row) -> Bool {
 // It holds exactly the lines that it did before, and those of these whose days have a ruling.
 spec fn Docket.gains(
   self,
-  before: Map<ChannelDay, List<DeliveredDay>>,
-  delivered: [DeliveredDay],
+  before: Map<ChannelDay, List<DeliveredLine>>,
+  delivered: [DeliveredLine],
 ) -> Bool {
-  every key: ChannelDay, line: DeliveredDay {
+  every key: ChannelDay, line: DeliveredLine {
     holds(@lines, key, line)
       == (holds(before, key, line)
         or (delivered.has(line) and key_of(line) == key and @rulings.has_day(key)))
@@ -173,15 +173,15 @@ spec fn Docket.gains(
 }
 
 spec fn holds(
-  lines: Map<ChannelDay, List<DeliveredDay>>,
+  lines: Map<ChannelDay, List<DeliveredLine>>,
   key: ChannelDay,
-  line: DeliveredDay,
+  line: DeliveredLine,
 ) -> Bool {
   lines.get(key) is some(held) and held.has(line)
 }
 
 // Any minute with a firm reading in one of a day's lines has one in a line that isn't rejected.
-spec fn Docket.keeps_firm_readings(self, lines: [DeliveredDay]) -> Bool {
+spec fn Docket.keeps_firm_readings(self, lines: [DeliveredLine]) -> Bool {
   opaque
 
   every slot in 0..288 {
@@ -192,7 +192,7 @@ spec fn Docket.keeps_firm_readings(self, lines: [DeliveredDay]) -> Bool {
 }
 
 // The `resent` warning in README.md, written apart from the code that it checks.
-spec fn Docket.is_resent(self, lines: [DeliveredDay]) -> Bool {
+spec fn Docket.is_resent(self, lines: [DeliveredLine]) -> Bool {
   opaque
 
   any first in lines {
@@ -205,7 +205,7 @@ spec fn Docket.is_resent(self, lines: [DeliveredDay]) -> Bool {
   }
 }
 
-spec fn Docket.is_added(self, lines: [DeliveredDay]) -> Bool {
+spec fn Docket.is_added(self, lines: [DeliveredLine]) -> Bool {
   opaque
 
   any first: Text, second: Text {
@@ -214,7 +214,7 @@ spec fn Docket.is_added(self, lines: [DeliveredDay]) -> Bool {
 }
 
 // The firm lines are all marked, and have exactly these two serials.
-spec fn Docket.adds(self, kept: [DeliveredDay], first: Str, second: Str) -> Bool {
+spec fn Docket.adds(self, kept: [DeliveredLine], first: Str, second: Str) -> Bool {
   "" < first < second
     and kept.any(line => line.has_firm_reading() and line.serial() == first)
     and kept.any(line => line.has_firm_reading() and line.serial() == second)

@@ -14,7 +14,7 @@ fn delivery_of(history: [Sent], dates: [When]) -> Delivery {
 // that are left over are marked add.
 fn settled(history: [Sent], marks: [Ruling?]) -> Archive {
   var delivery = delivery_of(history, When.all), rows = Map<Text, Text>()
-  for at, line in delivery.days[..history.size] {
+  for at, line in delivery.lines[..history.size] {
     mark: Ruling? = if at < marks.size { marks[at] } else { :add }
     rows[Label.of(line).cells(key_of(line)).join(",")] = mark?.name else ""
   }
@@ -52,7 +52,7 @@ test "whatever the rulings, a firm minute isn't estimated or missing" (
   }
 
   archive = settled(traced, marks[..each(0..=2)]) catch FirmReadingLost(_) { return }
-  day = archive.day(key_of(delivery_of(traced, [:eve]).days[0]))
+  day = archive.day(key_of(delivery_of(traced, [:eve]).lines[0]))
   for at in 0..48 {
     var weak = 0
     for minute in at * 30..at * 30 + 30 by 5 {

@@ -1,7 +1,7 @@
 // How the office names a delivered line, in the queries and in its rulings.
 import ./archive { ChannelDay }
 import ./days { Length }
-import ./deliveries { DeliveredDay }
+import ./deliveries { DeliveredLine }
 import ./energy { Energy, format_energy }
 import ./readings { Quality }
 import ./sheets { Sheet }
@@ -14,7 +14,7 @@ pub const columns: List<Text> = [
   "meter", "suffix", "date", "revision", "serial", "minutes", "total", "quality",
 ]
 
-pub fn Label.of(line: DeliveredDay) -> Label {
+pub fn Label.of(line: DeliveredLine) -> Label {
   spec own = line.versions.readings(line.meter.length)
   claim result.revised == line.revised and result.serial == line.meter.equipment.serial
   claim result.minutes == line.meter.length.minutes

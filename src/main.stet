@@ -117,7 +117,7 @@ fn run(options: Options) {
   var archive = Archive(), ledger = Ledger(), headers = List<FileHeader>()
   for file in options.deliveries {
     delivery = load_delivery(edit archive, edit docket, file)
-    if options.queries or options.queries_out is not none { ledger.add(delivery.days) }
+    if options.queries or options.queries_out is not none { ledger.add(delivery.lines) }
     headers.push(delivery.header)
   }
 

@@ -2,7 +2,7 @@
 import csv
 import io
 import ./archive { ChannelDay, Warnings, key_of }
-import ./deliveries { DeliveredDay }
+import ./deliveries { DeliveredLine }
 import ./labels { Label }
 
 pub const columns: List<Text> = labels.columns + ["why", "ruling"]
@@ -17,7 +17,7 @@ data Reason { key: read ChannelDay, word: Str }
 
 pub fn Ledger.new() -> Ledger { Ledger { labels: Map() } }
 
-pub fn Ledger.add(edit self, lines: [DeliveredDay]) {
+pub fn Ledger.add(edit self, lines: [DeliveredLine]) {
   for line in lines {
     @labels.get_or_insert(key_of(line), []).push_unique(Label.of(line))
   }

@@ -33,7 +33,7 @@ pub proof fn adding_brings_in_no_estimate(both: Replacement, all: Versions, at: 
 pub proof fn firm_minutes_agree(
   both: Replacement,
   all: Versions,
-  lines: [DeliveredDay],
+  lines: [DeliveredLine],
   first: Str,
   second: Str,
   at: Int,
@@ -62,7 +62,12 @@ pub proof fn firm_minutes_agree(
   }
 }
 
-pub spec fn Replacement.is_made_from(self, lines: [DeliveredDay], first: Str, second: Str) -> Bool {
+pub spec fn Replacement.is_made_from(
+  self,
+  lines: [DeliveredLine],
+  first: Str,
+  second: Str,
+) -> Bool {
   opaque
 
   is_best_of(@first.versions, lines.filter(line => line.meter.equipment.serial == first))
@@ -70,7 +75,7 @@ pub spec fn Replacement.is_made_from(self, lines: [DeliveredDay], first: Str, se
 }
 
 // Each interval has one of the lines' own readings, which is as good as any of theirs.
-spec fn is_best_of(versions: Versions, lines: [DeliveredDay]) -> Bool {
+spec fn is_best_of(versions: Versions, lines: [DeliveredLine]) -> Bool {
   every length: Length {
     (every at, reading in versions.readings(length) {
       any line in lines { line.versions.offers(reading, length, at) }
@@ -200,7 +205,7 @@ proof fn slots_give_used(versions: Versions, at: Int) {
   }
 }
 
-proof fn firm_slot_is_delivered(versions: Versions, lines: [DeliveredDay], slot: Int) {
+proof fn firm_slot_is_delivered(versions: Versions, lines: [DeliveredLine], slot: Int) {
   require 0 <= slot < 288, is_best_of(versions, lines)
   claim versions.used_at(slot).quality().is_firm() == any line in lines {
     line.reading_at(slot) is some(own) and own.quality().is_firm()

@@ -4,7 +4,7 @@ part replacement_rules
 import ./days {
   Day, Length, Versions, count_half_hours, firm_slot_is_used, half_hours_per_day, slots_per_day,
 }
-import ./deliveries { DeliveredDay }
+import ./deliveries { DeliveredLine }
 import ./readings { Reading }
 import ./substitutes { Substitutes, is_withdrawn }
 
@@ -15,7 +15,7 @@ pub type Replacement { first: Meter, second: Meter }
 type Meter { versions: Versions, substitutes: List<Substitutes> }
 
 // Each of the serials has to have a line. Those of any other serial are left out.
-pub fn Replacement.of(lines: [DeliveredDay], first: Str, second: Str) -> Replacement {
+pub fn Replacement.of(lines: [DeliveredLine], first: Str, second: Str) -> Replacement {
   require first < second
   claim result.is_made_from(lines, first, second)
 
@@ -25,7 +25,7 @@ pub fn Replacement.of(lines: [DeliveredDay], first: Str, second: Str) -> Replace
   }
 }
 
-fn Meter.of(lines: [DeliveredDay]) -> Meter {
+fn Meter.of(lines: [DeliveredLine]) -> Meter {
   require not lines.is_empty()
   claim is_best_of(result.versions, lines)
 

@@ -13,11 +13,11 @@ fn sent(serial: Str, minutes: Int, amount: Str, marks: [Text], revised: Int = 1)
 }
 
 fn replaced(lines: [Text]) -> Replacement {
-  Replacement.of(deliveries.parse(file_of(lines)).days, "M1", "M2")
+  Replacement.of(deliveries.parse(file_of(lines)).lines, "M1", "M2")
 }
 
 fn added(lines: [Text]) -> Day {
-  replaced(lines).consolidate(Meter.of(deliveries.parse(file_of(lines)).days).versions)
+  replaced(lines).consolidate(Meter.of(deliveries.parse(file_of(lines)).lines).versions)
 }
 
 fn first_half_hour(lines: [Text]) -> Text {

@@ -1,6 +1,6 @@
 // Reads the queries that the office has marked and handed back.
 import ./archive { ChannelDay, key_of }
-import ./deliveries { DeliveredDay }
+import ./deliveries { DeliveredLine }
 import ./labels { Label }
 import ./sheets { Sheet }
 
@@ -68,7 +68,7 @@ pub fn Rulings.first_not_in(self, other: Rulings) -> Row? {
   @rows.first_where(row => other.find(row.key, row.label) != row.ruling)
 }
 
-pub fn Rulings.on(self, line: DeliveredDay) -> Ruling? {
+pub fn Rulings.on(self, line: DeliveredLine) -> Ruling? {
   // Only the rows for the line's own day count, and neither their order nor their repeats do.
   spec label = Label.of(line)
   claim every ruling: Ruling {

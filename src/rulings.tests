@@ -11,7 +11,7 @@ const cells = "NMI1,E1,2027-01-04,2027-02-01T00:00:00,M1,30,48.000,actual"
 
 // What a file says of the line that has those cells.
 fn ruling_in(text: Str) -> Ruling? {
-  parse(text).on(deliveries.parse(file_of([meter_line(), day_line(4, "1", "A")])).days[0])
+  parse(text).on(deliveries.parse(file_of([meter_line(), day_line(4, "1", "A")])).lines[0])
 }
 
 test "a ruling is read like a billed day, and in either case" {
@@ -119,11 +119,11 @@ fn check_round_trip(lines: List<Text>) {
   delivery = deliveries.parse(file_of(lines + [meter_line(), day, meter_line(serial: "M2"), day]))
   var archive = Archive(), ledger = Ledger(), printed = ""
   archive.load(delivery)
-  ledger.add(delivery.days)
+  ledger.add(delivery.lines)
   ledger.write(archive.warnings(resent: []), piece => printed.add(piece.utf8_lossy()))
   rulings = parse(printed.replace(",\n", ",add\n"))
-  expect delivery.days.all(line => rulings.on(line) == :add)
-  expect rulings.rows.all(row => delivery.days.any(line => Label.of(line) == row.label))
+  expect delivery.lines.all(line => rulings.on(line) == :add)
+  expect rulings.rows.all(row => delivery.lines.any(line => Label.of(line) == row.label))
 }
 
 test "a query names its line when it's handed back" (

@@ -1,7 +1,7 @@
 // Remembers the substitutes that were delivered, even those that lose. One that's later than an
 // actual reading suggests that the sender has withdrawn that reading.
 import ./days { Length, Versions, count_half_hours, half_hours_per_day }
-import ./deliveries { DeliveredDay }
+import ./deliveries { DeliveredLine }
 import ./readings { Reading }
 
 // Which of one line's intervals are substitutes, final or not.
@@ -9,7 +9,7 @@ pub type Substitutes { revised: Moment, length: Length, intervals: List<Bool> }
   claim @intervals.size == @length.per_day
 
 // Returns none if the line has no substitute.
-pub fn Substitutes.of(line: DeliveredDay) -> Substitutes? {
+pub fn Substitutes.of(line: DeliveredLine) -> Substitutes? {
   claim every slot in 0..288 {
     every since: Moment {
       (result is some(found) and found.is_later(slot, since))
@@ -75,7 +75,7 @@ pub spec fn Substitutes.is_later(self, slot: Int, since: Moment) -> Bool {
   @intervals.get(at) == true and @revised > since
 }
 
-pub spec fn has_later_substitute(line: DeliveredDay, slot: Int, since: Moment) -> Bool {
+pub spec fn has_later_substitute(line: DeliveredLine, slot: Int, since: Moment) -> Bool {
   line.reading_at(slot) is some(reading)
     and reading.quality() is :substituted | :final
     and reading.revised() > since
