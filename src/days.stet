@@ -81,7 +81,7 @@ pub fn Versions.of(length: Length, take readings: List<Reading>) -> Versions {
 
 pub fn Versions.merged(self, other: Versions) -> Versions {
   claim every length: Length {
-    is_best_of(result.readings(length), @readings(length), other.readings(length))
+    is_merge_of(result.readings(length), @readings(length), other.readings(length))
   }
 
   Versions {
@@ -93,7 +93,7 @@ pub fn Versions.merged(self, other: Versions) -> Versions {
 
 fn merge_readings(kept: [Reading], offered: [Reading]) -> List<Reading> {
   require kept.is_empty() or offered.is_empty() or kept.size == offered.size
-  claim is_best_of(result, kept, offered)
+  claim is_merge_of(result, kept, offered)
 
   // No interval's quality ever falls.
   claim every at, reading in kept { result[at].rank() >= reading.rank() }
@@ -118,7 +118,7 @@ pub spec fn Versions.offers(self, reading: Reading, length: Length, at: Int) -> 
 }
 
 // Each interval is one of the two versions of that very interval, and is as good as both.
-spec fn is_best_of(merged: [Reading], a: [Reading], b: [Reading]) -> Bool {
+spec fn is_merge_of(merged: [Reading], a: [Reading], b: [Reading]) -> Bool {
   merged.size == max(a.size, b.size)
     and (every at, reading in merged {
       (at < a.size and reading.is_version(a[at])) or (at < b.size and reading.is_version(b[at]))

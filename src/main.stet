@@ -5,10 +5,10 @@ import system
 import ./archive { Archive, ChannelDay, Warnings }
 import ./billing
 import ./deliveries { Delivery }
-import ./docket { Docket, Unused }
+import ./ruled_lines { RuledLines, Unused }
 import ./energy { Energy }
 import ./output
-import ./queries { Ledger }
+import ./queries { LineLabels }
 import ./records { FileHeader, InvalidLine, Record }
 import ./rulings { Rulings }
 
@@ -113,18 +113,18 @@ fn run(options: Options) {
   given = options.rulings.map(file => read_rulings(file)) else Rulings()
   if options.queries_out is some(file) { check_marks(file, given) }
 
-  var docket = Docket(given)
-  var archive = Archive(), ledger = Ledger(), headers = List<FileHeader>()
+  var ruled = RuledLines(given)
+  var archive = Archive(), line_labels = LineLabels(), headers = List<FileHeader>()
   for file in options.deliveries {
-    delivery = load_delivery(edit archive, edit docket, file)
-    if options.queries or options.queries_out is not none { ledger.add(delivery.lines) }
+    delivery = load_delivery(edit archive, edit ruled, file)
+    if options.queries or options.queries_out is not none { line_labels.add(delivery.lines) }
     headers.push(delivery.header)
   }
 
-  unused = options.rulings.map(file => settle(edit archive, docket, file))
+  unused = options.rulings.map(file => settle(edit archive, ruled, file))
   save_output(out, archive, output.newest_of(headers))
 
-  warnings = archive.warnings(docket.resent_days())
+  warnings = archive.warnings(ruled.resent_days())
   warn_of_disputes(warnings)
   warn_of_serials(warnings)
   warn_of_lengths(warnings)
@@ -132,8 +132,8 @@ fn run(options: Options) {
   warn_of_resent(warnings)
   warn_of_overlaps(warnings)
   if (options.rulings, unused) is (some(file), some(rows)) { warn_of_unused(file, rows) }
-  if options.queries_out is some(file) { save_queries(file, out, ledger, warnings) }
-  if options.queries { list_queries(ledger, warnings) }
+  if options.queries_out is some(file) { save_queries(file, out, line_labels, warnings) }
+  if options.queries { list_queries(line_labels, warnings) }
   if billed is some(totals) { list_moves(archive, totals) }
 }
 
@@ -186,7 +186,7 @@ fn warn_of_overlaps(warnings: Warnings) {
 
 fn warn_of_unused(file: cli.File, rows: [Unused]) {
   for row in rows {
-    warn("{file.text()}:{row.line_number}: unused ruling: {row.reason.message}")
+    warn("{file.text()}:{row.line_number}: unused ruling: {row.why.message}")
   }
 }
 
@@ -202,8 +202,8 @@ fn list_moves(archive: Archive, billed: Map<ChannelDay, Energy>) {
   }
 }
 
-fn list_queries(ledger: Ledger, warnings: Warnings) {
-  ledger.write(warnings, piece => io.write_stdout(piece)) catch e {
+fn list_queries(line_labels: LineLabels, warnings: Warnings) {
+  line_labels.write(warnings, piece => io.write_stdout(piece)) catch e {
     fail Failure.write_failed("the queries are incomplete: {e.unquoted()}")
   }
 }
@@ -217,7 +217,7 @@ fn save_output(out: Path, archive: Archive, newest: FileHeader) {
   }
 }
 
-fn save_queries(file: cli.File, out: Path, ledger: Ledger, warnings: Warnings) {
+fn save_queries(file: cli.File, out: Path, line_labels: LineLabels, warnings: Warnings) {
   claim before io.save_with(saved, _, _) { saved == file.path() and io.save_with never called }
   claim before io.save_with(saved, _, _) { is_same_output(saved, out) returned false }
   claim if succeeds { io.save_with returned _ }
@@ -228,7 +228,7 @@ fn save_queries(file: cli.File, out: Path, ledger: Ledger, warnings: Warnings) {
     fail Failure.write_failed("{file.text()}: this is also the --out file, so it won't be replaced")
   }
 
-  io.save_with(path, add => ledger.write(warnings, add)) catch e {
+  io.save_with(path, add => line_labels.write(warnings, add)) catch e {
     fail Failure.write_failed(e.unquoted())
   }
 }
@@ -342,10 +342,10 @@ fn read_rulings(file: cli.File) -> Rulings {
   rulings.parse(text) catch e { fail bad_line(file, e) }
 }
 
-fn settle(edit archive: Archive, docket: Docket, file: cli.File) -> List<Unused> {
-  claim if succeeds { Docket.settle returned _ }
+fn settle(edit archive: Archive, ruled: RuledLines, file: cli.File) -> List<Unused> {
+  claim if succeeds { RuledLines.settle returned _ }
 
-  docket.settle(edit archive) catch e {
+  ruled.settle(edit archive) catch e {
     fail Failure.bad_input(
       "{file.text()}: {e.key}: the rejections would take away the last firm reading for some minutes"
     )
@@ -353,7 +353,7 @@ fn settle(edit archive: Archive, docket: Docket, file: cli.File) -> List<Unused>
 }
 
 // Returns the delivery without its rejected lines.
-fn load_delivery(edit archive: Archive, edit docket: Docket, file: cli.File) -> Delivery {
+fn load_delivery(edit archive: Archive, edit ruled: RuledLines, file: cli.File) -> Delivery {
   claim if succeeds { deliveries.parse returned _ and Archive.load returned _ }
 
   text = read_text(file)
@@ -366,7 +366,7 @@ fn load_delivery(edit archive: Archive, edit docket: Docket, file: cli.File) -> 
     )
   }
 
-  docket.load(edit archive, edit delivery) catch e {
+  ruled.load(edit archive, edit delivery) catch e {
     fail Failure.bad_input(
       "{file.text()}: {e.channel.meter} {e.channel.suffix} is in {e.now.symbol}, "
         + "but was delivered before in {e.earlier.symbol}"

@@ -11,19 +11,19 @@ pub const columns: List<Text> = labels.columns + ["why", "ruling"]
 const piece_bytes = 65_536
 
 // The label of every line that has been loaded, since a later delivery can put any day in doubt.
-pub type Ledger { labels: Map<ChannelDay, List<Label>> }
+pub type LineLabels { labels: Map<ChannelDay, List<Label>> }
 
 data Reason { key: read ChannelDay, word: Str }
 
-pub fn Ledger.new() -> Ledger { Ledger { labels: Map() } }
+pub fn LineLabels.new() -> LineLabels { LineLabels { labels: Map() } }
 
-pub fn Ledger.add(edit self, lines: [DeliveredLine]) {
+pub fn LineLabels.add(edit self, lines: [DeliveredLine]) {
   for line in lines {
     @labels.get_or_insert(key_of(line), []).push_unique(Label.of(line))
   }
 }
 
-pub fn Ledger.write(self, warnings: Warnings, add: fn([u8]) fails io.Error) {
+pub fn LineLabels.write(self, warnings: Warnings, add: fn([u8]) fails io.Error) {
   var rows = csv.Writer.for_programs(',', line_ending: :lf)
   rows.write_row(columns)
   all = reasons(warnings)

@@ -38,7 +38,7 @@ pub proof fn firm_minutes_agree(
   second: Str,
   at: Int,
 ) {
-  require 0 <= at < 48, both.is_made_from(lines, first, second), is_best_of(all, lines)
+  require 0 <= at < 48, both.is_made_from(lines, first, second), has_best_readings_of(all, lines)
   require every line in lines {
     not line.has_firm_reading() or line.serial() == first or line.serial() == second
   }
@@ -70,12 +70,15 @@ pub spec fn Replacement.is_made_from(
 ) -> Bool {
   opaque
 
-  is_best_of(@first.versions, lines.filter(line => line.meter.equipment.serial == first))
-    and is_best_of(@second.versions, lines.filter(line => line.meter.equipment.serial == second))
+  has_best_readings_of(@first.versions, lines.filter(line => line.meter.equipment.serial == first))
+    and has_best_readings_of(
+      @second.versions,
+      lines.filter(line => line.meter.equipment.serial == second),
+    )
 }
 
 // Each interval has one of the lines' own readings, which is as good as any of theirs.
-spec fn is_best_of(versions: Versions, lines: [DeliveredLine]) -> Bool {
+spec fn has_best_readings_of(versions: Versions, lines: [DeliveredLine]) -> Bool {
   every length: Length {
     (every at, reading in versions.readings(length) {
       any line in lines { line.versions.offers(reading, length, at) }
@@ -206,7 +209,7 @@ proof fn slots_give_used(versions: Versions, at: Int) {
 }
 
 proof fn firm_slot_is_delivered(versions: Versions, lines: [DeliveredLine], slot: Int) {
-  require 0 <= slot < 288, is_best_of(versions, lines)
+  require 0 <= slot < 288, has_best_readings_of(versions, lines)
   claim versions.used_at(slot).quality().is_firm() == any line in lines {
     line.reading_at(slot) is some(own) and own.quality().is_firm()
   }

@@ -27,11 +27,11 @@ pub fn Replacement.of(lines: [DeliveredLine], first: Str, second: Str) -> Replac
 
 fn Meter.of(lines: [DeliveredLine]) -> Meter {
   require not lines.is_empty()
-  claim is_best_of(result.versions, lines)
+  claim has_best_readings_of(result.versions, lines)
 
   var versions = lines[0].versions
   for at in 1..lines.size {
-    invariant is_best_of(versions, lines[..at])
+    invariant has_best_readings_of(versions, lines[..at])
 
     versions = versions.merged(lines[at].versions)
   }

@@ -2,7 +2,7 @@ import ./archive { Archive }
 import ./days { Length }
 import ./deliveries
 import ./energy { IntervalEnergy }
-import ./queries { Ledger }
+import ./queries { LineLabels }
 import ./readings { Quality }
 import ./samples { day_line, file_of, meter_line, refusal }
 
@@ -117,10 +117,10 @@ test "only a blank last row needs a line end, wherever its ruling's column is" {
 fn check_round_trip(lines: List<Text>) {
   day = day_line(4, "1", "A")
   delivery = deliveries.parse(file_of(lines + [meter_line(), day, meter_line(serial: "M2"), day]))
-  var archive = Archive(), ledger = Ledger(), printed = ""
+  var archive = Archive(), line_labels = LineLabels(), printed = ""
   archive.load(delivery)
-  ledger.add(delivery.lines)
-  ledger.write(archive.warnings(resent: []), piece => printed.add(piece.utf8_lossy()))
+  line_labels.add(delivery.lines)
+  line_labels.write(archive.warnings(resent: []), piece => printed.add(piece.utf8_lossy()))
   rulings = parse(printed.replace(",\n", ",add\n"))
   expect delivery.lines.all(line => rulings.on(line) == :add)
   expect rulings.rows.all(row => delivery.lines.any(line => Label.of(line) == row.label))

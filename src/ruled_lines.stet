@@ -10,21 +10,21 @@ import ./rulings { Row, Rulings }
 pub data FirmReadingLost { key: ChannelDay }
 
 // A row that had no effect.
-pub data Unused { line_number: Int, reason: Reason }
+pub data Unused { line_number: Int, why: WhyUnused }
 
-pub table Reason | message: Str {
-  no_line        | "it names no delivered line"
-  not_added      | "add doesn't apply to its day's lines"
+pub table WhyUnused | message: Str {
+  no_line           | "it names no delivered line"
+  not_added         | "add doesn't apply to its day's lines"
 }
 
 // `lines` has every line of the days that have a ruling, even the rejected ones. A ruling can't be
 // judged until they're all in.
-pub type Docket { rulings: Rulings, lines: Map<ChannelDay, List<DeliveredLine>> }
+pub type RuledLines { rulings: Rulings, lines: Map<ChannelDay, List<DeliveredLine>> }
 
-pub fn Docket.new(take rulings: Rulings) -> Docket { Docket { rulings, lines: Map() } }
+pub fn RuledLines.new(take rulings: Rulings) -> RuledLines { RuledLines { rulings, lines: Map() } }
 
 // Takes the rejected lines out of the delivery, and loads the rest.
-pub fn Docket.load(edit self, edit archive: Archive, edit delivery: Delivery) {
+pub fn RuledLines.load(edit self, edit archive: Archive, edit delivery: Delivery) {
   claim if succeeds {
     delivery.lines == (old delivery.lines).filter(line => @rulings.on(line) != :reject)
   }
@@ -41,7 +41,7 @@ pub fn Docket.load(edit self, edit archive: Archive, edit delivery: Delivery) {
   archive.load(delivery)
 }
 
-fn Docket.hold(edit self, lines: [DeliveredLine]) {
+fn RuledLines.hold(edit self, lines: [DeliveredLine]) {
   claim @gains(old @lines, lines)
 
   for at, line in lines {
@@ -53,7 +53,7 @@ fn Docket.hold(edit self, lines: [DeliveredLine]) {
 }
 
 // Call this after the last delivery. It returns the unused rows, in their file's order.
-pub fn Docket.settle(self, edit archive: Archive) -> List<Unused> {
+pub fn RuledLines.settle(self, edit archive: Archive) -> List<Unused> {
   claim succeeds == every _, lines in @lines { @keeps_firm_readings(lines) }
   claim if succeeds {
     every key: ChannelDay {
@@ -77,11 +77,11 @@ pub fn Docket.settle(self, edit archive: Archive) -> List<Unused> {
 
   @rulings.rows.filter_map(row => Unused {
     line_number: row.line_number,
-    reason: try @why_unused(row, archive),
+    why: try @why_unused(row, archive),
   })
 }
 
-fn Docket.settle_day(self, edit archive: Archive, key: ChannelDay, lines: [DeliveredLine]) {
+fn RuledLines.settle_day(self, edit archive: Archive, key: ChannelDay, lines: [DeliveredLine]) {
   claim succeeds == @keeps_firm_readings(lines)
   claim if succeeds {
     every other: ChannelDay {
@@ -98,7 +98,7 @@ fn Docket.settle_day(self, edit archive: Archive, key: ChannelDay, lines: [Deliv
 }
 
 // Returns the two serials in order, or none if `add` doesn't apply to a day with these lines.
-fn Docket.serials_to_add(self, kept: [DeliveredLine]) -> (Text, Text)? {
+fn RuledLines.serials_to_add(self, kept: [DeliveredLine]) -> (Text, Text)? {
   claim if result is some((one, other)) { @adds(kept, one, other) }
   claim every one: Text, other: Text {
     if @adds(kept, one, other) { result is not none }
@@ -132,7 +132,7 @@ fn loses_firm_reading(delivered: [DeliveredLine], kept: [DeliveredLine]) -> Bool
 }
 
 // The days on which a rejected line has come again, in order. Call this after the last delivery.
-pub fn Docket.resent_days(self) -> List<ChannelDay> {
+pub fn RuledLines.resent_days(self) -> List<ChannelDay> {
   claim every key: ChannelDay {
     result.has(key) == (@lines.get(key) is some(lines) and @is_resent(lines))
   }
@@ -140,7 +140,7 @@ pub fn Docket.resent_days(self) -> List<ChannelDay> {
   @lines.keys().filter(key => @has_resent_line(@lines[key])).sorted()
 }
 
-fn Docket.has_resent_line(self, lines: [DeliveredLine]) -> Bool {
+fn RuledLines.has_resent_line(self, lines: [DeliveredLine]) -> Bool {
   claim result == @is_resent(lines)
 
   rejected = lines.filter(line => @rulings.on(line) == :reject).map(Label.of)
@@ -149,18 +149,18 @@ fn Docket.has_resent_line(self, lines: [DeliveredLine]) -> Bool {
   kept.any(label => rejected.any(earlier => label.repeats(earlier)))
 }
 
-fn Docket.why_unused(self, row: Row, archive: Archive) -> Reason? {
+fn RuledLines.why_unused(self, row: Row, archive: Archive) -> WhyUnused? {
   if not @names_a_line(row) { return :no_line }
   if row.ruling == :add and not archive.has_replacement(row.key) { return :not_added }
   none
 }
 
-fn Docket.names_a_line(self, row: Row) -> Bool {
+fn RuledLines.names_a_line(self, row: Row) -> Bool {
   @lines.get(row.key) is some(lines) and lines.any(line => Label.of(line) == row.label)
 }
 
 // It holds exactly the lines that it did before, and those of these whose days have a ruling.
-spec fn Docket.gains(
+spec fn RuledLines.gains(
   self,
   before: Map<ChannelDay, List<DeliveredLine>>,
   delivered: [DeliveredLine],
@@ -181,7 +181,7 @@ spec fn holds(
 }
 
 // Any minute with a firm reading in one of a day's lines has one in a line that isn't rejected.
-spec fn Docket.keeps_firm_readings(self, lines: [DeliveredLine]) -> Bool {
+spec fn RuledLines.keeps_firm_readings(self, lines: [DeliveredLine]) -> Bool {
   opaque
 
   every slot in 0..288 {
@@ -192,7 +192,7 @@ spec fn Docket.keeps_firm_readings(self, lines: [DeliveredLine]) -> Bool {
 }
 
 // The `resent` warning in README.md, written apart from the code that it checks.
-spec fn Docket.is_resent(self, lines: [DeliveredLine]) -> Bool {
+spec fn RuledLines.is_resent(self, lines: [DeliveredLine]) -> Bool {
   opaque
 
   any first in lines {
@@ -205,7 +205,7 @@ spec fn Docket.is_resent(self, lines: [DeliveredLine]) -> Bool {
   }
 }
 
-spec fn Docket.is_added(self, lines: [DeliveredLine]) -> Bool {
+spec fn RuledLines.is_added(self, lines: [DeliveredLine]) -> Bool {
   opaque
 
   any first: Text, second: Text {
@@ -214,7 +214,7 @@ spec fn Docket.is_added(self, lines: [DeliveredLine]) -> Bool {
 }
 
 // The firm lines are all marked, and have exactly these two serials.
-spec fn Docket.adds(self, kept: [DeliveredLine], first: Str, second: Str) -> Bool {
+spec fn RuledLines.adds(self, kept: [DeliveredLine], first: Str, second: Str) -> Bool {
   "" < first < second
     and kept.any(line => line.has_firm_reading() and line.serial() == first)
     and kept.any(line => line.has_firm_reading() and line.serial() == second)

@@ -21,9 +21,9 @@ fn settled(history: [Sent], marks: [Ruling?]) -> Archive {
 
   text =
     "{labels.columns.join(",")},ruling\n" + rows.map((cells, word) => "{cells},{word}\n").join("")
-  var docket = Docket(rulings.parse(text)), archive = Archive()
-  docket.load(edit archive, edit delivery)
-  _ = docket.settle(edit archive)
+  var ruled = RuledLines(rulings.parse(text)), archive = Archive()
+  ruled.load(edit archive, edit delivery)
+  _ = ruled.settle(edit archive)
   archive
 }
 
