@@ -251,42 +251,40 @@ pub fn Archive.day(self, key: ChannelDay) -> Day? {
 // The caller finds the resent days, since rejected lines never get here.
 pub fn Archive.warnings(self, take resent: List<ChannelDay>) -> Warnings {
   Warnings {
-    ties: @disputes(),
+    ties: @ties(),
     serials: @mixed_serials(),
-    lengths: @doubts(),
+    lengths: @lengths(),
     withdrawn: @withdrawals(),
     resent,
     overlaps: @overlaps(),
   }
 }
 
-// Each day that rests on a disputed reading, with the number of its half hours that do.
-pub fn Archive.disputes(self) -> List<(ChannelDay, Int)> {
-  @count_by_day((key, versions) => @disputed_count(key, versions))
+// Each day that rests on a tie, with the number of its half hours that do.
+pub fn Archive.ties(self) -> List<(ChannelDay, Int)> {
+  @count_by_day((key, versions) => @tie_count(key, versions))
 }
 
-fn Archive.disputed_count(self, key: ChannelDay, versions: Versions) -> Int {
-  if @replacements.get(key) is some(both) { return both.disputed_count() }
-  versions.disputed_count()
+fn Archive.tie_count(self, key: ChannelDay, versions: Versions) -> Int {
+  if @replacements.get(key) is some(both) { return both.tie_count() }
+  versions.tie_count()
 }
 
 // Each day whose lengths leave it in doubt, with the number of its doubtful half hours.
-pub fn Archive.doubts(self) -> List<(ChannelDay, Int)> {
+pub fn Archive.lengths(self) -> List<(ChannelDay, Int)> {
   claim every key: ChannelDay, count: Int {
     result.has((key, count))
-      == (count > 0
-        and @days.get(key) is some(versions)
-        and @doubtful_count(key, versions) == count)
+      == (count > 0 and @days.get(key) is some(versions) and @lengths_count(key, versions) == count)
   }
 
-  @count_by_day((key, versions) => @doubtful_count(key, versions))
+  @count_by_day((key, versions) => @lengths_count(key, versions))
 }
 
-fn Archive.doubtful_count(self, key: ChannelDay, versions: Versions) -> Int {
-  claim result == (@replacements.get(key)?.doubtful_count() else versions.doubtful_count())
+fn Archive.lengths_count(self, key: ChannelDay, versions: Versions) -> Int {
+  claim result == (@replacements.get(key)?.lengths_count() else versions.lengths_count())
 
-  if @replacements.get(key) is some(both) { return both.doubtful_count() }
-  versions.doubtful_count()
+  if @replacements.get(key) is some(both) { return both.lengths_count() }
+  versions.lengths_count()
 }
 
 // Each day that uses an actual reading in spite of a later substitute, with the number of its half

@@ -32,11 +32,11 @@ test "a correction from a replaced meter, in another unit, replaces the same day
   expect loaded([second, first, second, first]) == loaded([first, second])
 }
 
-test "disputed days are sorted, whichever came first" {
+test "days with a tie are sorted, whichever came first" {
   days: List<Int> = each([4, 5], [5, 4])
   archive =
     loaded(days.map(day => [meter_line(), day_line(day, "1", "A"), day_line(day, "2", "A")]))
-  expect archive.disputes().map(((key, count)) => "{key}: {count}")
+  expect archive.ties().map(((key, count)) => "{key}: {count}")
     == ["NMI1 E1 2027-01-04: 48", "NMI1 E1 2027-01-05: 48"]
 }
 

@@ -3,7 +3,7 @@ import ./energy { Energy }
 import ./readings { Mark, Quality, Reading }
 
 // One interval of the consolidated file.
-pub data HalfHour { energy: Energy, mark: Mark, is_disputed: Bool }
+pub data HalfHour { energy: Energy, mark: Mark, has_tie: Bool }
 
 // Adds up the readings that make a half hour. The first of the worst gives the method and reason.
 pub fn combine(parts: [Reading]) -> HalfHour {
@@ -15,19 +15,19 @@ pub fn combine(parts: [Reading]) -> HalfHour {
   HalfHour {
     energy: parts.sum(part => part.energy),
     mark: worst.source.mark,
-    is_disputed: parts.any(part => part.is_disputed),
+    has_tie: parts.any(part => part.has_tie),
   }
 }
 
-// It has exactly the parts' energy and the mark of the first of the worst, and is disputed if any
-// part is.
+// It has exactly the parts' energy and the mark of the first of the worst, and has a tie if any
+// part has.
 pub spec fn HalfHour.is_combined_from(self, parts: [Reading]) -> Bool {
   @energy.units == parts.sum(part => part.energy.units)
     and (every part in parts { @mark.quality.rank <= part.rank() })
     and (any at, worst in parts {
       @mark == worst.source.mark and every before in 0..at { parts[before].rank() > worst.rank() }
     })
-    and @is_disputed == parts.any(part => part.is_disputed)
+    and @has_tie == parts.any(part => part.has_tie)
 }
 
 // Chooses between one reading and the shorter ones that cover the same time. Either may be absent.
@@ -66,7 +66,7 @@ fn replaces(whole: Reading, parts: [Reading]) -> Bool {
 }
 
 // Whether it was a guess to keep these shorter readings over the longer one for the same time.
-pub fn casts_doubt(longer: Reading?, kept: [Reading]) -> Bool {
+pub fn lengths_disagree(longer: Reading?, kept: [Reading]) -> Bool {
   whole = longer else return false
   if kept.any(part => whole.corrects(part)) { return true }
 

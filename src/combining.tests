@@ -9,13 +9,13 @@ test "combining keeps every fraction of a watt-hour, and takes the worst mark" {
   expect combine(parts) == HalfHour {
     energy: 0.300001,
     mark: Mark { quality: :estimated, reason: "7" },
-    is_disputed: false,
+    has_tie: false,
   }
 }
 
-test "a half hour is disputed if any part is" {
-  disputed = Reading { ..reading(1, :actual), is_disputed: true }
-  expect combine([reading(1, :estimated), disputed]).is_disputed
+test "a half hour has a tie if any part has" {
+  disputed = Reading { ..reading(1, :actual), has_tie: true }
+  expect combine([reading(1, :estimated), disputed]).has_tie
 }
 
 // The two shorter readings have revisions 4 and 6.

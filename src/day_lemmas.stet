@@ -124,20 +124,20 @@ proof fn quarter_is_weighed(versions: Versions, quarter: Int) {
   }
 }
 
-proof fn actual_is_only_beaten_in_doubt(versions: Versions, at: Int, other: Length) {
+proof fn beaten_actual_is_counted(versions: Versions, at: Int, other: Length) {
   require 0 <= at < 48
-  claim if not versions.is_in_doubt(at)
+  claim if not versions.counts_for_lengths(at)
       and versions.used(at).all(part => part.quality() == :actual) {
     not versions.is_ever_better(2 * at, other, versions.used_length(2 * at))
       and not versions.is_ever_better(2 * at + 1, other, versions.used_length(2 * at + 1))
   }
 }
 
-proof fn tie_is_even_or_in_doubt(versions: Versions, at: Int, first: Length, second: Length) {
+proof fn tie_is_even_or_counted(versions: Versions, at: Int, first: Length, second: Length) {
   require 0 <= at < 48, versions.can_cover(first, second)
   require versions.is_tie(2 * at, versions.used_length(2 * at), first)
   require versions.is_tie(2 * at + 1, versions.used_length(2 * at + 1), second)
-  claim versions.is_in_doubt(at)
+  claim versions.counts_for_lengths(at)
     or units_of(versions.used(at)) == units_of(versions.cover(at, first, second))
 
   quarter_is_weighed(versions, 2 * at)
@@ -155,7 +155,7 @@ proof fn quarter_tie_is_weighed(versions: Versions, quarter: Int, other: Length)
   spec chosen = versions.shorter_length(quarter)
   spec parts = versions.within_quarter(chosen, quarter)
   claim if other != :half_hour and versions.is_tie(quarter, chosen, other) {
-    versions.is_quarter_in_doubt(quarter, chosen)
+    versions.quarter_counts_for_lengths(quarter, chosen)
       or units_of(parts) == units_of(versions.within_quarter(other, quarter))
   }
 

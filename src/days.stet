@@ -1,7 +1,7 @@
 // All that has been delivered for one channel on one day.
-part day_rules, day_doubts, day_lemmas
+part day_rules, day_lengths, day_lemmas
 
-import ./combining { HalfHour, casts_doubt, choose, combine, is_preferred }
+import ./combining { HalfHour, lengths_disagree, choose, combine, is_preferred }
 import ./energy { Energy }
 import ./readings { Quality, Reading, Source, better }
 
@@ -173,28 +173,28 @@ fn Versions.latest(self) -> Frozen<Source> {
   latest
 }
 
-// Counts the half hours that use a disputed reading.
-pub fn Versions.disputed_count(self) -> Int {
-  claim result == @consolidate().half_hours.count(half_hour => half_hour.is_disputed)
+// Counts the half hours that use a reading which tied with another amount.
+pub fn Versions.tie_count(self) -> Int {
+  claim result == @consolidate().half_hours.count(half_hour => half_hour.has_tie)
 
-  is_disputed = @fives.any(each => each.is_disputed)
-    or @quarters.any(each => each.is_disputed)
-    or @halves.any(each => each.is_disputed)
-  prove if not is_disputed {
-    every at in 0..48 { not @used(at).any(part => part.is_disputed) }
+  has_tie = @fives.any(each => each.has_tie)
+    or @quarters.any(each => each.has_tie)
+    or @halves.any(each => each.has_tie)
+  prove if not has_tie {
+    every at in 0..48 { not @used(at).any(part => part.has_tie) }
   }  // This step keeps the search short.
 
-  if not is_disputed { return 0 }  // Nearly every day ends here, without being consolidated.
-  @consolidate().half_hours.count(half_hour => half_hour.is_disputed)
+  if not has_tie { return 0 }  // Nearly every day ends here, without being consolidated.
+  @consolidate().half_hours.count(half_hour => half_hour.has_tie)
 }
 
 // Counts the half hours where the choice between lengths was a guess.
-pub fn Versions.doubtful_count(self) -> Int {
-  claim result == range_list(0, 48).count(at => @is_in_doubt(at))
+pub fn Versions.lengths_count(self) -> Int {
+  claim result == range_list(0, 48).count(at => @counts_for_lengths(at))
 
   lengths = [@fives.size, @quarters.size, @halves.size].count(size => size > 0)
   if lengths == 1 { return 0 }  // Nearly every day ends here.
-  count_half_hours(at => @is_half_hour_doubtful(at))
+  count_half_hours(at => @lengths_disagree_at(at))
 }
 
 pub fn count_half_hours(is_counted: fn(Int) -> Bool) -> Int {
@@ -206,31 +206,31 @@ pub fn count_half_hours(is_counted: fn(Int) -> Bool) -> Int {
   count
 }
 
-pub fn Versions.is_half_hour_doubtful(self, at: Int) -> Bool {
+pub fn Versions.lengths_disagree_at(self, at: Int) -> Bool {
   require 0 <= at < half_hours_per_day
-  claim result == @is_in_doubt(at)
+  claim result == @counts_for_lengths(at)
 
   parts = @parts_of_half_hour(at)
   if parts is [whole] {
     return @is_corrected_within(2 * at, whole) or @is_corrected_within(2 * at + 1, whole)
   }
 
-  casts_doubt(@halves.get(at), parts)
-    or @is_quarter_doubtful(2 * at)
-    or @is_quarter_doubtful(2 * at + 1)
+  lengths_disagree(@halves.get(at), parts)
+    or @lengths_disagree_in_quarter(2 * at)
+    or @lengths_disagree_in_quarter(2 * at + 1)
 }
 
 // This leaves the 30-minute reading to its caller.
-fn Versions.is_quarter_doubtful(self, at: Int) -> Bool {
+fn Versions.lengths_disagree_in_quarter(self, at: Int) -> Bool {
   require 0 <= at < 2 * half_hours_per_day
-  claim @is_quarter_in_doubt(at, @shorter_length(at))
+  claim @quarter_counts_for_lengths(at, @shorter_length(at))
     == (result
       or (@halves.get(at / 2) is some(half)
         and @parts_of_quarter(at).any(part => half.corrects(part))))
 
   parts = @parts_of_quarter(at)
   if parts is [whole] { return @is_corrected_within(at, whole) }
-  casts_doubt(@quarters.get(at), parts)
+  lengths_disagree(@quarters.get(at), parts)
 }
 
 // Whether any reading within a quarter corrects the one that's used for all of it.

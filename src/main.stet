@@ -125,7 +125,7 @@ fn run(options: Options) {
   save_output(out, archive, output.newest_of(headers))
 
   warnings = archive.warnings(ruled.resent_days())
-  warn_of_disputes(warnings)
+  warn_of_ties(warnings)
   warn_of_serials(warnings)
   warn_of_lengths(warnings)
   warn_of_withdrawals(warnings)
@@ -137,7 +137,7 @@ fn run(options: Options) {
   if billed is some(totals) { list_moves(archive, totals) }
 }
 
-fn warn_of_disputes(warnings: Warnings) {
+fn warn_of_ties(warnings: Warnings) {
   for (key, count) in warnings.ties {
     warn(
       "{key}: versions of the same quality and revision disagree in "

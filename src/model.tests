@@ -69,7 +69,7 @@ data Version {
   cell: Cell,
   revision: Int,
   fitting: Fitting,
-  is_disputed: Bool = false,
+  has_tie: Bool = false,
 }
 
 pub fn Sent.cell_at(self, minute: Int) -> Cell { @cells[minute / @span.minutes % @cells.size] }
@@ -134,7 +134,7 @@ fn best_version(history: [Sent], start: Int, minutes: Int) -> Version? {
   )
   rivals =
     versions.filter(each => each.cell.flag == best.cell.flag and each.revision == best.revision)
-  Version { ..best, is_disputed: rivals.any(each => each.cell.watt_hours != best.cell.watt_hours) }
+  Version { ..best, has_tie: rivals.any(each => each.cell.watt_hours != best.cell.watt_hours) }
 }
 
 fn chosen(history: [Sent], start: Int, minutes: Int) -> List<Version> {
@@ -216,14 +216,11 @@ fn count_in_any(histories: [List<Sent>], has: fn([Sent], Int) -> Bool) -> Int {
   count
 }
 
-pub fn disputed_half_hours(histories: [List<Sent>]) -> Int {
-  count_in_any(
-    histories,
-    (history, start) => chosen(history, start, 30).any(part => part.is_disputed),
-  )
+pub fn tie_half_hours(histories: [List<Sent>]) -> Int {
+  count_in_any(histories, (history, start) => chosen(history, start, 30).any(part => part.has_tie))
 }
 
-pub fn doubtful_half_hours(histories: [List<Sent>]) -> Int {
+pub fn lengths_half_hours(histories: [List<Sent>]) -> Int {
   count_in_any(histories, (history, start) => {
     used = chosen(history, start, 30)
     longer = [(start, 30), (start, 15), (start + 15, 15)].filter_map(
@@ -300,7 +297,7 @@ test "a later, wholly actual delivery settles any day" (history: History, last: 
   all = history.map(sent => Sent { ..sent, revision: min(sent.revision, 2) }) + [newer]
   expect consolidated(all) == consolidated([newer])
   archive = loaded(all)
-  expect archive.doubts().is_empty() and archive.disputes().is_empty()
+  expect archive.lengths().is_empty() and archive.ties().is_empty()
   expect archive.withdrawals().is_empty()
 }
 

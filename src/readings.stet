@@ -32,7 +32,7 @@ pub data Source { mark: Mark, revised: Moment, equipment: Frozen<Equipment> }
 pub data Reading {
   energy: IntervalEnergy,
   source: Frozen<Source>,
-  is_disputed: Bool = false,  // Another version has this quality and revision, but more energy.
+  has_tie: Bool = false,  // Another version has this quality and revision, but more energy.
 }
 
 pub fn Reading.quality(self) -> Quality { @source.mark.quality }
@@ -81,10 +81,10 @@ pub fn better(a: Reading, b: Reading) -> Reading {
   claim if a.quality() == :actual and b.quality() == :estimated { result == a }
   claim if b.quality() == :actual and a.quality() == :estimated { result == b }
 
-  // A tie between different amounts is disputed, and stays so until it's outranked.
-  claim result.is_disputed
-    == ((result.ties_with(a) and (a.is_disputed or a.energy != result.energy))
-      or (result.ties_with(b) and (b.is_disputed or b.energy != result.energy)))
+  // A tie between different amounts is remembered until it's outranked.
+  claim result.has_tie
+    == ((result.ties_with(a) and (a.has_tie or a.energy != result.energy))
+      or (result.ties_with(b) and (b.has_tie or b.energy != result.energy)))
 
   if a.outranks(b) { return a }
   if b.outranks(a) { return b }
@@ -96,7 +96,7 @@ pub fn better(a: Reading, b: Reading) -> Reading {
   }
 
   kept = if keeps_a { a } else { b }
-  Reading { ..kept, is_disputed: a.is_disputed or b.is_disputed or a.energy != b.energy }
+  Reading { ..kept, has_tie: a.has_tie or b.has_tie or a.energy != b.energy }
 }
 
 pub spec fn Reading.is_version(self, other: Reading) -> Bool {

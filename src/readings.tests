@@ -18,11 +18,11 @@ test "a correction of the same quality wins" {
   expect better(reading(2, quality, revision: 1), correction) == correction
 }
 
-test "a tie keeps the smaller reading, and is disputed until it's corrected" {
+test "a tie keeps the smaller reading, and is remembered until it's corrected" {
   tie = better(reading(3, :actual), reading(2, :actual))
-  expect tie == Reading { ..reading(2, :actual), is_disputed: true }
+  expect tie == Reading { ..reading(2, :actual), has_tie: true }
   expect better(tie, reading(2, :actual)) == tie
-  expect not better(tie, reading(3, :actual, revision: 1)).is_disputed
+  expect not better(tie, reading(3, :actual, revision: 1)).has_tie
 }
 
 test "of versions that differ in just one text, the one that sorts first is kept" {
@@ -43,7 +43,7 @@ test "of versions that differ in just one text, the one that sorts first is kept
   expect better(second, first) == first
 }
 
-test "versions that differ only in their reason aren't disputed" {
+test "versions that differ only in their reason don't count as a tie" {
   a = reading(2, :substituted, reason: "1")
   b = reading(2, :substituted, reason: "2")
   expect better(a, b) == a

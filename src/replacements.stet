@@ -80,12 +80,12 @@ fn Meter.firm_reading_from(self, slot: Int) -> List<Reading> {
   if @versions.chosen_starts_at(slot) and @is_firm_at(slot) { [@versions.chosen(slot)] } else { [] }
 }
 
-pub fn Replacement.disputed_count(self) -> Int {
-  @count_for_either((meter, at) => meter.versions.half_hour(at).is_disputed)
+pub fn Replacement.tie_count(self) -> Int {
+  @count_for_either((meter, at) => meter.versions.half_hour(at).has_tie)
 }
 
-pub fn Replacement.doubtful_count(self) -> Int {
-  @count_for_either((meter, at) => meter.versions.is_half_hour_doubtful(at))
+pub fn Replacement.lengths_count(self) -> Int {
+  @count_for_either((meter, at) => meter.versions.lengths_disagree_at(at))
 }
 
 pub fn Replacement.withdrawn_count(self) -> Int {

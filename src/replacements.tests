@@ -64,7 +64,7 @@ test "an estimate that's left out doesn't give the day its revision" {
 test "one meter's readings cast no doubt on the other's" {
   other = sent("M2", each(15, 30), "2", [each("A", "S14")], revised: each(1, 2))
   both = replaced(sent("M1", 30, "1", ["A"]) + other)
-  expect (both.disputed_count(), both.doubtful_count(), both.withdrawn_count()) == (0, 0, 0)
+  expect (both.tie_count(), both.lengths_count(), both.withdrawn_count()) == (0, 0, 0)
 }
 
 test "a half hour that's in doubt for both meters is counted once" {

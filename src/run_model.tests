@@ -1,7 +1,7 @@
 // Extends the model of one day to a whole run: several files, channels and dates, and the bills.
 // main.tests compares the real command with it.
 import ./model {
-  Flag, Sent, Stream, When, disputed_half_hours, doubtful_half_hours, modeled, shared_half_hours,
+  Flag, Sent, Stream, When, tie_half_hours, lengths_half_hours, modeled, shared_half_hours,
   withdrawn_half_hours,
 }
 
@@ -244,16 +244,16 @@ fn day_warnings(
 ) -> List<(Text, Text)> {
   apart: List<List<Sent>> = if meters.is_empty() { [history] } else { meters }
   [
-    ("tie", dispute_warning(name, disputed_half_hours(apart))),
+    ("tie", tie_warning(name, tie_half_hours(apart))),
     ("serials", if meters.is_empty() { serials_warning(name, history) } else { "" }),
-    ("lengths", lengths_warning(name, doubtful_half_hours(apart))),
+    ("lengths", lengths_warning(name, lengths_half_hours(apart))),
     ("withdrawn", withdrawn_warning(name, withdrawn_half_hours(apart))),
     ("resent", resent_warning(name, history, rejected)),
     ("overlap", overlap_warning(name, shared_half_hours(meters))),
   ]
 }
 
-fn dispute_warning(day: Str, count: Int) -> Text {
+fn tie_warning(day: Str, count: Int) -> Text {
   if count == 0 { return "" }
   "consolidate: warning: {day}: versions of the same quality and revision disagree in "
     + "{count.with_noun("half hour", "half hours")}, so the smaller were kept\n"
