@@ -14,8 +14,8 @@ test "combining keeps every fraction of a watt-hour, and takes the worst mark" {
 }
 
 test "a half hour has a tie if any part has" {
-  disputed = Reading { ..reading(1, :actual), has_tie: true }
-  expect combine([reading(1, :estimated), disputed]).has_tie
+  tied = Reading { ..reading(1, :actual), has_tie: true }
+  expect combine([reading(1, :estimated), tied]).has_tie
 }
 
 // The two shorter readings have revisions 4 and 6.

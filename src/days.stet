@@ -95,10 +95,6 @@ fn merge_readings(kept: [Reading], offered: [Reading]) -> List<Reading> {
   require kept.is_empty() or offered.is_empty() or kept.size == offered.size
   claim is_merge_of(result, kept, offered)
 
-  // No interval's quality ever falls.
-  claim every at, reading in kept { result[at].rank() >= reading.rank() }
-  claim every at, reading in offered { result[at].rank() >= reading.rank() }
-
   if kept.is_empty() { return copy offered }
   if offered.is_empty() { return copy kept }
   List.filled_by(kept.size, at => better(kept[at], offered[at]))

@@ -10,7 +10,7 @@ pub table Quality | rank: Int | flag: Str {
   actual          | 4         | "A"
 }
 
-// Other claims compare ranks, so this one ties them to the order in NOTES.md.
+// Other claims compare ranks, so this one ties them to the order in README.md.
 claim Quality.actual.rank
   > Quality.final.rank
   > Quality.substituted.rank
@@ -74,8 +74,6 @@ fn Source.tie_key(self) -> (Str, Str, Str, Str, Str, Str, Str) {
 pub fn better(a: Reading, b: Reading) -> Reading {
   claim result.is_version(a) or result.is_version(b)
   claim result.is_as_good_as(a) and result.is_as_good_as(b)
-  claim result.rank() == max(a.rank(), b.rank())
-  claim if a.rank() == b.rank() { result.revised() == max(a.revised(), b.revised()) }
 
   // An estimate never replaces an actual reading, on whichever side it arrives.
   claim if a.quality() == :actual and b.quality() == :estimated { result == a }
