@@ -23,16 +23,6 @@ pub ChannelDay is Shown {
 // A channel's readings can't be compared if some are in kWh and others in kVArh.
 pub data MeasureChanged { channel: Channel, earlier: Measure, now: Measure }
 
-// The doubtful days of each kind, in order. A number counts the day's half hours.
-pub data Warnings {
-  ties: List<(ChannelDay, Int)>,
-  serials: List<(ChannelDay, List<Text>)>,
-  lengths: List<(ChannelDay, Int)>,
-  withdrawn: List<(ChannelDay, Int)>,
-  resent: List<ChannelDay>,
-  overlaps: List<(ChannelDay, Int)>,
-}
-
 pub type Archive {
   days: Map<ChannelDay, Versions>,
   measures: Map<Channel, Measure>,
@@ -246,18 +236,6 @@ pub fn Archive.day(self, key: ChannelDay) -> Day? {
   versions = try @days.get(key)
   if @replacements.get(key) is some(both) { return both.consolidate(versions) }
   versions.consolidate()
-}
-
-// The caller finds the resent days, since rejected lines never get here.
-pub fn Archive.warnings(self, take resent: List<ChannelDay>) -> Warnings {
-  Warnings {
-    ties: @ties(),
-    serials: @mixed_serials(),
-    lengths: @lengths(),
-    withdrawn: @withdrawals(),
-    resent,
-    overlaps: @overlaps(),
-  }
 }
 
 // Each day that rests on a tie, with the number of its half hours that do.

@@ -32,25 +32,6 @@ test "a correction from a replaced meter, in another unit, replaces the same day
   expect loaded([second, first, second, first]) == loaded([first, second])
 }
 
-test "days with a tie are sorted, whichever came first" {
-  days: List<Int> = each([4, 5], [5, 4])
-  archive =
-    loaded(days.map(day => [meter_line(), day_line(day, "1", "A"), day_line(day, "2", "A")]))
-  expect archive.ties().map(((key, count)) => "{key}: {count}")
-    == ["NMI1 E1 2027-01-04: 48", "NMI1 E1 2027-01-05: 48"]
-}
-
-test "a day's serials count even if none of their readings is used, but a blank one doesn't" {
-  archive = loaded([
-    [meter_line(serial: "m1"), day_line(5, "1", "N"), day_line(4, "1", "N")],
-    [meter_line(serial: "M1"), day_line(4, "1", "A"), day_line(5, "1", "A"), day_line(6, "1", "A")],
-    [meter_line(serial: "M01"), day_line(4, "1", "E52"), day_line(7, "1", "A")],
-    [meter_line(serial: each("", " ", " M1 ")), day_line(5, "2", "A"), day_line(6, "2", "A")],
-  ])
-  expect archive.mixed_serials().map(((key, serials)) => "{key}: {serials.join(" ")}")
-    == ["NMI1 E1 2027-01-04: M01 M1 m1", "NMI1 E1 2027-01-05: M1 m1"]
-}
-
 test "a delivery that's refused adds none of its days" {
   var archive = loaded([[meter_line(), day_line(4, "1", "A")]])
   mixed =

@@ -2,7 +2,7 @@
 import cli
 import io
 import system
-import ./archive { Archive, ChannelDay, Warnings }
+import ./archive { Archive, ChannelDay }
 import ./billing
 import ./deliveries { Delivery }
 import ./ruled_lines { RuledLines, Unused }
@@ -11,6 +11,7 @@ import ./output
 import ./queries { LineLabels }
 import ./records { FileHeader, InvalidLine, Record }
 import ./rulings { Rulings }
+import ./warnings { Warning }
 
 // Combines NEM12 deliveries into one half-hourly file. Name every delivery, old and new.
 data Options {
@@ -96,9 +97,7 @@ fn run(options: Options) {
   claim if options.queries_out is none { save_queries never called }
   claim if succeeds { io.save_with returned _ }
   claim if succeeds and options.queries_out is not none { save_queries returned _ }
-  claim if succeeds { warn_of_serials returned _ and warn_of_lengths returned _ }
-  claim if succeeds { warn_of_withdrawals returned _ and warn_of_resent returned _ }
-  claim if succeeds { warn_of_overlaps returned _ }
+  claim if succeeds { warn_of_days returned _ }
   claim if succeeds and options.queries { list_queries returned _ }
   claim if succeeds and options.billed is not none { list_moves returned _ }
 
@@ -124,64 +123,16 @@ fn run(options: Options) {
   unused = options.rulings.map(file => settle(edit archive, ruled, file))
   save_output(out, archive, output.newest_of(headers))
 
-  warnings = archive.warnings(ruled.resent_days())
-  warn_of_ties(warnings)
-  warn_of_serials(warnings)
-  warn_of_lengths(warnings)
-  warn_of_withdrawals(warnings)
-  warn_of_resent(warnings)
-  warn_of_overlaps(warnings)
+  found = warnings.find_all(archive, ruled)
+  warn_of_days(found)
   if (options.rulings, unused) is (some(file), some(rows)) { warn_of_unused(file, rows) }
-  if options.queries_out is some(file) { save_queries(file, out, line_labels, warnings) }
-  if options.queries { list_queries(line_labels, warnings) }
+  if options.queries_out is some(file) { save_queries(file, out, line_labels, found) }
+  if options.queries { list_queries(line_labels, found) }
   if billed is some(totals) { list_moves(archive, totals) }
 }
 
-fn warn_of_ties(warnings: Warnings) {
-  for (key, count) in warnings.ties {
-    warn(
-      "{key}: versions of the same quality and revision disagree in "
-        + "{count.with_noun("half hour", "half hours")}, so the smaller were kept"
-    )
-  }
-}
-
-fn warn_of_serials(warnings: Warnings) {
-  for (key, serials) in warnings.serials {
-    warn(
-      "{key}: delivered under the serials {serials.join(", ")}, "
-        + "so one meter's readings may have replaced another's"
-    )
-  }
-}
-
-fn warn_of_lengths(warnings: Warnings) {
-  for (key, count) in warnings.lengths {
-    half_hours = count.with_noun("half hour", "half hours")
-    warn("{key}: readings of different lengths leave {half_hours} in doubt")
-  }
-}
-
-fn warn_of_withdrawals(warnings: Warnings) {
-  for (key, count) in warnings.withdrawn {
-    half_hours = count.with_noun("half hour", "half hours")
-    warn("{key}: later substitutes may have withdrawn the actual readings used in {half_hours}")
-  }
-}
-
-fn warn_of_resent(warnings: Warnings) {
-  for key in warnings.resent {
-    warn("{key}: a rejected line may have been resent with a later revision")
-  }
-}
-
-fn warn_of_overlaps(warnings: Warnings) {
-  for (key, count) in warnings.overlaps {
-    warn(
-      "{key}: the two meters' readings overlap in {count} half hours, "
-        + "so some energy may have been added twice"
-    )
-  }
+fn warn_of_days(found: [Warning]) {
+  for warning in found { warn(warning.message()) }
 }
 
 fn warn_of_unused(file: cli.File, rows: [Unused]) {
@@ -202,8 +153,8 @@ fn list_moves(archive: Archive, billed: Map<ChannelDay, Energy>) {
   }
 }
 
-fn list_queries(line_labels: LineLabels, warnings: Warnings) {
-  line_labels.write(warnings, piece => io.write_stdout(piece)) catch e {
+fn list_queries(line_labels: LineLabels, found: [Warning]) {
+  line_labels.write(found, piece => io.write_stdout(piece)) catch e {
     fail Failure.write_failed("the queries are incomplete: {e.unquoted()}")
   }
 }
@@ -217,7 +168,7 @@ fn save_output(out: Path, archive: Archive, newest: FileHeader) {
   }
 }
 
-fn save_queries(file: cli.File, out: Path, line_labels: LineLabels, warnings: Warnings) {
+fn save_queries(file: cli.File, out: Path, line_labels: LineLabels, found: [Warning]) {
   claim before io.save_with(saved, _, _) { saved == file.path() and io.save_with never called }
   claim before io.save_with(saved, _, _) { is_same_output(saved, out) returned false }
   claim if succeeds { io.save_with returned _ }
@@ -228,7 +179,7 @@ fn save_queries(file: cli.File, out: Path, line_labels: LineLabels, warnings: Wa
     fail Failure.write_failed("{file.text()}: this is also the --out file, so it won't be replaced")
   }
 
-  io.save_with(path, add => line_labels.write(warnings, add)) catch e {
+  io.save_with(path, add => line_labels.write(found, add)) catch e {
     fail Failure.write_failed(e.unquoted())
   }
 }

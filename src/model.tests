@@ -3,7 +3,10 @@
 import ./archive { Archive }
 import ./deliveries
 import ./output
+import ./ruled_lines { RuledLines }
+import ./rulings { Rulings }
 import ./samples { file_of }
+import ./warnings
 
 // In order from worst to best.
 pub table Flag | text: Str | word: Str {
@@ -296,9 +299,8 @@ test "a later, wholly actual delivery settles any day" (history: History, last: 
   newer = Sent { ..last, revision: 3, cells }
   all = history.map(sent => Sent { ..sent, revision: min(sent.revision, 2) }) + [newer]
   expect consolidated(all) == consolidated([newer])
-  archive = loaded(all)
-  expect archive.lengths().is_empty() and archive.ties().is_empty()
-  expect archive.withdrawals().is_empty()
+  found = warnings.find_all(loaded(all), RuledLines(Rulings()))
+  expect found.all(warning => warning.kind == :serials)
 }
 
 // This doesn't use the model. Estimates get a watt-hour for each five minutes and all else gets

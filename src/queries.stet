@@ -1,9 +1,10 @@
 // Lists the delivered lines of the doubtful days, for the office to rule on.
 import csv
 import io
-import ./archive { ChannelDay, Warnings, key_of }
+import ./archive { ChannelDay, key_of }
 import ./deliveries { DeliveredLine }
 import ./labels { Label }
+import ./warnings { Warning }
 
 pub const columns: List<Text> = labels.columns + ["why", "ruling"]
 
@@ -13,8 +14,6 @@ const piece_bytes = 65_536
 // The label of every line that has been loaded, since a later delivery can put any day in doubt.
 pub type LineLabels { labels: Map<ChannelDay, List<Label>> }
 
-data Reason { key: read ChannelDay, word: Str }
-
 pub fn LineLabels.new() -> LineLabels { LineLabels { labels: Map() } }
 
 pub fn LineLabels.add(edit self, lines: [DeliveredLine]) {
@@ -23,13 +22,17 @@ pub fn LineLabels.add(edit self, lines: [DeliveredLine]) {
   }
 }
 
-pub fn LineLabels.write(self, warnings: Warnings, add: fn([u8]) fails io.Error) {
+pub fn LineLabels.write(self, found: [Warning], add: fn([u8]) fails io.Error) {
   var rows = csv.Writer.for_programs(',', line_ending: :lf)
   rows.write_row(columns)
-  all = reasons(warnings)
-  for day in all.chunks_by(reason => reason.key) {
+
+  // The sort is stable, so each day's warnings stay in their order.
+  var by_day = List<read Warning>()
+  for warning in found { by_day.push(warning) }
+  by_day.sort_with((a, b) => a.key < b.key)
+  for day in by_day.chunks_by(warning => warning.key) {
     key = day[0].key
-    why = day.map(reason => reason.word).join(" ")
+    why = day.map(warning => warning.kind.name).join(" ")
     for label in @labels[key].sorted_by(each => each.sort_key()) {
       rows.write_row(label.cells(key) + [why, ""])
     }
@@ -38,17 +41,4 @@ pub fn LineLabels.write(self, warnings: Warnings, add: fn([u8]) fails io.Error) 
   }
 
   add(rows.take_text())
-}
-
-// Sorted by day. The sort is stable, so each day's words stay in this order.
-fn reasons(warnings: Warnings) -> List<Reason> {
-  var all = List<Reason>()
-  for (key, _) in warnings.ties { all.push(Reason { key, word: "tie" }) }
-  for (key, _) in warnings.serials { all.push(Reason { key, word: "serials" }) }
-  for (key, _) in warnings.lengths { all.push(Reason { key, word: "lengths" }) }
-  for (key, _) in warnings.withdrawn { all.push(Reason { key, word: "withdrawn" }) }
-  for key in warnings.resent { all.push(Reason { key, word: "resent" }) }
-  for (key, _) in warnings.overlaps { all.push(Reason { key, word: "overlap" }) }
-  all.sort_with((a, b) => a.key < b.key)
-  all
 }

@@ -19,7 +19,10 @@ pub table WhyUnused | message: Str {
 
 // `lines` has every line of the days that have a ruling, even the rejected ones. A ruling can't be
 // judged until they're all in.
-pub type RuledLines { rulings: Rulings, lines: Map<ChannelDay, List<DeliveredLine>> }
+pub type RuledLines {
+  pub readonly rulings: Rulings,
+  pub readonly lines: Map<ChannelDay, List<DeliveredLine>>,
+}
 
 pub fn RuledLines.new(take rulings: Rulings) -> RuledLines { RuledLines { rulings, lines: Map() } }
 
@@ -131,24 +134,6 @@ fn loses_firm_reading(delivered: [DeliveredLine], kept: [DeliveredLine]) -> Bool
   false
 }
 
-// The days on which a rejected line has come again, in order. Call this after the last delivery.
-pub fn RuledLines.resent_days(self) -> List<ChannelDay> {
-  claim every key: ChannelDay {
-    result.has(key) == (@lines.get(key) is some(lines) and @is_resent(lines))
-  }
-
-  @lines.keys().filter(key => @has_resent_line(@lines[key])).sorted()
-}
-
-fn RuledLines.has_resent_line(self, lines: [DeliveredLine]) -> Bool {
-  claim result == @is_resent(lines)
-
-  rejected = lines.filter(line => @rulings.on(line) == :reject).map(Label.of)
-  if rejected.is_empty() { return false }
-  kept = lines.filter(line => @rulings.on(line) != :reject).map(Label.of)
-  kept.any(label => rejected.any(earlier => label.repeats(earlier)))
-}
-
 fn RuledLines.why_unused(self, row: Row, archive: Archive) -> WhyUnused? {
   if not @names_a_line(row) { return :no_line }
   if row.ruling == :add and not archive.has_replacement(row.key) { return :not_added }
@@ -187,20 +172,6 @@ spec fn RuledLines.keeps_firm_readings(self, lines: [DeliveredLine]) -> Bool {
   every slot in 0..288 {
     if lines.any(line => line.is_firm_at(slot)) {
       lines.any(line => line.is_firm_at(slot) and @rulings.on(line) != :reject)
-    }
-  }
-}
-
-// The `resent` warning in README.md, written apart from the code that it checks.
-spec fn RuledLines.is_resent(self, lines: [DeliveredLine]) -> Bool {
-  opaque
-
-  any first in lines {
-    any again in lines {
-      @rulings.on(first) == :reject
-        and @rulings.on(again) != :reject
-        and Label.of(again).revised > Label.of(first).revised
-        and Label { ..Label.of(again), revised: Label.of(first).revised } == Label.of(first)
     }
   }
 }

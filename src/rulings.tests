@@ -4,7 +4,9 @@ import ./deliveries
 import ./energy { IntervalEnergy }
 import ./queries { LineLabels }
 import ./readings { Quality }
+import ./ruled_lines { RuledLines }
 import ./samples { day_line, file_of, meter_line, refusal }
+import ./warnings
 
 const heading = "meter,suffix,date,revision,serial,minutes,total,quality,ruling\n"
 const cells = "NMI1,E1,2027-01-04,2027-02-01T00:00:00,M1,30,48.000,actual"
@@ -120,7 +122,8 @@ fn check_round_trip(lines: List<Text>) {
   var archive = Archive(), line_labels = LineLabels(), printed = ""
   archive.load(delivery)
   line_labels.add(delivery.lines)
-  line_labels.write(archive.warnings(resent: []), piece => printed.add(piece.utf8_lossy()))
+  found = warnings.find_all(archive, RuledLines(Rulings()))
+  line_labels.write(found, piece => printed.add(piece.utf8_lossy()))
   rulings = parse(printed.replace(",\n", ",add\n"))
   expect delivery.lines.all(line => rulings.on(line) == :add)
   expect rulings.rows.all(row => delivery.lines.any(line => Label.of(line) == row.label))

@@ -1,11 +1,8 @@
-import ./archive { Archive }
-import ./deliveries
-import ./samples { day_line, file_of, meter_line }
+import ./samples { day_line, meter_line }
+import ./warnings { warnings_in }
 
-fn withdrawn_in(lines: [Text]) -> Int {
-  var archive = Archive()
-  archive.load(deliveries.parse(file_of(lines)))
-  archive.withdrawals().sum(((_, count)) => count)
+fn withdrawn_in(lines: List<Text>) -> Int {
+  warnings_in(:withdrawn, [lines]).sum(warning => warning.half_hours)
 }
 
 // A day that's missing, apart from the interval that includes 00:40.
