@@ -20,7 +20,7 @@ fn read_rulings(file: cli.File) -> Rulings {
   rulings.parse(text) catch e { fail bad_line(file, e) }
 }
 
-fn settle(edit archive: Archive, ruled: RuledLines, file: cli.File) -> List<ruled_lines.Unused> {
+fn settle(edit archive: Archive, ruled: RuledLines, file: cli.File) -> List<Unused> {
   claim if succeeds { RuledLines.settle returned _ }
 
   ruled.settle(edit archive) catch e {

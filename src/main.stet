@@ -7,12 +7,12 @@ import ./archive { Archive, ChannelDay }
 import ./billing
 import ./command_line { Options }
 import ./deliveries { Delivery }
-import ./ruled_lines { RuledLines }
 import ./energy { Energy }
 import ./messages { Failure, warn_of_days, warn_of_undelivered, warn_of_unused }
 import ./output
 import ./queries { LineLabels }
 import ./records { FileHeader, InvalidLine, Record }
+import ./ruled_lines { RuledLines, Unused }
 import ./rulings { Rulings }
 import ./warnings { Warning }
 
@@ -23,9 +23,9 @@ claim before save_output(_, _, _) { io.save_with never called }
 claim before save_queries(_, _, _, _) { save_output returned _ and save_queries never called }
 
 // Each is of a path that was found safe to replace.
-claim before save_output(path, _, _) { may_replace(path) returned true }
-claim before save_queries(file, _, _, _) { reason_to_keep(file.path()) returned none }
-claim before save_queries(file, _, _, _) { check_marks(file) returned _ }
+claim before save_output(path, _, _) { reason_to_keep_output(path) returned none }
+claim before save_queries(file, _, _, _) { reason_to_keep_queries(file.path()) returned none }
+claim before save_queries(file, _, _, _) { reason_to_keep_queries_marks(file.path()) returned none }
 
 // One fault in any file stops the run before anything is written.
 claim before io.save_with(_, _, _) { load_delivery never failed and read_billed never failed }
@@ -50,11 +50,12 @@ fn run(options: Options) {
   claim before io.save_with(_, _, _) { options.rulings is none or settle returned _ }
   claim before io.save_with(_, _, _) {
     if options.queries_out is some(file) {
-      reason_to_keep(file.path()) returned none and check_marks(file) returned _
+      reason_to_keep_queries(file.path()) returned none
+        and reason_to_keep_queries_marks(file.path()) returned none
     }
   }
 
-  claim before check_marks(_, compared) {
+  claim before reason_to_keep_queries_marks(_, compared) {
     compared.rows.is_empty() or any read_rulings(_) returned own { compared.rows == own.rows }
   }
 
@@ -67,15 +68,20 @@ fn run(options: Options) {
   claim if succeeds and options.billed is not none { list_moves returned _ }
 
   out = options.out.path()
-  if not (may_replace(out) catch e { fail Failure.bad_argument(e.unquoted()) }) {
-    fail not_replaced(options.out, "this isn't a consolidated file")
+  refusal = reason_to_keep_output(out) catch e { fail Failure.bad_argument(e.unquoted()) }
+  stop_if_refused(options.out, refusal)
+  if options.queries_out is some(file) {
+    stop_if_refused(file, reason_to_keep_queries(file.path(), options))
   }
-
-  if options.queries_out is some(file) { check_queries_out(file, options) }
 
   billed = options.billed.map(file => read_billed(file))
   given = options.rulings.map(file => read_rulings(file)) else Rulings()
-  if options.queries_out is some(file) { check_marks(file, given) }
+
+  // This check needs the run's rulings, so it can't be made with the others. It still comes before
+  // the deliveries, which are slow to load.
+  if options.queries_out is some(file) {
+    stop_if_refused(file, reason_to_keep_queries_marks(file.path(), given))
+  }
 
   var ruled = RuledLines(given)
   var archive = Archive(), line_labels = LineLabels(), headers = List<FileHeader>()
@@ -96,17 +102,8 @@ fn run(options: Options) {
   if billed is some(totals) { list_moves(archive, totals) }
 }
 
-fn list_moves(archive: Archive, billed: Map<ChannelDay, Energy>) {
-  warn_of_undelivered(billing.undelivered(archive, billed))
-  io.write_stdout(billing.report(billing.moves(archive, billed))) catch e {
-    fail Failure.write_failed("the list of moved days is incomplete: {e.unquoted()}")
-  }
-}
-
-fn list_queries(line_labels: LineLabels, found: [Warning]) {
-  line_labels.write(found, piece => io.write_stdout(piece)) catch e {
-    fail Failure.write_failed("the queries are incomplete: {e.unquoted()}")
-  }
+fn stop_if_refused(file: cli.File, refusal: Refusal?) {
+  if refusal is some(reason) { fail Failure.bad_argument(reason.message(file)) }
 }
 
 fn save_output(out: Path, archive: Archive, newest: FileHeader) {
@@ -126,10 +123,23 @@ fn save_queries(file: cli.File, out: Path, line_labels: LineLabels, found: [Warn
   // A link that led nowhere, or a disk that ignores case, hides this until `out` exists.
   path = file.path()
   if (is_same_output(path, out) catch e { fail Failure.write_failed(e.unquoted()) }) {
-    fail Failure.write_failed("{file.text()}: this is also the --out file, so it won't be replaced")
+    fail Failure.write_failed(Refusal.also_named_by("--out").message(file))
   }
 
   io.save_with(path, add => line_labels.write(found, add)) catch e {
     fail Failure.write_failed(e.unquoted())
+  }
+}
+
+fn list_moves(archive: Archive, billed: Map<ChannelDay, Energy>) {
+  warn_of_undelivered(billing.undelivered(archive, billed))
+  io.write_stdout(billing.report(billing.moves(archive, billed))) catch e {
+    fail Failure.write_failed("the list of moved days is incomplete: {e.unquoted()}")
+  }
+}
+
+fn list_queries(line_labels: LineLabels, found: [Warning]) {
+  line_labels.write(found, piece => io.write_stdout(piece)) catch e {
+    fail Failure.write_failed("the queries are incomplete: {e.unquoted()}")
   }
 }
