@@ -49,16 +49,15 @@ pub spec fn Versions.starts_at(self, slot: Int) -> Bool {
 // Of the readings that are used, it's the source of the first that has the latest revision.
 spec fn Versions.is_latest(self, source: Frozen<Source>) -> Bool {
   opaque
-  (any at: Int, index: Int { @is_first_latest(source, at, index) })
-    and every at in 0..48 { none_later(@used(at), source) }
+  (every at in 0..48 { none_later(@used(at), source) }) and any at in 0..48 {
+    is_first_of_its_revision(@used(at), source)
+      and every before in 0..at { all_earlier(@used(before), source) }
+  }
 }
 
-spec fn Versions.is_first_latest(self, source: Frozen<Source>, at: Int, index: Int) -> Bool {
-  0 <= at < 48
-    and 0 <= index < @used(at).size
-    and @used(at)[index].source == source
-    and (every before in 0..at { all_earlier(@used(before), source) })
-    and all_earlier(@used(at)[..index], source)
+// One of the parts has this source, and those before it were all revised earlier.
+spec fn is_first_of_its_revision(parts: [Reading], source: Frozen<Source>) -> Bool {
+  any at, part in parts { part.source == source and all_earlier(parts[..at], source) }
 }
 
 spec fn none_later(parts: [Reading], source: Frozen<Source>) -> Bool {

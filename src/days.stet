@@ -36,12 +36,19 @@ pub type Day { pub readonly half_hours: List<HalfHour>, pub readonly latest: Fro
 pub fn Day.of(used: [List<Reading>]) -> Day {
   require used.size == half_hours_per_day, used.all(parts => 1 <= parts.size <= 12)
   claim every at, half_hour in result.half_hours { half_hour.is_combined_from(used[at]) }
+  claim every parts in used { none_later(parts, result.latest) }
+  claim any at, parts in used {
+    is_first_of_its_revision(parts, result.latest)
+      and every before in 0..at { all_earlier(used[before], result.latest) }
+  }
 
   latest = first_latest(used.map(parts => first_latest(parts)))
   Day { half_hours: used.map(parts => combine(parts)), latest: latest.source }
 }
 
 fn first_latest(readings: [Reading]) -> Reading {
+  claim none_later(readings, result.source) and is_first_of_its_revision(readings, result.source)
+
   readings.max_by(reading => reading.revised()) else panic("there's at least one reading")
 }
 
@@ -142,31 +149,12 @@ pub fn Versions.consolidate(self) -> Day {
   claim every at, half_hour in result.half_hours { @is_true_to_readings(at, half_hour) }
   claim every at, half_hour in result.half_hours { @is_fairly_made(at, half_hour) }
 
-  Day { half_hours: List.filled_by(half_hours_per_day, at => @half_hour(at)), latest: @latest() }
-}
+  day = Day.of(List.filled_by(half_hours_per_day, at => @parts_of_half_hour(at)))
 
-// Of the sources whose revisions tie, this keeps the earliest in the day.
-fn Versions.latest(self) -> Frozen<Source> {
-  claim @is_latest(result)
+  // So all that's claimed of one half hour holds for each of the day's.
+  prove every at, half_hour in day.half_hours { half_hour == @half_hour(at) }
 
-  var latest = @parts_of_half_hour(0)[0].source
-  spec var found_at = 0, found_part = 0  // These tell the proof where `latest` came from.
-  for at in 0..half_hours_per_day {
-    parts = @parts_of_half_hour(at)
-    for index, part in parts {
-      invariant @is_first_latest(latest, found_at, found_part) and found_at <= at
-      invariant every done in 0..at { none_later(@used(done), latest) }
-      invariant none_later(parts[..index], latest)
-
-      if part.revised() > latest.revised {
-        latest = part.source
-        spec found_at = at
-        spec found_part = index
-      }
-    }
-  }
-
-  latest
+  day
 }
 
 // Counts the half hours that use a reading which tied with another amount.
@@ -282,6 +270,9 @@ fn Versions.chosen_length(self, slot: Int) -> Length {
 
   // Most days have nothing shorter to choose from, and needn't build their parts.
   if @fives.is_empty() and @quarters.is_empty() { return :half_hour }
+
+  // The parts cover their time exactly, and that takes at least two of any shorter length. So a
+  // lone part can only be the reading for the whole half hour, or the whole quarter.
   if not @halves.is_empty() and @parts_of_half_hour(slot / 6).size == 1 { return :half_hour }
   if @fives.is_empty() { return :quarter_hour }
   if not @quarters.is_empty() and @parts_of_quarter(slot / 3).size == 1 { return :quarter_hour }
