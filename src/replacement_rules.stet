@@ -77,20 +77,6 @@ pub spec fn Replacement.is_made_from(
     )
 }
 
-// Each interval has one of the lines' own readings, which is as good as any of theirs.
-spec fn has_best_readings_of(versions: Versions, lines: [DeliveredLine]) -> Bool {
-  every length: Length {
-    (every at, reading in versions.readings(length) {
-      any line in lines { line.versions.offers(reading, length, at) }
-    })
-      and every line in lines {
-        every at, reading in line.versions.readings(length) {
-          versions.readings(length).get(at) is some(best) and best.is_as_good_as(reading)
-        }
-      }
-  }
-}
-
 // The rule for `add` in README.md, written apart from the code that it checks.
 spec fn Replacement.used(self, all: Versions, at: Int) -> [Reading] {
   require 0 <= at < 48
@@ -110,7 +96,7 @@ spec fn Replacement.used_between(self, all: Versions, start: Int, end: Int) -> [
 }
 
 spec fn Replacement.used_from(self, all: Versions, slot: Int) -> [Reading] {
-  if @is_firm(slot) { return @first.firm_from(slot) + @second.firm_from(slot) }
+  if @is_firm(slot) { return firm_from(@first, slot) + firm_from(@second, slot) }
   starting_at(all, slot)
 }
 
@@ -129,7 +115,7 @@ spec fn Replacement.covers(self, at: Int) -> Bool {
 }
 
 spec fn Replacement.is_firm(self, slot: Int) -> Bool {
-  @first.is_firm(slot) or @second.is_firm(slot)
+  is_firm(@first, slot) or is_firm(@second, slot)
 }
 
 // The `overlap` warning in README.md, written apart from the code that it checks.
@@ -139,12 +125,16 @@ spec fn Replacement.overlaps(self, at: Int) -> Bool {
     and firm_units(@second.versions.used(at)) > 0
 }
 
-spec fn Meter.is_firm(self, slot: Int) -> Bool {
-  0 <= slot < 288 and @versions.used_at(slot).quality().is_firm()
+spec fn is_firm(meter: Pool, slot: Int) -> Bool {
+  0 <= slot < 288 and meter.versions.used_at(slot).quality().is_firm()
 }
 
-spec fn Meter.firm_from(self, slot: Int) -> [Reading] {
-  if @is_firm(slot) and @versions.starts_at(slot) { [@versions.used_at(slot)] } else { [] }
+spec fn firm_from(meter: Pool, slot: Int) -> [Reading] {
+  if is_firm(meter, slot) and meter.versions.starts_at(slot) {
+    [meter.versions.used_at(slot)]
+  } else {
+    []
+  }
 }
 
 spec fn units_of(parts: [Reading]) -> Int { parts.sum(part => part.energy.units) }
@@ -155,11 +145,11 @@ spec fn firm_units(parts: [Reading]) -> Int {
   parts.sum(part => if part.quality().is_firm() { part.energy.units } else { 0 })
 }
 
-spec fn Meter.units_between(self, start: Int, end: Int) -> Int {
+spec fn units_between(meter: Pool, start: Int, end: Int) -> Int {
   decreases max(end - start, 0)
 
   if end <= start { return 0 }
-  @units_between(start, end - 1) + units_of(@firm_from(end - 1))
+  units_between(meter, start, end - 1) + units_of(firm_from(meter, end - 1))
 }
 
 proof fn firm_units_are_split(both: Replacement, all: Versions, start: Int, end: Int) {
@@ -170,15 +160,15 @@ proof fn firm_units_are_split(both: Replacement, all: Versions, start: Int, end:
 
   decreases max(end - start, 0)
   claim firm_units(both.used_between(all, start, end))
-    == both.first.units_between(start, end) + both.second.units_between(start, end)
+    == units_between(both.first, start, end) + units_between(both.second, start, end)
 
   if end > start { firm_units_are_split(both, all, start, end - 1) }
 }
 
-proof fn slots_give_firm_units(meter: Meter, at: Int) {
+proof fn slots_give_firm_units(meter: Pool, at: Int) {
   require 0 <= at < 48
-  claim meter.units_between(6 * at, 6 * at + 6) == firm_units(meter.versions.used(at)) by {
-    unfold meter.units_between(6 * at, 6 * at + 6) 7
+  claim units_between(meter, 6 * at, 6 * at + 6) == firm_units(meter.versions.used(at)) by {
+    unfold units_between(meter, 6 * at, 6 * at + 6) 7
   }
 }
 

@@ -5,14 +5,12 @@ import ./days {
   Day, Length, Versions, count_half_hours, firm_slot_is_used, half_hours_per_day, slots_per_day,
 }
 import ./deliveries { DeliveredLine }
+import ./pools { Pool, has_best_readings_of }
 import ./readings { Reading }
-import ./substitutes { Substitutes, is_withdrawn }
+import ./substitutes { is_withdrawn }
 
 // The day's two meters, in the order of their serials.
-pub type Replacement { first: Meter, second: Meter }
-
-// What the day would be if only one serial's lines had come.
-type Meter { versions: Versions, substitutes: List<Substitutes> }
+pub type Replacement { first: Pool, second: Pool }
 
 // Each of the serials has to have a line. Those of any other serial are left out.
 pub fn Replacement.of(lines: [DeliveredLine], first: Str, second: Str) -> Replacement {
@@ -20,23 +18,9 @@ pub fn Replacement.of(lines: [DeliveredLine], first: Str, second: Str) -> Replac
   claim result.is_made_from(lines, first, second)
 
   Replacement {
-    first: Meter.of(lines.filter(line => line.serial() == first)),
-    second: Meter.of(lines.filter(line => line.serial() == second)),
+    first: Pool.of(lines.filter(line => line.serial() == first)),
+    second: Pool.of(lines.filter(line => line.serial() == second)),
   }
-}
-
-fn Meter.of(lines: [DeliveredLine]) -> Meter {
-  require not lines.is_empty()
-  claim has_best_readings_of(result.versions, lines)
-
-  var versions = lines[0].versions
-  for at in 1..lines.size {
-    invariant has_best_readings_of(versions, lines[..at])
-
-    versions = versions.merged(lines[at].versions)
-  }
-
-  Meter { versions, substitutes: lines.filter_map(Substitutes.of) }
 }
 
 // `all` has the versions of every serial, for the minutes that have no firm reading.
@@ -55,8 +39,8 @@ fn Replacement.parts_of_half_hour(self, all: Versions, at: Int) -> List<Reading>
     invariant parts == @used_between(all, 6 * at, slot) and parts.size <= 2 * (slot - 6 * at)
     invariant slot == 6 * at or parts.size > 0
 
-    if @first.is_firm_at(slot) or @second.is_firm_at(slot) {
-      parts.append(@first.firm_reading_from(slot) + @second.firm_reading_from(slot))
+    if is_firm_at(@first, slot) or is_firm_at(@second, slot) {
+      parts.append(firm_reading_from(@first, slot) + firm_reading_from(@second, slot))
     } else if all.chosen_starts_at(slot) {
       // This lies wholly in the gap, since it wouldn't have been chosen over a firm minute.
       parts.push(all.chosen(slot))
@@ -66,18 +50,22 @@ fn Replacement.parts_of_half_hour(self, all: Versions, at: Int) -> List<Reading>
   parts
 }
 
-fn Meter.is_firm_at(self, slot: Int) -> Bool {
+fn is_firm_at(meter: Pool, slot: Int) -> Bool {
   require 0 <= slot < slots_per_day
 
-  @versions.chosen(slot).is_firm()
+  meter.versions.chosen(slot).is_firm()
 }
 
 // The chosen reading that starts at this slot, if there is one and it's firm.
-fn Meter.firm_reading_from(self, slot: Int) -> List<Reading> {
+fn firm_reading_from(meter: Pool, slot: Int) -> List<Reading> {
   require 0 <= slot < slots_per_day
-  claim result == @firm_from(slot)
+  claim result == firm_from(meter, slot)
 
-  if @versions.chosen_starts_at(slot) and @is_firm_at(slot) { [@versions.chosen(slot)] } else { [] }
+  if meter.versions.chosen_starts_at(slot) and is_firm_at(meter, slot) {
+    [meter.versions.chosen(slot)]
+  } else {
+    []
+  }
 }
 
 pub fn Replacement.tie_count(self) -> Int {
@@ -92,7 +80,7 @@ pub fn Replacement.withdrawn_count(self) -> Int {
   @count_for_either((meter, at) => is_withdrawn(meter.versions, meter.substitutes, at))
 }
 
-fn Replacement.count_for_either(self, is_counted: fn(Meter, Int) -> Bool) -> Int {
+fn Replacement.count_for_either(self, is_counted: fn(Pool, Int) -> Bool) -> Int {
   count_half_hours(at => is_counted(@first, at) or is_counted(@second, at))
 }
 
@@ -100,12 +88,12 @@ fn Replacement.count_for_either(self, is_counted: fn(Meter, Int) -> Bool) -> Int
 pub fn Replacement.overlap_count(self) -> Int {
   claim result == range_list(0, 48).count(at => @overlaps(at))
 
-  count_half_hours(at => @first.adds_energy(at) and @second.adds_energy(at))
+  count_half_hours(at => adds_energy(@first, at) and adds_energy(@second, at))
 }
 
-fn Meter.adds_energy(self, at: Int) -> Bool {
+fn adds_energy(meter: Pool, at: Int) -> Bool {
   require 0 <= at < half_hours_per_day
-  claim result == (firm_units(@versions.used(at)) > 0)
+  claim result == (firm_units(meter.versions.used(at)) > 0)
 
-  @versions.parts_of_half_hour(at).any(part => part.is_firm() and part.energy > 0)
+  meter.versions.parts_of_half_hour(at).any(part => part.is_firm() and part.energy > 0)
 }

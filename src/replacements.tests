@@ -17,7 +17,7 @@ fn replaced(lines: [Text]) -> Replacement {
 }
 
 fn added(lines: [Text]) -> Day {
-  replaced(lines).consolidate(Meter.of(deliveries.parse(file_of(lines)).lines).versions)
+  replaced(lines).consolidate(Pool.of(deliveries.parse(file_of(lines)).lines).versions)
 }
 
 fn first_half_hour(lines: [Text]) -> Text {
