@@ -5,12 +5,10 @@ import time { Date }
 import ./days { Day, Length, Versions, order_and_repeats_are_ignored }
 import ./deliveries { DeliveredLine, Delivery }
 import ./energy { Measure }
-import ./readings { Reading }
+import ./pools { Pool }
 import ./records { Channel }
 import ./replacements { Replacement }
-import ./substitutes {
-  Substitutes, has_later, has_later_substitute, uses_withdrawn, withdrawn_count,
-}
+import ./substitutes { Substitutes, has_later, has_later_substitute }
 
 pub data ChannelDay { channel: Channel, date: Date }
 
@@ -23,20 +21,27 @@ pub ChannelDay is Shown {
 // A channel's readings can't be compared if some are in kWh and others in kVArh.
 pub data MeasureChanged { channel: Channel, earlier: Measure, now: Measure }
 
-pub type Archive {
-  days: Map<ChannelDay, Versions>,
-  measures: Map<Channel, Measure>,
-  serials: Map<ChannelDay, Set<Text>>,  // This includes those whose readings have all lost.
-  substitutes: Map<ChannelDay, List<Substitutes>>,  // So does this.
-  replacements: Map<ChannelDay, Replacement>,  // These days have two meters, which are added up.
-}
+pub type Archive { pub readonly days: Days, measures: Map<Channel, Measure> }
   claim every key, _ in @days { @measures.has(key.channel) }
 
-pub fn Archive.new() -> Archive {
-  claim result.days.size == 0 and result.measures.size == 0 and result.serials.size == 0
-  claim result.substitutes.size == 0 and result.replacements.size == 0
+pub type Days = Map<ChannelDay, StoredDay>
 
-  Archive { days: Map(), measures: Map(), serials: Map(), substitutes: Map(), replacements: Map() }
+// `all` has every line of the day. There's a replacement if `add` applies to it.
+pub type StoredDay { pub readonly all: Pool, replacement: Frozen<Replacement>? = none }
+
+// The pools whose readings are chosen apart from each other.
+pub fn StoredDay.pools(self) -> List<read Pool> {
+  // The claims on the warnings call this too, so they wouldn't notice a slip here.
+  claim if @replacement is none { result == [@all] }
+  claim if @replacement is some(both) { result == [both.first, both.second] }
+
+  if @replacement is some(both) { [both.first, both.second] } else { [@all] }
+}
+
+pub fn Archive.new() -> Archive {
+  claim result.days.size == 0 and result.measures.size == 0
+
+  Archive { days: Map(), measures: Map() }
 }
 
 pub fn Archive.load(edit self, delivery: Delivery) {
@@ -50,7 +55,7 @@ pub fn Archive.load(edit self, delivery: Delivery) {
   }
 
   claim if every line in delivery.lines { includes(old @days, key_of(line), line.versions) } {
-    identical(@days, old @days)
+    has_same_readings(@days, old @days)
   }
 
   // Other days are untouched, and no reading comes from another day, length or interval.
@@ -76,26 +81,18 @@ pub fn Archive.load(edit self, delivery: Delivery) {
 
   claim every channel, measure in old @measures { @measures.get(channel) == measure }
 
-  // A day's serials are exactly those that it was delivered under, whichever readings won.
-  claim if succeeds { gains_serials(@serials, old @serials, delivery.lines) }
-  claim if fails { identical(@serials, old @serials) }
-
-  // So are its substitutes.
-  claim if succeeds {
-    gains_substitutes(@substitutes, old @substitutes, delivery.lines)
-  }
+  // A day's serials and substitutes are exactly those that were delivered, whichever readings won.
+  claim if succeeds { gains_serials(@days, old @days, delivery.lines) }
+  claim if succeeds { gains_substitutes(@days, old @days, delivery.lines) }
 
   add_measures(edit @measures, delivery.lines)
   for at, line in delivery.lines {
     invariant holds_only(@days, old @days, delivery.lines[..at])
-    invariant gains_substitutes(@substitutes, old @substitutes, delivery.lines[..at])
+    invariant gains_serials(@days, old @days, delivery.lines[..at])
+    invariant gains_substitutes(@days, old @days, delivery.lines[..at])
 
-    // These share a loop so that a line's readings are only fetched from memory once.
-    add_versions(edit @days, key_of(line), line.versions)
-    add_substitutes(edit @substitutes, line)
+    add_line(edit @days, key_of(line), line)
   }
-
-  add_serials(edit @serials, delivery.lines)
 }
 
 // For lines that won't all be loaded, but still have to agree with their channels' other lines.
@@ -105,34 +102,18 @@ pub fn Archive.load_measures(edit self, lines: [DeliveredLine]) {
 
 // Call this after the last delivery, since loading doesn't bring a replacement up to date.
 pub fn Archive.replace_meter(edit self, key: ChannelDay, take replacement: Replacement) {
-  claim identical(self, Archive { ..old self, replacements: @replacements })
-  claim @replacements.get(key) == old replacement
-  claim every other: ChannelDay {
-    other == key or @replacements.get(other) == (old @replacements).get(other)
-  }
+  require @has(key)
+  claim identical(@measures, old @measures)
+  claim @days.get(key) is some(day)
+    and day.all == (old @days)[key].all
+    and day.replacement?.value == old replacement
+  claim every other: ChannelDay { other == key or @days.get(other) == (old @days).get(other) }
 
-  @replacements[key] = replacement
+  @days[key].replacement = Frozen.of(replacement)
 }
 
-pub fn Archive.has_replacement(self, key: ChannelDay) -> Bool { @replacements.has(key) }
-
-fn add_substitutes(edit known: Map<ChannelDay, List<Substitutes>>, line: DeliveredLine) {
-  claim gains_substitutes(known, old known, [line])
-
-  if Substitutes.of(line) is some(found) {
-    known.get_or_insert(key_of(line), []).push_unique(found)
-  }
-}
-
-fn add_serials(edit serials: Map<ChannelDay, Set<Text>>, lines: [DeliveredLine]) {
-  claim gains_serials(serials, old serials, lines)
-
-  for at, line in lines {
-    invariant gains_serials(serials, old serials, lines[..at])
-
-    serial = line.serial()
-    if serial != "" { serials.get_or_insert(key_of(line), Set()).add(serial) }
-  }
+pub fn Archive.has_replacement(self, key: ChannelDay) -> Bool {
+  @days.get(key) is some(day) and day.replacement is not none
 }
 
 fn add_measures(edit measures: Map<Channel, Measure>, lines: [DeliveredLine]) {
@@ -158,9 +139,12 @@ fn add_measures(edit measures: Map<Channel, Measure>, lines: [DeliveredLine]) {
   }
 }
 
-fn add_versions(edit days: Map<ChannelDay, Versions>, key: ChannelDay, versions: Versions) {
-  claim days.get(key)
-    == if (old days).get(key) is some(kept) { kept.merged(versions) } else { versions }
+fn add_line(edit days: Days, key: ChannelDay, line: DeliveredLine) {
+  proved require key == key_of(line)
+
+  spec versions = line.versions
+  claim versions_of(days, key)
+    == if versions_of(old days, key) is some(kept) { kept.merged(versions) } else { versions }
   claim every other: ChannelDay { other == key or days.get(other) == (old days).get(other) }
   claim every bound: Versions {
     if is_within(old days, key, bound) and bound.merged(versions) == bound {
@@ -173,10 +157,14 @@ fn add_versions(edit days: Map<ChannelDay, Versions>, key: ChannelDay, versions:
     if includes(old days, other_key, other) { includes(days, other_key, other) }
   }
 
-  claim if includes(old days, key, versions) { identical(days, old days) }
+  claim if includes(old days, key, versions) { has_same_readings(days, old days) }
+  claim gains_serials(days, old days, [line])
+  claim gains_substitutes(days, old days, [line])
 
   proof order_and_repeats_are_ignored(versions, versions, versions)
-  if edit days.get(key) is some(kept) {
+  if edit days.get(key) is some(day) {
+    spec kept = day.all.versions
+
     // The merged day includes the new versions, and all that it included before.
     prove kept.merged(versions).merged(versions) == kept.merged(versions) by {
       order_and_repeats_are_ignored(kept, versions, versions)
@@ -198,9 +186,9 @@ fn add_versions(edit days: Map<ChannelDay, Versions>, key: ChannelDay, versions:
       order_and_repeats_are_ignored(bound, kept, versions)
     }
 
-    kept = kept.merged(versions)
+    day.all.add(line)
   } else {
-    days[key] = versions
+    days[key] = StoredDay { all: Pool(line) }
   }
 }
 
@@ -222,140 +210,35 @@ pub fn Archive.has(self, key: ChannelDay) -> Bool { @days.has(key) }
 
 // Returns none if the day was never delivered.
 pub fn Archive.day(self, key: ChannelDay) -> Day? {
-  claim if @days.get(key) is some(versions) {
+  claim if @days.get(key) is some(stored) {
     result
-      == if @replacements.get(key) is some(both) {
-        both.consolidate(versions)
+      == if stored.replacement is some(both) {
+        both.consolidate(stored.all.versions)
       } else {
-        versions.consolidate()
+        stored.all.versions.consolidate()
       }
   } else {
     result is none
   }
 
-  versions = try @days.get(key)
-  if @replacements.get(key) is some(both) { return both.consolidate(versions) }
-  versions.consolidate()
-}
-
-// Each day that rests on a tie, with the number of its half hours that do.
-pub fn Archive.ties(self) -> List<(ChannelDay, Int)> {
-  @count_by_day((key, versions) => @tie_count(key, versions))
-}
-
-fn Archive.tie_count(self, key: ChannelDay, versions: Versions) -> Int {
-  if @replacements.get(key) is some(both) { return both.tie_count() }
-  versions.tie_count()
-}
-
-// Each day whose lengths leave it in doubt, with the number of its doubtful half hours.
-pub fn Archive.lengths(self) -> List<(ChannelDay, Int)> {
-  claim every key: ChannelDay, count: Int {
-    result.has((key, count))
-      == (count > 0 and @days.get(key) is some(versions) and @lengths_count(key, versions) == count)
-  }
-
-  @count_by_day((key, versions) => @lengths_count(key, versions))
-}
-
-fn Archive.lengths_count(self, key: ChannelDay, versions: Versions) -> Int {
-  claim result == (@replacements.get(key)?.lengths_count() else versions.lengths_count())
-
-  if @replacements.get(key) is some(both) { return both.lengths_count() }
-  versions.lengths_count()
-}
-
-// Each day that uses an actual reading in spite of a later substitute, with the number of its half
-// hours that do.
-pub fn Archive.withdrawals(self) -> List<(ChannelDay, Int)> {
-  claim every key: ChannelDay, count: Int {
-    result.has((key, count))
-      == (count > 0
-        and @days.get(key) is some(versions)
-        and @withdrawn_count(key, versions) == count)
-  }
-
-  @count_by_day((key, versions) => @withdrawn_count(key, versions))
-}
-
-fn Archive.withdrawn_count(self, key: ChannelDay, versions: Versions) -> Int {
-  claim result
-    == if @replacements.get(key) is some(both) {
-      both.withdrawn_count()
-    } else {
-      range_list(0, 48)
-        .count(at => uses_withdrawn(versions, substitutes_for(@substitutes, key), at))
-    }
-
-  if @replacements.get(key) is some(both) { return both.withdrawn_count() }
-  delivered = @substitutes.get(key) else return 0
-  withdrawn_count(versions, delivered)
-}
-
-// Each added day whose meters share two or more half hours, with their number. One is normal, for
-// the swap itself.
-pub fn Archive.overlaps(self) -> List<(ChannelDay, Int)> {
-  claim every key: ChannelDay, count: Int {
-    result.has((key, count))
-      == (count >= 2
-        and @days.has(key)
-        and @replacements.get(key) is some(both)
-        and both.overlap_count() == count)
-  }
-
-  @count_by_day((key, _) => @replacements.get(key)?.overlap_count() else 0).filter(day => day.1 > 1)
-}
-
-// Sorted, and without the days whose count is 0.
-fn Archive.count_by_day(
-  self,
-  count_of: fn(ChannelDay, Versions) -> Int,
-) -> List<(ChannelDay, Int)> {
-  claim every key, versions in @days {
-    count_of(key, versions) <= 0 or result.has((key, count_of(key, versions)))
-  }
-
-  claim every day in result {
-    day.1 > 0 and @days.get(day.0) is some(versions) and day.1 == count_of(day.0, versions)
-  }
-
-  var counts = List<(ChannelDay, Int)>()
-  for key, versions in @days {
-    count = count_of(key, versions)
-    if count > 0 { counts.push((key, count)) }
-  }
-
-  counts.sorted()
-}
-
-// Each day that was delivered under two or more serials and isn't added up, with those serials.
-pub fn Archive.mixed_serials(self) -> List<(ChannelDay, List<Text>)> {
-  claim every key, serials in @serials {
-    serials.size < 2 or @replacements.has(key) or result.has((key, serials.keys().sorted()))
-  }
-
-  claim every day in result {
-    @serials.get(day.0) is some(serials)
-      and serials.size >= 2
-      and not @replacements.has(day.0)
-      and day.1 == serials.keys().sorted()
-  }
-
-  var mixed = List<(ChannelDay, List<Text>)>()
-  for key, serials in @serials {
-    if serials.size > 1 and not @has_replacement(key) { mixed.push((key, serials.keys().sorted())) }
-  }
-
-  mixed.sorted()
+  stored = try @days.get(key)
+  if stored.replacement is some(both) { return both.consolidate(stored.all.versions) }
+  stored.all.versions.consolidate()
 }
 
 pub fn Archive.measure(self, channel: Channel) -> Measure {
   @measures.get(channel) else panic("only a channel that was loaded is asked about")
 }
 
+spec fn versions_of(days: Days, key: ChannelDay) -> Versions? { days.get(key)?.all.versions }
+
+spec fn has_same_readings(days: Days, before: Days) -> Bool {
+  every key: ChannelDay { versions_of(days, key) == versions_of(before, key) }
+}
+
 // Merging these versions in would make no difference.
-spec fn includes(days: Map<ChannelDay, Versions>, key: ChannelDay, versions: Versions) -> Bool {
-  days.get(key) is some(kept) and kept.merged(versions) == kept
+spec fn includes(days: Days, key: ChannelDay, versions: Versions) -> Bool {
+  versions_of(days, key) is some(kept) and kept.merged(versions) == kept
 }
 
 // So each interval of a day that was loaded has a reading that's at least as good as that day's.
@@ -363,21 +246,17 @@ pub proof fn included_readings_are_weighed(archive: Archive, key: ChannelDay, ve
   require includes(archive.days, key, versions)
   claim every length: Length {
     every at, reading in versions.readings(length) {
-      archive.days[key].readings(length)[at].is_as_good_as(reading)
+      archive.days[key].all.versions.readings(length)[at].is_as_good_as(reading)
     }
   }
 }
 
 // Each reading was there before, or was delivered for that very channel, date and interval.
-spec fn holds_only(
-  days: Map<ChannelDay, Versions>,
-  before: Map<ChannelDay, Versions>,
-  delivered: [DeliveredLine],
-) -> Bool {
-  every key, versions in days {
+spec fn holds_only(days: Days, before: Days, delivered: [DeliveredLine]) -> Bool {
+  every key, day in days {
     every length: Length {
-      every at, reading in versions.readings(length) {
-        (before.get(key) is some(kept) and kept.offers(reading, length, at))
+      every at, reading in day.all.versions.readings(length) {
+        (versions_of(before, key) is some(kept) and kept.offers(reading, length, at))
           or any line in delivered {
             key_of(line) == key and line.versions.offers(reading, length, at)
           }
@@ -386,42 +265,31 @@ spec fn holds_only(
   }
 }
 
-spec fn gains_serials(
-  serials: Map<ChannelDay, Set<Text>>,
-  before: Map<ChannelDay, Set<Text>>,
-  delivered: [DeliveredLine],
-) -> Bool {
+spec fn gains_serials(days: Days, before: Days, delivered: [DeliveredLine]) -> Bool {
   every key: ChannelDay, serial: Text {
-    has_serial(serials, key, serial)
+    has_serial(days, key, serial)
       == (has_serial(before, key, serial)
         or (serial != ""
           and delivered.any(line => key_of(line) == key and line.meter.equipment.serial == serial)))
   }
 }
 
-spec fn has_serial(serials: Map<ChannelDay, Set<Text>>, key: ChannelDay, serial: Text) -> Bool {
-  serials.get(key) is some(known) and known.has(serial)
+spec fn has_serial(days: Days, key: ChannelDay, serial: Text) -> Bool {
+  days.get(key) is some(day) and day.all.serials.has(serial)
 }
 
-spec fn gains_substitutes(
-  known: Map<ChannelDay, List<Substitutes>>,
-  before: Map<ChannelDay, List<Substitutes>>,
-  delivered: [DeliveredLine],
-) -> Bool {
+spec fn gains_substitutes(days: Days, before: Days, delivered: [DeliveredLine]) -> Bool {
   every key: ChannelDay, since: Moment {
     every slot in 0..288 {
-      has_later(substitutes_for(known, key), slot, since)
+      has_later(substitutes_for(days, key), slot, since)
         == (has_later(substitutes_for(before, key), slot, since)
           or delivered.any(line => key_of(line) == key and has_later_substitute(line, slot, since)))
     }
   }
 }
 
-spec fn substitutes_for(
-  known: Map<ChannelDay, List<Substitutes>>,
-  key: ChannelDay,
-) -> [Substitutes] {
-  if known.get(key) is some(found) { found } else { [] }
+spec fn substitutes_for(days: Days, key: ChannelDay) -> [Substitutes] {
+  if days.get(key) is some(day) { day.all.substitutes } else { [] }
 }
 
 spec fn measures_agree(known: Map<Channel, Measure>, lines: [DeliveredLine]) -> Bool {
@@ -435,8 +303,8 @@ spec fn measures_agree(known: Map<Channel, Measure>, lines: [DeliveredLine]) -> 
 }
 
 // The archive holds nothing for this day that `bound` doesn't include.
-spec fn is_within(days: Map<ChannelDay, Versions>, key: ChannelDay, bound: Versions) -> Bool {
-  if days.get(key) is some(kept) { bound.merged(kept) == bound } else { true }
+spec fn is_within(days: Days, key: ChannelDay, bound: Versions) -> Bool {
+  if versions_of(days, key) is some(kept) { bound.merged(kept) == bound } else { true }
 }
 
 spec fn are_within(lines: [DeliveredLine], key: ChannelDay, bound: Versions) -> Bool {

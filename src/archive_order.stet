@@ -33,7 +33,8 @@ fn day_after(archive: Archive, first: Delivery, second: Delivery, key: ChannelDa
   }
 
   var loaded = copy archive
-  if archive.days.get(key) is some(kept) {
+  if archive.days.get(key) is some(stored) {
+    spec kept = stored.all.versions
     proof order_and_repeats_are_ignored(kept, kept, kept)
     prove includes(archive.days, key, kept)
   }
@@ -42,14 +43,14 @@ fn day_after(archive: Archive, first: Delivery, second: Delivery, key: ChannelDa
   spec between = loaded.days
   loaded.load(second)
   prove every line in first.lines { includes(loaded.days, key_of(line), line.versions) }
-  prove if archive.days.get(key) is some(kept) { includes(loaded.days, key, kept) }
+  prove if versions_of(archive.days, key) is some(kept) { includes(loaded.days, key, kept) }
   prove every bound: Versions {
     if includes_all(bound, archive, first, second, key) {
       is_within(between, key, bound) and is_within(loaded.days, key, bound)
     }
   }
 
-  loaded.days.get(key)
+  loaded.days.get(key)?.all.versions
 }
 
 spec fn includes_all(

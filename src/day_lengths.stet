@@ -1,23 +1,19 @@
-// Which half hours the `lengths` warning counts, and what can be trusted of a day that has none.
-// None of this is built into the program.
+// Which half hours the `lengths` warning counts, and what can be trusted of the others. None of
+// this is built into the program.
 part of days
 
-// Without the warning, each minute of an actual half hour has its latest actual reading.
+// Unless it's counted, an actual half hour has the latest actual reading for each of its minutes.
 pub proof fn no_correction_is_lost_in_silence(versions: Versions, quarter: Int, other: Length) {
   require 0 <= quarter < 96
-  claim if versions.lengths_count() == 0
+  claim if not versions.counts_for_lengths(quarter / 2)
       and versions.half_hour(quarter / 2).mark.quality == :actual {
     not versions.is_ever_better(quarter, other, versions.used_length(quarter))
-  }
-
-  prove if versions.lengths_count() == 0 {
-    not versions.counts_for_lengths(range_list(0, 48)[quarter / 2])
   }
 
   beaten_actual_is_counted(versions, quarter / 2, other)
 }
 
-// Without the warning, readings that tie with a half hour's for every minute give its amount.
+// Unless a half hour is counted, readings that tie with its own for every minute give its amount.
 pub proof fn no_tie_is_broken_in_silence(
   versions: Versions,
   at: Int,
@@ -27,12 +23,10 @@ pub proof fn no_tie_is_broken_in_silence(
   require 0 <= at < 48, versions.can_cover(first, second)
   require versions.is_tie(2 * at, versions.used_length(2 * at), first)
   require versions.is_tie(2 * at + 1, versions.used_length(2 * at + 1), second)
-  claim if versions.lengths_count() == 0 {
+  claim if not versions.counts_for_lengths(at) {
     versions.half_hour(at).energy.units
       == versions.cover(at, first, second).sum(part => part.energy.units)
   }
-
-  prove if versions.lengths_count() == 0 { not versions.counts_for_lengths(range_list(0, 48)[at]) }
 
   tie_is_even_or_counted(versions, at, first, second)
 }
@@ -44,7 +38,7 @@ spec fn Versions.is_tie(self, quarter: Int, one: Length, other: Length) -> Bool 
 }
 
 // The `lengths` warning in README.md, written apart from the code that it checks.
-spec fn Versions.counts_for_lengths(self, at: Int) -> Bool {
+pub spec fn Versions.counts_for_lengths(self, at: Int) -> Bool {
   opaque
 
   0 <= at < 48

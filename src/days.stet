@@ -157,39 +157,22 @@ pub fn Versions.consolidate(self) -> Day {
   day
 }
 
-// Counts the half hours that use a reading which tied with another amount.
-pub fn Versions.tie_count(self) -> Int {
-  claim result == @consolidate().half_hours.count(half_hour => half_hour.has_tie)
+// Whether any reading tied with another amount, even one that isn't used.
+pub fn Versions.has_tie(self) -> Bool {
+  claim result or every at in 0..48 { not @used(at).any(part => part.has_tie) }
 
-  has_tie = @fives.any(each => each.has_tie)
+  @fives.any(each => each.has_tie)
     or @quarters.any(each => each.has_tie)
     or @halves.any(each => each.has_tie)
-  prove if not has_tie {
-    every at in 0..48 { not @used(at).any(part => part.has_tie) }
-  }  // This step keeps the search short.
-
-  if not has_tie { return 0 }  // Nearly every day ends here, without being consolidated.
-  @consolidate().half_hours.count(half_hour => half_hour.has_tie)
 }
 
-// Counts the half hours where the choice between lengths was a guess.
-pub fn Versions.lengths_count(self) -> Int {
-  claim result == range_list(0, 48).count(at => @counts_for_lengths(at))
+pub fn Versions.has_several_lengths(self) -> Bool {
+  claim result or every at in 0..48 { not @counts_for_lengths(at) }
 
-  lengths = [@fives.size, @quarters.size, @halves.size].count(size => size > 0)
-  if lengths == 1 { return 0 }  // Nearly every day ends here.
-  count_half_hours(at => @lengths_disagree_at(at))
+  [@fives.size, @quarters.size, @halves.size].count(size => size > 0) > 1
 }
 
-pub fn count_half_hours(is_counted: fn(Int) -> Bool) -> Int {
-  var count = 0
-  for at in 0..half_hours_per_day {
-    if is_counted(at) { count += 1 }
-  }
-
-  count
-}
-
+// Whether the choice between lengths was a guess in this half hour.
 pub fn Versions.lengths_disagree_at(self, at: Int) -> Bool {
   require 0 <= at < half_hours_per_day
   claim result == @counts_for_lengths(at)

@@ -3,7 +3,12 @@ import ./readings { Quality }
 import ./samples { reading }
 
 // A day that repeats these qualities, with the same energy in every interval.
-fn delivered(length: Length, energy: IntervalEnergy, pattern: [Quality], revision: u8) -> Versions {
+pub fn delivered(
+  length: Length,
+  energy: IntervalEnergy,
+  pattern: [Quality],
+  revision: u8,
+) -> Versions {
   readings =
     List.filled_by(length.per_day, at => reading(energy, pattern[at % pattern.size], revision))
   Versions.of(length, readings)
@@ -50,28 +55,6 @@ test "a corrected reading doesn't come back beside one that's no later than the 
   correction = delivered(:half_hour, 2, [:actual], 2)
   partial = delivered(:quarter_hour, 1, [:actual, :missing], 2)
   expect wrong.merged(correction).merged(partial).consolidate().total() == 48 * 2
-}
-
-test "a tie at any length is counted, until a longer or shorter reading settles it" {
-  length = each(Length.all)
-  tie = delivered(length, 1, [:actual], 1).merged(delivered(length, 2, [:actual], 1))
-  expect tie.tie_count() == 48
-  expect tie.merged(delivered(each(Length.all), 3, [:actual], 2)).tie_count() == 0
-}
-
-test "an uneven tie counts for lengths at any quality, until any later reading settles it" {
-  quality = each(Quality.all)
-  longer = each(Length.quarter_hour, Length.half_hour)
-  tie = delivered(:five_minutes, 1, [quality], 1).merged(delivered(longer, 4, [quality], 1))
-  expect tie.lengths_count() == 48
-  expect tie.merged(delivered(each(Length.all), 9, [quality], 2)).lengths_count() == 0
-}
-
-test "a half hour's tie adds up the readings that are used, even at two lengths" {
-  fives = delivered(:five_minutes, 1, [:actual, :actual, :actual, :missing, :missing, :missing], 1)
-  shorter = fives.merged(delivered(:quarter_hour, 10, [:missing, :actual], 1))
-  expect shorter.merged(delivered(:half_hour, 13, [:actual], 1)).lengths_count() == 0
-  expect shorter.merged(delivered(:half_hour, 13.000001, [:actual], 1)).lengths_count() == 48
 }
 
 test "the largest readings don't overflow" {

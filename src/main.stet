@@ -64,6 +64,10 @@ fn run(options: Options) {
   claim if succeeds { io.save_with returned _ }
   claim if succeeds and options.queries_out is not none { save_queries returned _ }
   claim if succeeds { warn_of_days returned _ }
+  claim before warn_of_days(printed) {
+    any warnings.find_all returned all { printed == all }
+  }
+
   claim if succeeds and options.queries { list_queries returned _ }
   claim if succeeds and options.billed is not none { list_moves returned _ }
 

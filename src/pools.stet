@@ -24,11 +24,14 @@ pub fn Pool.add(edit self, line: DeliveredLine) {
 pub fn Pool.of(lines: [DeliveredLine]) -> Pool {
   require not lines.is_empty()
   claim has_best_readings_of(result.versions, lines)
-  claim every serial in result.serials { lines.any(line => line.serial() == serial) }
+  claim if lines.all(line => line.serial() == lines[0].serial()) { result.serials.size <= 1 }
 
   var pool = Pool(lines[0])
   for at in 1..lines.size {
     invariant has_best_readings_of(pool.versions, lines[..at])
+    invariant if lines.all(line => line.serial() == lines[0].serial()) {
+      pool.serials.size <= 1 and (lines[0].serial() == "" or pool.serials.has(lines[0].serial()))
+    }
 
     pool.add(lines[at])
   }

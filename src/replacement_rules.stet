@@ -118,13 +118,6 @@ spec fn Replacement.is_firm(self, slot: Int) -> Bool {
   is_firm(@first, slot) or is_firm(@second, slot)
 }
 
-// The `overlap` warning in README.md, written apart from the code that it checks.
-spec fn Replacement.overlaps(self, at: Int) -> Bool {
-  0 <= at < 48
-    and firm_units(@first.versions.used(at)) > 0
-    and firm_units(@second.versions.used(at)) > 0
-}
-
 spec fn is_firm(meter: Pool, slot: Int) -> Bool {
   0 <= slot < 288 and meter.versions.used_at(slot).quality().is_firm()
 }
@@ -141,7 +134,7 @@ spec fn units_of(parts: [Reading]) -> Int { parts.sum(part => part.energy.units)
 
 spec fn weak(parts: [Reading]) -> [Reading] { parts.filter(part => not part.quality().is_firm()) }
 
-spec fn firm_units(parts: [Reading]) -> Int {
+pub spec fn firm_units(parts: [Reading]) -> Int {
   parts.sum(part => if part.quality().is_firm() { part.energy.units } else { 0 })
 }
 

@@ -1,16 +1,15 @@
 // Adds up a day on which one meter replaced another.
 part replacement_rules
 
-import ./days {
-  Day, Length, Versions, count_half_hours, firm_slot_is_used, half_hours_per_day, slots_per_day,
-}
+import ./days { Day, Length, Versions, firm_slot_is_used, half_hours_per_day, slots_per_day }
 import ./deliveries { DeliveredLine }
 import ./pools { Pool, has_best_readings_of }
 import ./readings { Reading }
-import ./substitutes { is_withdrawn }
 
 // The day's two meters, in the order of their serials.
-pub type Replacement { first: Pool, second: Pool }
+pub type Replacement { pub readonly first: Pool, pub readonly second: Pool }
+  // So an added day never gets the `serials` warning.
+  claim @first.serials.size <= 1 and @second.serials.size <= 1
 
 // Each of the serials has to have a line. Those of any other serial are left out.
 pub fn Replacement.of(lines: [DeliveredLine], first: Str, second: Str) -> Replacement {
@@ -66,34 +65,4 @@ fn firm_reading_from(meter: Pool, slot: Int) -> List<Reading> {
   } else {
     []
   }
-}
-
-pub fn Replacement.tie_count(self) -> Int {
-  @count_for_either((meter, at) => meter.versions.half_hour(at).has_tie)
-}
-
-pub fn Replacement.lengths_count(self) -> Int {
-  @count_for_either((meter, at) => meter.versions.lengths_disagree_at(at))
-}
-
-pub fn Replacement.withdrawn_count(self) -> Int {
-  @count_for_either((meter, at) => is_withdrawn(meter.versions, meter.substitutes, at))
-}
-
-fn Replacement.count_for_either(self, is_counted: fn(Pool, Int) -> Bool) -> Int {
-  count_half_hours(at => is_counted(@first, at) or is_counted(@second, at))
-}
-
-// Counts the half hours to which both meters add some energy.
-pub fn Replacement.overlap_count(self) -> Int {
-  claim result == range_list(0, 48).count(at => @overlaps(at))
-
-  count_half_hours(at => adds_energy(@first, at) and adds_energy(@second, at))
-}
-
-fn adds_energy(meter: Pool, at: Int) -> Bool {
-  require 0 <= at < half_hours_per_day
-  claim result == (firm_units(meter.versions.used(at)) > 0)
-
-  meter.versions.parts_of_half_hour(at).any(part => part.is_firm() and part.energy > 0)
 }

@@ -2,7 +2,7 @@ import ./deliveries
 import ./samples { day_line, file_of, meter_line }
 
 // A line with one amount throughout, whose intervals repeat these marks.
-fn sent(serial: Str, minutes: Int, amount: Str, marks: [Text], revised: Int = 1) -> List<Text> {
+pub fn sent(serial: Str, minutes: Int, amount: Str, marks: [Text], revised: Int = 1) -> List<Text> {
   count = 1440 / minutes
   var lines: List<Text> = [
     meter_line(minutes: minutes, serial: serial),
@@ -12,7 +12,7 @@ fn sent(serial: Str, minutes: Int, amount: Str, marks: [Text], revised: Int = 1)
   lines
 }
 
-fn replaced(lines: [Text]) -> Replacement {
+pub fn replaced(lines: [Text]) -> Replacement {
   Replacement.of(deliveries.parse(file_of(lines)).lines, "M1", "M2")
 }
 
@@ -59,18 +59,6 @@ test "the first of several readings goes by start time, and then serial" {
 test "an estimate that's left out doesn't give the day its revision" {
   day = added(sent("M1", 30, "1", ["A"]) + sent("M2", 30, "1", ["E52"], revised: 2))
   expect day.latest.equipment.serial == "M1"
-}
-
-test "one meter's readings cast no doubt on the other's" {
-  other = sent("M2", each(15, 30), "2", [each("A", "S14")], revised: each(1, 2))
-  both = replaced(sent("M1", 30, "1", ["A"]) + other)
-  expect (both.tie_count(), both.lengths_count(), both.withdrawn_count()) == (0, 0, 0)
-}
-
-test "a half hour that's in doubt for both meters is counted once" {
-  first = sent("M1", 30, "1", ["A"]) + sent("M1", 30, "1", ["S14", "N"], revised: 2)
-  second = sent("M2", 30, "1", ["A"]) + sent("M2", 30, "1", ["S14", "N", "N"], revised: 2)
-  expect replaced(first + second).withdrawn_count() == 24 + 16 - 8
 }
 
 test "two meters' largest readings don't overflow" {

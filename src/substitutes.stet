@@ -1,6 +1,6 @@
 // Remembers the substitutes that were delivered, even those that lose. One that's later than an
 // actual reading suggests that the sender has withdrawn that reading.
-import ./days { Length, Versions, count_half_hours, half_hours_per_day }
+import ./days { Length, Versions, half_hours_per_day }
 import ./deliveries { DeliveredLine }
 import ./readings { Reading }
 
@@ -27,13 +27,7 @@ fn is_substitute(reading: Reading) -> Bool { reading.quality() is :substituted |
 
 fn Substitutes.covers(self, slot: Int) -> Bool { @intervals[slot / @length.slots] }
 
-// Counts the half hours that use an actual reading for which a later substitute was delivered.
-pub fn withdrawn_count(versions: Versions, delivered: [Substitutes]) -> Int {
-  claim result == range_list(0, 48).count(at => uses_withdrawn(versions, delivered, at))
-
-  count_half_hours(at => is_withdrawn(versions, delivered, at))
-}
-
+// Whether a half hour uses an actual reading for which a later substitute was delivered.
 pub fn is_withdrawn(versions: Versions, delivered: [Substitutes], at: Int) -> Bool {
   require 0 <= at < half_hours_per_day
   claim result == uses_withdrawn(versions, delivered, at)

@@ -1,10 +1,16 @@
 // The six warnings that make a day doubtful: their names, their order, their messages and the days
 // that get them.
+part warning_rules
+
 import ./archive { Archive, ChannelDay }
+import ./days { half_hours_per_day }
 import ./deliveries { DeliveredLine }
 import ./labels { Label }
+import ./pools { Pool }
+import ./replacements { firm_units }
 import ./ruled_lines { RuledLines }
 import ./rulings { Rulings }
+import ./substitutes { is_withdrawn, uses_withdrawn }
 
 // They're printed in this order, and the queries give these names in it too.
 pub type Kind = tie | serials | lengths | withdrawn | resent | overlap
@@ -31,32 +37,144 @@ pub fn Warning.message(self) -> Text {
 
 // Sorted by kind, and then by day. Call this once the rulings are settled.
 pub fn find_all(archive: Archive, ruled: RuledLines) -> List<Warning> {
+  claim every warning: Warning { result.has(warning) == warning.is_due(archive, ruled) }
+
   Kind.all.flat_map(kind => find(kind, archive, ruled))
 }
 
 // Sorted by day.
 pub fn find(kind: Kind, archive: Archive, ruled: RuledLines) -> List<Warning> {
-  match kind {
-    :tie => counted(kind, archive.ties())
-    :serials => archive.mixed_serials().map(((key, serials)) => Warning { kind, key, serials })
-    :lengths => counted(kind, archive.lengths())
-    :withdrawn => counted(kind, archive.withdrawals())
-    :resent => resent_days(ruled).map(key => Warning { kind, key })
-    :overlap => counted(kind, archive.overlaps())
+  claim every warning: Warning {
+    result.has(warning) == (warning.kind == kind and warning.is_due(archive, ruled))
   }
+
+  var found = match kind {
+    :tie => find_by_count(kind, archive, tie_count)
+    :serials => find_serials(archive)
+    :lengths => find_by_count(kind, archive, lengths_count)
+    :withdrawn => find_by_count(kind, archive, withdrawn_count)
+    :resent => find_resent(ruled)
+    :overlap => find_by_count(kind, archive, overlap_count)
+  }
+
+  found.sort_with((a, b) => a.key < b.key)
+  found
 }
 
-fn counted(kind: Kind, days: [(ChannelDay, Int)]) -> List<Warning> {
-  days.map(((key, half_hours)) => Warning { kind, key, half_hours })
+// A day gets the warning if `count_of` finds any half hours in its pools.
+fn find_by_count(kind: Kind, archive: Archive, count_of: fn([read Pool]) -> Int) -> List<Warning> {
+  claim every warning: Warning {
+    result.has(warning) == (warning.kind == kind and warning.has_count(archive, count_of))
+  }
+
+  var found = List<Warning>()
+  for key, day in archive.days {
+    invariant every warning: Warning {
+      found.has(warning)
+        == (not _rest.has(warning.key)
+          and warning.kind == kind
+          and warning.has_count(archive, count_of))
+    }
+
+    half_hours = count_of(day.pools())
+    if half_hours > 0 { found.push(Warning { kind, key, half_hours }) }
+  }
+
+  found
+}
+
+// This and the next three return at once for nearly every day, without choosing its readings.
+fn tie_count(pools: [read Pool]) -> Int {
+  claim result == ties_in(pools)
+
+  if not pools.any(pool => pool.versions.has_tie()) { return 0 }
+  count_half_hours(at => pools.any(pool => pool.versions.half_hour(at).has_tie))
+}
+
+fn lengths_count(pools: [read Pool]) -> Int {
+  claim result == lengths_in(pools)
+
+  // So what day_lengths.stet proves holds for all of a day that doesn't get the warning.
+  claim result > 0 or every pool in pools {
+    every at in 0..48 { not pool.versions.counts_for_lengths(at) }
+  }
+
+  if not pools.any(pool => pool.versions.has_several_lengths()) { return 0 }
+  count_half_hours(at => pools.any(pool => pool.versions.lengths_disagree_at(at)))
+}
+
+fn withdrawn_count(pools: [read Pool]) -> Int {
+  claim result == withdrawn_in(pools)
+
+  if pools.all(pool => pool.substitutes.is_empty()) { return 0 }
+  count_half_hours(at => pools.any(pool => is_withdrawn(pool.versions, pool.substitutes, at)))
+}
+
+fn overlap_count(pools: [read Pool]) -> Int {
+  claim result == overlap_in(pools)
+
+  [first, second] = pools else return 0
+  count = count_half_hours(at => adds_energy(first, at) and adds_energy(second, at))
+  if count == 1 { 0 } else { count }  // One is normal, for the swap itself.
+}
+
+fn adds_energy(pool: Pool, at: Int) -> Bool {
+  require 0 <= at < half_hours_per_day
+  claim result == has_firm_energy(pool, at)
+
+  pool.versions.parts_of_half_hour(at).any(part => part.is_firm() and part.energy > 0)
+}
+
+fn count_half_hours(is_counted: fn(Int) -> Bool) -> Int {
+  var count = 0
+  for at in 0..half_hours_per_day {
+    if is_counted(at) { count += 1 }
+  }
+
+  count
+}
+
+fn find_serials(archive: Archive) -> List<Warning> {
+  claim every warning: Warning {
+    result.has(warning) == (warning.kind == :serials and warning.has_serials(archive))
+  }
+
+  var found = List<Warning>()
+  for key, day in archive.days {
+    invariant every warning: Warning {
+      found.has(warning)
+        == (not _rest.has(warning.key)
+          and warning.kind == :serials
+          and warning.has_serials(archive))
+    }
+
+    pools = day.pools()
+    mixed = pools.first_where(pool => pool.serials.size > 1) else continue
+    found.push(Warning { kind: :serials, key, serials: mixed.serials.keys().sorted() })
+  }
+
+  found
 }
 
 // The archive can't tell, since rejected lines never get there.
-fn resent_days(ruled: RuledLines) -> List<ChannelDay> {
-  claim every key: ChannelDay {
-    result.has(key) == (ruled.lines.get(key) is some(lines) and is_resent(lines, ruled.rulings))
+fn find_resent(ruled: RuledLines) -> List<Warning> {
+  claim every warning: Warning {
+    result.has(warning) == (warning.kind == :resent and warning.has_resent_day(ruled))
   }
 
-  ruled.lines.keys().filter(key => has_resent_line(ruled.lines[key], ruled.rulings)).sorted()
+  var found = List<Warning>()
+  for key, lines in ruled.lines {
+    invariant every warning: Warning {
+      found.has(warning)
+        == (not _rest.has(warning.key)
+          and warning.kind == :resent
+          and warning.has_resent_day(ruled))
+    }
+
+    if has_resent_line(lines, ruled.rulings) { found.push(Warning { kind: :resent, key }) }
+  }
+
+  found
 }
 
 fn has_resent_line(lines: [DeliveredLine], rulings: Rulings) -> Bool {
@@ -66,18 +184,4 @@ fn has_resent_line(lines: [DeliveredLine], rulings: Rulings) -> Bool {
   if rejected.is_empty() { return false }
   kept = lines.filter(line => rulings.on(line) != :reject).map(Label.of)
   kept.any(label => rejected.any(earlier => label.repeats(earlier)))
-}
-
-// The `resent` warning in README.md, written apart from the code that it checks.
-spec fn is_resent(lines: [DeliveredLine], rulings: Rulings) -> Bool {
-  opaque
-
-  any first in lines {
-    any again in lines {
-      rulings.on(first) == :reject
-        and rulings.on(again) != :reject
-        and Label.of(again).revised > Label.of(first).revised
-        and Label { ..Label.of(again), revised: Label.of(first).revised } == Label.of(first)
-    }
-  }
 }
