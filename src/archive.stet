@@ -26,7 +26,7 @@ pub type Archive { pub readonly days: Days, measures: Map<Channel, Measure> }
 
 pub type Days = Map<ChannelDay, StoredDay>
 
-// `all` has every line of the day. There's a replacement if `add` applies to it.
+// `all` has each of the day's lines that isn't rejected. There's a replacement if `add` applies.
 pub type StoredDay { pub readonly all: Pool, replacement: Frozen<Replacement>? = none }
 
 // The pools whose readings are chosen apart from each other.
@@ -85,13 +85,16 @@ pub fn Archive.load(edit self, delivery: Delivery) {
   claim if succeeds { gains_serials(@days, old @days, delivery.lines) }
   claim if succeeds { gains_substitutes(@days, old @days, delivery.lines) }
 
+  // Only a ruling adds a day up.
+  claim every key: ChannelDay { @has_replacement(key) == (old self).has_replacement(key) }
+
   add_measures(edit @measures, delivery.lines)
   for at, line in delivery.lines {
     invariant holds_only(@days, old @days, delivery.lines[..at])
     invariant gains_serials(@days, old @days, delivery.lines[..at])
     invariant gains_substitutes(@days, old @days, delivery.lines[..at])
 
-    add_line(edit @days, key_of(line), line)
+    add_line(edit @days, line)
   }
 }
 
@@ -139,9 +142,8 @@ fn add_measures(edit measures: Map<Channel, Measure>, lines: [DeliveredLine]) {
   }
 }
 
-fn add_line(edit days: Days, key: ChannelDay, line: DeliveredLine) {
-  proved require key == key_of(line)
-
+fn add_line(edit days: Days, line: DeliveredLine) {
+  spec key = key_of(line)
   spec versions = line.versions
   claim versions_of(days, key)
     == if versions_of(old days, key) is some(kept) { kept.merged(versions) } else { versions }
@@ -162,7 +164,7 @@ fn add_line(edit days: Days, key: ChannelDay, line: DeliveredLine) {
   claim gains_substitutes(days, old days, [line])
 
   proof order_and_repeats_are_ignored(versions, versions, versions)
-  if edit days.get(key) is some(day) {
+  if edit days.get(key_of(line)) is some(day) {
     spec kept = day.all.versions
 
     // The merged day includes the new versions, and all that it included before.
@@ -188,7 +190,7 @@ fn add_line(edit days: Days, key: ChannelDay, line: DeliveredLine) {
 
     day.all.add(line)
   } else {
-    days[key] = StoredDay { all: Pool(line) }
+    days[key_of(line)] = StoredDay { all: Pool(line) }
   }
 }
 
