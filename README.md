@@ -1,23 +1,55 @@
 # consolidate
 
-Combines repeated deliveries of interval meter data (NEM12 files) into one half-hourly file, and
-lists the billed days whose totals have moved.
+`consolidate` is a command for a utility's billing office. The office receives the same days of
+meter readings several times, as estimates are replaced and mistakes are corrected. This command
+reads all of those deliveries, chooses the best version of every reading, and writes them as one
+half-hourly file. It also lists the days that were already billed and whose totals have since moved.
+
+## What a delivery holds
+
+A delivery is a file in NEM12, the Australian electricity market's format for interval meter data.
+Each line is a record of comma-separated fields, and begins with a number that gives its kind.
+
+| Record | What it holds |
+|-|-|
+| 100 | The file's time, sender and recipient |
+| 200 | The meter, suffix, serial, unit and interval (5, 15 or 30 minutes) of the days that follow |
+| 300 | One day's readings, with their quality and their revision |
+| 400 | The quality of a run of that day's readings, with a method and a reason |
+| 500 | A visit to the meter, which this program doesn't use |
+| 900 | The end of the file |
+
+- A **meter** is named by its NMI, which stands for the place that's supplied. The **serial** is the
+  number of the device that's fitted there, so it changes when a meter is replaced.
+- A **suffix** says which of a meter's measurements a reading is, such as E1 for the energy that's
+  drawn from the grid. A **channel** is a meter and a suffix together, and a **day** is one date of
+  one channel.
+- A **line** is one delivered version of a day. Its **revision** (UpdateDateTime) is the time when
+  the sender last changed it.
+- A reading's **quality** is, from best to worst, actual (A), final substitute (F), substitute (S),
+  estimate (E) or missing (N). The first three are called **firm**.
+
+## Running it
+
+Build the program, and then name the deliveries, the totals that were billed and the file to write.
 
     stet build
     tmp/main example/monday.csv example/wednesday.csv --billed example/billed.csv --out tmp/all.csv
 
-That writes tmp/all.csv, and prints:
+That writes the consolidated file to tmp/all.csv, also in NEM12, and lists the one billed day that
+Wednesday's delivery has moved. The list's `quality` is the day's worst.
 
     meter,suffix,date,billed,now,change,unit,quality
     6001234567,E1,2027-01-04,15.060,14.022,-1.038,kWh,substituted
 
 **Name every delivery on each run,** old and new, in any order. The output is rebuilt from just
-those files. It's all held in memory: a month for 20,000 meters (560 MB of deliveries) took
-10 seconds and 1.8 GB. With 2,000 rulings or with queries it took up to a fifth more of each. When
-nearly every day was queried, it took about 45% more time and a third more memory.
+those files. A consolidated file is refused as a delivery, since it has lost the finer intervals and
+each interval's revision. Its sender is MERGED, and `--out` only replaces a file that has that
+sender or is empty.
 
 `--billed` is optional. It's a CSV file with the columns `meter`, `suffix`, `date` and `total`, in
-kWh (kVArh or kVAh for a channel that measures those). The list's `quality` is the day's worst.
+kWh (kVArh or kVAh for a channel that measures those). Billed days that no delivery covers aren't
+listed, but a warning counts them.
 
 The exit code is 0 whether or not days have moved, 1 for a fault in a file's contents, 2 for a wrong
 argument or a file that can't be read, and 3 if the output, the list or the queries couldn't be
@@ -25,9 +57,8 @@ written.
 
 ## How a value is chosen
 
-1. Between versions of the same interval, the better quality wins: actual (A), final substitute (F),
-   substitute (S), estimate (E), missing (N). Then the later revision (UpdateDateTime) wins. If they
-   still tie, the smaller reading is kept, with a warning.
+1. Between versions of the same interval, the better quality wins, and then the later revision. If
+   they still tie, the smaller reading is kept.
 2. A 15- or 30-minute reading replaces the shorter ones that it covers if it's better than the
    worst of them, or if all have its quality, and some are earlier than it and none is later. But an
    estimate never replaces shorter ones if any of them is better than an estimate.
@@ -39,42 +70,57 @@ NOTES.md has the smaller rules.
 ## Doubtful days
 
 Where the files can't say which total is right, the steps above still decide, and the day gets a
-warning that names its meter, suffix and date. Warnings go to standard error, with or without
-`--billed`, and leave the exit code at 0. Besides the one for a tie in step 1, there are three:
+warning that names its meter, suffix and date. A day with any of these six warnings is **doubtful**.
+They go to standard error in this order, with or without `--billed`, and change neither a reading
+nor the exit code. The last two only arise from [rulings](#settling-days-by-rulings).
 
-- **`serials`:** the day was delivered under two or more serial numbers, which the warning lists.
-  Their readings are taken as versions of each other, and aren't added up. So if one meter replaced
+- **`tie`:** Some half hours use a reading that tied in step 1 with a different amount. The warning
+  counts them.
+- **`serials`:** The day was delivered under two or more serials, which the warning lists. Their
+  readings are taken as versions of each other, and aren't added up. So if one meter replaced
   another and each gave actual zeros for the other's hours, energy is missing. A serial counts even
   if none of its readings was used. A blank one doesn't, and the others are compared as written.
-- **`lengths`:** readings of different lengths leave some half hours in doubt, and the warning
-  counts them. A *firm* reading is one that's actual, final or substituted. A half hour is doubtful
-  in either of these cases:
+- **`lengths`:** Readings of different lengths disagree in some half hours. The warning counts a
+  half hour in either of these cases:
   - For any of its minutes, the reading that's used is firm, and the best version at another length
     has the same quality and a later revision.
   - The shorter readings that it uses for the time of a longer one (the best version at its length)
     all have that one's quality and revision, but add up to a different amount.
-- **`withdrawn`:** some half hours use an actual reading, though a substitute (S or F) with a later
+- **`withdrawn`:** Some half hours use an actual reading, though a substitute (S or F) with a later
   revision was delivered for some of that reading's minutes, at any length. The warning counts them.
+- **`resent`:** A line that isn't rejected has the serial, minutes, total and quality of one of the
+  day's rejected lines, and a later revision. The sender may mean it, so it's chosen like any other
+  line, and **a rejected reading may be back.** The warning is given even if that line isn't used.
+  - If it's still wrong, reject the new line too.
+  - If it's right after all, take the old line's `reject` out of the rulings.
+  - A newer delivery doesn't clear it.
+- **`overlap`:** The ruling `add` applies, and in two or more half hours each serial has a chosen
+  firm reading above zero. One is normal, for the swap itself. The warning counts them. The files
+  can't say which meter was fitted, so the sum is kept, and **that time may be billed twice.**
+  - Have the sender deliver the wrong meter's day again, with zeros for the time when it wasn't
+    fitted, a later revision and as good a quality. Mark that line `add` too.
+  - Or have them deliver one firm line with the whole day's energy, and change the day's `add` marks
+    to `reject`. If both meters really ran, only this clears it.
 
 **The sender can settle a doubtful total** by delivering the whole day again, at any one length,
 with a later revision than any so far and a quality that's as good as the best so far. After a
 meter's replacement, that one line has to hold both meters' energy. Name it along with the old
-deliveries. The `lengths` and `withdrawn` warnings then go, but `serials` stays until a ruling
-clears it.
+deliveries. The `tie`, `lengths` and `withdrawn` warnings then go, but `serials` stays until a
+ruling clears it.
 
 ## Settling days by rulings
 
-The office can settle them too, without editing any delivery. Here meter 6001 was replaced at noon,
-so its 72 kWh come out as 0, and 6002 has a faulty reading that outranks its substitute.
+The office can also settle a doubtful day itself, without editing any delivery. Here meter 6001 was
+replaced at noon, so its 72 kWh come out as 0, and 6002 has a faulty reading that outranks its
+substitute.
 
 **1. Ask for the queries.** `--queries` prints them, so it can't be used with `--billed`. To have
 both, see [the morning's run](#the-mornings-run).
 
     tmp/main example/doubtful/*day.csv --queries --out tmp/all.csv > tmp/queries.csv
 
-There's a row for each delivered line (300 record) of every day with one of those four warnings, or
-one that [a ruling leaves](#doubts-that-a-ruling-leaves).
-`total` and `quality` (the worst) are the line's own, and `why` names the day's warnings.
+There's a row for each delivered line of every doubtful day. `total` and `quality` (the worst) are
+the line's own, and `why` names the day's warnings.
 
     meter,suffix,date,revision,serial,minutes,total,quality,why,ruling
     6001,E1,2027-01-04,2027-01-05T02:00:00,M1,30,24.000,actual,tie serials,
@@ -115,31 +161,12 @@ A row names every line that would give its first eight cells, with totals compar
     for any minutes that those don't cover, the estimated or missing readings that would be used
     without `add`. It has the worst quality among them.
   - Where a rule takes the first of several readings, it goes by start time, and then serial.
-  - The day gets no `serials` warning. Those for ties, `lengths` and `withdrawn` count the half
+  - The day gets no `serials` warning. Those for `tie`, `lengths` and `withdrawn` count the half
     hours that they would count for either serial's lines alone.
 
 A row that names no delivered line, or whose `add` doesn't apply, gets an `unused` warning. Another
 word, a malformed cell, or both rulings for the same eight cells is a fault. So is a last row with a
 blank ruling and no line end, since the file may have been cut short. A marked last row needs none.
-
-### Doubts that a ruling leaves
-
-These two warnings come after `withdrawn`. Like it, they put the day in the queries, and change
-neither a reading nor the exit code.
-
-- **`resent`:** a line that isn't rejected has the serial, minutes, total and quality of one of the
-  day's rejected lines, and a later revision. The sender may mean it, so it's chosen like any other
-  line, and **a rejected reading may be back.** The warning is given even if that line isn't used.
-  - If it's still wrong, reject the new line too.
-  - If it's right after all, take the old line's `reject` out of the rulings.
-  - A newer delivery doesn't clear it.
-- **`overlap`:** `add` applies, and in two or more half hours each serial has a chosen firm reading
-  above zero. One is normal, for the swap itself. The warning counts them. The files can't say which
-  meter was fitted, so the sum is kept, and **that time may be billed twice.**
-  - Have the sender deliver the wrong meter's day again, with zeros for the time when it wasn't
-    fitted, a later revision and as good a quality. Mark that line `add` too.
-  - Or have them deliver one firm line with the whole day's energy, and change the day's `add` marks
-    to `reject`. If both meters really ran, only this clears it.
 
 ## The morning's run
 
@@ -171,6 +198,10 @@ can't be saved, the exit code is 3 and there's no list.
 
 ## Limits
 
+- **All the readings are held in memory.** A month of half-hourly readings for 20,000 meters, with
+  each day delivered once, took 4 seconds and 1.3 GB. In five-minute readings, such a month has
+  taken from 4.8 to 9.7 GB. Querying every half-hourly day takes about a third more memory, and
+  marking every one `add` takes about 6 GB in all.
 - A revision more than 24 hours after its own file's time is a fault, so that a slip such as 2072
   can't block corrections. The clock isn't consulted, so **a file whose own time is wrong isn't
   caught,** and nor is a wrong revision that's within the limit.
@@ -179,9 +210,9 @@ can't be saved, the exit code is 3 and there's no list.
   own day loses to the reading that it corrects.
 - **Deliveries for different recipients are merged,** and the whole file is addressed to the
   recipient of the newest.
-- The billed file has no end mark, so **one that was cut short may be taken as whole.**
 - **A stray quote in the billed file can swallow rows.** Two ditto marks (`"`) in a column of notes
   make one quoted cell of all that's between them, and the days in it aren't listed.
+- The billed file has no end mark, so **one that was cut short may be taken as whole.**
 - Nor has the rulings file. A cut that takes just a row's ruling is a fault, but **a cut between
   rows can't be seen, and can change a total with no warning.** If two tied lines were both rejected
   and one row is lost, that row's line is used.
@@ -205,6 +236,14 @@ can't be saved, the exit code is 3 and there's no list.
   an actual reading replaces a later estimate, the day changes, but its revision may go back.
 
 ## What's proved
+
+SPEC.md makes three promises, and each is proved of the code that chooses and combines readings.
+
+1. **An estimate never replaces an actual reading,** however recently it arrived, and whichever of
+   them is the longer.
+2. **Combining intervals keeps the exact watt-hours, and takes the worst quality among them.**
+3. **Loading a delivery twice changes nothing** in any day's readings, even if others are loaded in
+   between. That the files and the list then come out the same is only tested.
 
 The proofs about readings start from deliveries that have been parsed, and stop where text is
 written. Just two things are proved of parsing: a line has one length and one revision, and that
@@ -230,18 +269,18 @@ revision is at most 24 hours after the time that was read from its file's header
   then revision. Where each is better for some minutes, step 2 decides, and may keep a reading
   that had been corrected.
 - A day's revision and meter details are those of the first of the latest readings that it uses.
-- A day's count of ties is the number of its half hours that use a reading which tied with a
-  different amount at its own length. Finding the days to warn of a tie is only tested.
 
-**Doubtful days, where `add` doesn't apply**
+**Doubtful days**
+- Each of the six warnings is found for exactly the days that it describes, with the right number of
+  half hours or list of serials, judging by what's been kept of each day's lines.
 - A day's serials are exactly the non-blank ones that it was delivered under, so order and repeats
-  make no difference. The days found for `serials` are exactly those with two or more.
-- The days found for `lengths` are exactly those with doubtful half hours, each with their number.
-- On a day that isn't found for `lengths`, each minute of an actual half hour has the latest actual
-  reading of any length. And where the best versions at two lengths tie for all of a half hour,
-  either gives the same amount.
-- Every delivered substitute's minutes and revision are remembered, even if it lost. The days found
-  for `withdrawn` are exactly those with half hours that it describes, each with their number.
+  make no difference. Every delivered substitute's minutes and revision are kept, even if it lost.
+  Under `add`, keeping each meter's own substitutes is only tested.
+- A choice between two versions remembers a tie with a different amount until it's outranked. That
+  this holds through a whole run's deliveries is only tested.
+- Where `add` doesn't apply and there's no `lengths` warning, each minute of an actual half hour has
+  the latest actual reading of any length. And where the best versions at two lengths tie for all of
+  a half hour, either gives the same amount.
 
 **Rulings**
 
@@ -253,16 +292,13 @@ a rejected line's readings out of the consolidated file.
   and repeats don't affect that.
 - Exactly the rejected lines are taken out of a delivery.
 - Rejections are refused exactly if a minute with a firm reading would be left with none.
-- The days found for `resent` are exactly those that it describes, among the lines that were
-  delivered for days with a ruling.
+- Every line of a day that has a ruling is kept for the `resent` warning, even if it's rejected.
 - `add` applies to a day exactly if its remaining firm lines are all marked, and have two serials
   with no blank.
 - Under `add`, each serial's readings are the best of its own lines'. A half hour has exactly the
   energy of their firm ones, each counted once, plus that of the estimated and missing readings that
   it would use without `add`. It has the quality, method and reason of the first of the worst, so
   it's never estimated or missing if the firm ones cover it.
-- The days found for `overlap` are exactly the added ones in which both meters have firm energy for
-  two or more half hours, each with their number.
 
 **The files and the list**
 - A day's line begins with its date and its 48 half hours' amounts, in order. Only zeros are dropped
@@ -272,7 +308,8 @@ a rejected line's readings out of the consolidated file.
 - A billed day that was delivered is among the moves, once, exactly if its total differs from the
   sum of those 48 amounts. That sum is its `now`, and can't overflow. The other billed days are
   exactly those that count as undelivered.
-- The header that's chosen is the newest, and of those, the one whose recipient sorts last.
+- The header that gives the file its time and recipient is the newest delivery's, and of several,
+  the one whose recipient sorts last.
 - The program changes files only by one whole save of the output and then, with `--queries-out`, one
   of the queries. Both paths have passed their checks for replacing a file before either is saved.
 - With `--queries-out`, neither is saved unless each mark that was read from the old queries is in
@@ -283,25 +320,26 @@ a rejected line's readings out of the consolidated file.
 
 ## What's only tested
 
-- Parsing the deliveries, the billed file and the rulings, and converting units.
-- The rest of the text: that every day is written under its own meter header, dates and times, the
-  header and quality lines, the list's rows with their `change` and their order, and the warnings,
-  including that each day that's found is printed once, and in order.
-- The queries: their rows, order and quoting, and that each names its line when it's handed back.
-- That the saved queries are byte for byte the printed ones, and that saving them changes neither
-  the consolidated file, standard output nor the warnings.
-- That a rulings file that's cut inside a row is a fault, or keeps that row's ruling. That's tested
-  with the eight cells before the ruling.
-- That, over a whole run, a ruling changes only its own day and loses no firm minute.
-- That repeating or reordering deliveries or rulings changes neither the file, the list nor the
-  queries.
-- An added day's revision, meter details and other warnings, and which rulings are `unused`.
-- That a newer delivery settles a doubtful total.
-- Which of two versions is kept if they differ only in their method, reason or meter details.
-- That each delivery that's named is loaded, and that a consolidated file is refused as one.
-- That the checks for replacing a file protect every input and any file of another kind, and keep
-  the two outputs apart, even by a link.
-- That a crash, a failing disk or a second run never leaves either output partly written.
+Tests check the following, but no proof does.
+
+- The deliveries, the billed file and the rulings are parsed correctly, and units are converted.
+- The rest of the text is written correctly. That covers each day's meter header, dates and times,
+  the header and quality lines, and the list's rows with their `change` and their order.
+- Each warning that's found is printed once, in order, and with the right words.
+- The queries have the right rows, order and quoting, and each names its line when it's handed back.
+- The saved queries are byte for byte the printed ones, and saving them changes neither the
+  consolidated file, standard output nor the warnings.
+- A rulings file that's cut inside a row is a fault, or keeps that row's ruling. That's tested with
+  the eight cells before the ruling.
+- Over a whole run, a ruling changes only its own day and loses no firm minute.
+- Repeating or reordering deliveries or rulings changes neither the file, the list nor the queries.
+- An added day has the right revision and meter details, and the right rulings are `unused`.
+- A newer delivery settles a doubtful total.
+- The right version is kept of two that differ only in their method, reason or meter details.
+- Each delivery that's named is loaded, and a consolidated file is refused as one.
+- The checks for replacing a file protect every input and any file of another kind, and keep the two
+  outputs apart, even by a link.
+- A crash, a failing disk or a second run never leaves either output partly written.
 
 Generated runs of the command, with several files, channels, dates, units, meters and rulings, are
 compared with a separate model, on the whole file, the list, the queries and the warnings. The model
@@ -309,3 +347,19 @@ shares this program's reading of NEM12, and no real delivery has been tried.
 
 Indexes, arithmetic and `require` lines that the compiler couldn't prove safe are checked at run
 time. Apart from the day's total, it isn't proved that the program never panics.
+
+## Finding your way in the code
+
+`run` in src/main.stet has the steps of a run, and each file in src/ begins by saying what it's for.
+
+| To change | Start at |
+|-|-|
+| The options, or what's printed on standard error | command_line.stet, messages.stet |
+| How a file is read | inputs.stet, deliveries.stet, sheets.stet |
+| What's kept of each day | archive.stet, pools.stet |
+| How a value is chosen | readings.stet, combining.stet, days.stet |
+| The six warnings, or the queries | warnings.stet, queries.stet |
+| `reject` or `add` | rulings.stet, ruled_lines.stet, replacements.stet |
+| What's written, or which files it may replace | output.stet, billing.stet, overwriting.stet |
+
+`stet prove --thorough` checks the proofs, and `stet test --thorough --scripts` runs the tests.

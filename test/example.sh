@@ -1,8 +1,17 @@
 #!/bin/sh
-# Runs README.md's round from queries to rulings to billed list, and its morning's run.
+# Runs README.md's first example, its round from queries to rulings to list, and its morning's run.
 set -eu
 
-cp "$(dirname "$0")"/../example/doubtful/*.csv .
+example=$(dirname "$0")/../example
+"$PROGRAM" "$example/monday.csv" "$example/wednesday.csv" --billed "$example/billed.csv" \
+  --out all.csv > moved 2> warnings
+test ! -s warnings
+diff - moved <<END
+meter,suffix,date,billed,now,change,unit,quality
+6001234567,E1,2027-01-04,15.060,14.022,-1.038,kWh,substituted
+END
+
+cp "$example"/doubtful/*.csv .
 
 "$PROGRAM" *day.csv --queries --out all.csv > queries.csv 2> warnings
 diff - queries.csv <<END
